@@ -1,0 +1,135 @@
+// Turns a running order of timed words into the pieces of the recording that play them.
+import ./recording { Pause, Recording, TimedWord }
+import ./times { Ms }
+
+// An unbroken part of the recording, which plays the timed words in `from..to`. It's cut in pause
+// `from` and in pause `to`.
+pub data Piece { from: Size, to: Size, start: Ms, end: Ms } where from < to and start <= end
+
+pub fn Piece.length(self) -> Ms { @end - @start }
+
+// The edit needs a cut in this pause, but the words on its two sides overlap.
+pub data NoRoomToCut { pause: Size }
+
+// The timed words that the pieces play, in the order that they're heard.
+pub spec fn words_played(pieces: [Piece]) -> [Int] {
+  last = pieces.last() else return []
+  words_played(pieces[..pieces.size - 1]) + range_list(last.from, last.to)
+}
+
+pub spec fn cuts_no_word(piece: Piece, words: [TimedWord]) -> Bool {
+  every word in words {
+    not (word.start < piece.start < word.end) and not (word.start < piece.end < word.end)
+  }
+}
+
+// The piece has all the sound of its own words, and none of any other word's.
+pub spec fn holds_just_its_words(piece: Piece, words: [TimedWord]) -> Bool {
+  piece.to <= words.size and every i, word in words {
+    if piece.from <= i < piece.to {
+      piece.start <= word.start and word.end <= piece.end
+    } else {
+      word.end <= piece.start or piece.end <= word.start
+    }
+  }
+}
+
+// `order` lists the timed words to play, by their positions in the recording.
+pub fn place(source: Recording, order: [Size], padding: Ms) -> List<Piece> {
+  require every word in order { word < source.words.size }
+  claim if succeeds { words_played(result) == order }
+  claim if succeeds {
+    every piece in result { cuts_no_word(piece, source.words) }
+  }
+
+  claim if succeeds {
+    every piece in result { holds_just_its_words(piece, source.words) }
+  }
+
+  // Words that follow each other in both the recording and the edit have no cut between them.
+  claim if succeeds {
+    every k in 1..result.size { result[k - 1].to != result[k].from }
+  }
+
+  claim if fails {
+    any pause in source.pauses { pause.to < pause.from }
+  }
+
+  var pieces = List<Piece>(), done = 0
+  while done < order.size {
+    invariant 0 <= done <= order.size
+    invariant words_played(pieces) == order[..done]
+    invariant every piece in pieces { holds_just_its_words(piece, source.words) }
+    invariant every k in 1..pieces.size { pieces[k - 1].to != pieces[k].from }
+    invariant if pieces.last() is some(last) and done < order.size { last.to != order[done] }
+
+    count = count_consecutive(order, done)
+    pieces.push(cut_around(source, order[done], order[done] + count, padding))
+    done += count
+  }
+
+  pieces
+}
+
+// Counts the words from position `at` of the order that also follow each other in the recording.
+fn count_consecutive(order: [Size], at: Size) -> Int {
+  require at < order.size
+  claim 1 <= result <= order.size - at
+  claim every i in at..at + result { order[i] == order[at] + i - at }
+  claim at + result == order.size or order[at + result] != order[at] + result
+
+  var count = 1
+  while at + count < order.size and order[at + count] == order[at] + count { count += 1 }
+  count
+}
+
+fn cut_around(source: Recording, from: Size, to: Size, padding: Ms) -> Piece {
+  require from < to <= source.words.size
+  claim if succeeds { result.from == from and result.to == to }
+  claim if succeeds { holds_just_its_words(result, source.words) }
+  claim fails == (source.pauses[from].length() < 0 or source.pauses[to].length() < 0)
+
+  before = source.pauses[from]
+  after = source.pauses[to]
+  if before.length() < 0 { fail NoRoomToCut { pause: from } }
+  if after.length() < 0 { fail NoRoomToCut { pause: to } }
+  Piece {
+    from,
+    to,
+    start: before.to - share(before, padding),
+    end: after.from + share(after, padding),
+  }
+}
+
+// A piece takes at most half of a pause. That keeps the cut away from the word on the other side,
+// and when a move parts two kept words, it stops the silence between them from playing twice.
+fn share(pause: Pause, padding: Ms) -> Int { min(padding, pause.length() / 2) }
+
+pub fn running_length(pieces: [Piece]) -> Ms {
+  claim result == pieces.sum(piece => piece.end - piece.start)
+
+  pieces.sum(piece => piece.length())
+}
+
+// Returns the pauses between two words that hold a cut and are shorter than `min_pause`.
+pub fn tight_pauses(source: Recording, pieces: [Piece], min_pause: Ms) -> Set<Size> {
+  require every piece in pieces { piece.to <= source.words.size }
+  claim every k: Size {
+    result.has(k)
+      == (0 < k < source.words.size
+        and source.pauses[k].to - source.pauses[k].from < min_pause
+        and any piece in pieces { piece.from == k or piece.to == k })
+  }
+
+  var tight = Set<Size>()
+  for piece in pieces {
+    if is_tight(source, piece.from, min_pause) { tight.add(piece.from) }
+    if is_tight(source, piece.to, min_pause) { tight.add(piece.to) }
+  }
+
+  tight
+}
+
+fn is_tight(source: Recording, pause: Size, min_pause: Ms) -> Bool {
+  0 < pause < source.words.size and source.pauses[pause].length() < min_pause
+}

@@ -1,0 +1,65 @@
+fn recording_of(spans: [(Ms, Ms)], duration: Ms? = none) -> Recording {
+  Recording(spans.map(((start, end)) => TimedWord { text: "joo", start, end }), duration)
+}
+
+// The pauses between these words last 500, 61 and 0 ms.
+fn four_words(duration: Ms? = none) -> Recording {
+  recording_of([(1000, 1500), (2000, 2400), (2461, 3000), (3000, 3300)], duration)
+}
+
+fn times_of(pieces: [Piece]) -> List<(Ms, Ms)> { pieces.map(piece => (piece.start, piece.end)) }
+
+test "neighbors are one piece, however long the pause between them" {
+  expect times_of(place(four_words(), [0, 1, 2, 3], 100)) == [(900, 3300)]
+}
+
+test "the last word is only padded if the recording is known to go on" {
+  expect times_of(place(four_words(), [3], 100)) == [(3000, 3300)]
+  expect times_of(place(four_words(9000), [3], 100)) == [(3000, 3400)]
+}
+
+test "padding stops halfway to a struck word" {
+  pieces = place(four_words(), [0, 2, 3], 100)
+  expect times_of(pieces) == [(900, 1600), (2431, 3300)]
+  expect running_length(pieces) == 1569
+  expect times_of(place(four_words(), [1], Int.max_value())) == [(1750, 2430)]
+}
+
+test "a move cuts the pause that it parts, and is warned of once" {
+  pieces = place(four_words(), [2, 3, 0, 1], 100)
+  expect times_of(pieces) == [(2431, 3300), (900, 2430)]
+  expect tight_pauses(four_words(), pieces, 62).keys() == [2]
+  expect tight_pauses(four_words(), pieces, 61).is_empty()
+}
+
+test "an edit may keep nothing" {
+  expect place(four_words(), [], 100).is_empty()
+  expect running_length([]) == 0
+}
+
+test "words that overlap are kept or struck together" {
+  crosstalk = recording_of([(0, 900), (100, 200), (400, 500), (1000, 1100)])
+  expect times_of(place(crosstalk, [0, 1, 2], 20)) == [(0, 920)]
+  expect times_of(place(crosstalk, [3], 20)) == [(980, 1100)]
+  expect place(crosstalk, [0], 20) fails NoRoomToCut { pause: 1 }
+  expect place(crosstalk, [2, 3], 20) fails NoRoomToCut { pause: 2 }
+}
+
+data Spoken { pause: u8, length: u8, rank: u8? }
+
+test "no millisecond plays twice" (speech: List<Spoken>, padding: u8) {
+  var spans = List<(Ms, Ms)>(), ranked = List<(u8, Size)>(), now: Ms = 0
+  for at, word in speech {
+    spans.push((now + word.pause, now + word.pause + word.length))
+    now = spans[at].1
+    if word.rank is some(rank) { ranked.push((rank, at)) }
+  }
+
+  pieces = place(recording_of(spans), ranked.sorted().map(pair => pair.1), padding)
+  var is_heard = List.filled(now, false)
+  for piece in pieces {
+    for time in piece.start..piece.end { is_heard[time] = true }
+  }
+
+  expect running_length(pieces) == is_heard.count(heard => heard)
+}
