@@ -1,0 +1,32 @@
+fn marks_of(text: Str) -> List<Mark> { tokenize(text).map(token => token.mark) }
+
+test "every kind of mark is found, with or without spaces around it" {
+  expect marks_of(`{Ä1}[[no~~tota~~ [nauraa, yskii]]] {Ä1:~5}`) == [
+    :place_passage("Ä1"),
+    :open_keep,
+    :word("no"),
+    :strike,
+    :word("tota"),
+    :strike,
+    :note("[nauraa, yskii]"),
+    :close_keep,
+    :open_passage("Ä1"),
+    :word("~5"),
+    :close_passage,
+  ]
+}
+
+test "a token knows its line and the spaces around it" {
+  tokens = tokenize("no\u{a0}~~\r\n\r\n~~,")
+  expect tokens.map(token => (token.line, token.follows_space, token.precedes_space))
+    == [(1, true, true), (1, true, true), (3, true, false), (3, false, true)]
+}
+
+test "a broken mark is refused" {
+  broken = each("[nauraa", "[nauraa ~~no~~ [yskii]", "[[joo]", `{}`, `{A joo}`, `{A`)
+  expect tokenize("no\n{broken}\n]") fails Mistake { line: 2, .. }
+}
+
+test "any text is either split or refused" (text: Text) {
+  _ = tokenize(text) catch mistake { expect 1 <= mistake.line <= text.lines().size }
+}
