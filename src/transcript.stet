@@ -1,0 +1,181 @@
+// What the producer's marks ask for. The marks divide her copy into stretches, and this module
+// works out which stretches play, and in what order. It knows nothing of the recording.
+import unicode
+import ./marks { Mistake, Token }
+
+// The text between one mark and the next, which may have no words. `slot` is its place in the
+// running order, or none if it's struck or lies outside the kept passages.
+pub data Stretch { slot: Size?, is_moved: Bool }
+
+pub fn Stretch.plays(self) -> Bool { @slot is not none }
+
+pub data WrittenWord { text: Text, line: Int, stretch: Size }
+
+// Words and stretches are in the order that they're written, which is that of the recording.
+pub data Transcript { words: List<WrittenWord>, stretches: List<Stretch> }
+  where stretches.size > 0 and every word in words { word.stretch < stretches.size }
+
+pub fn parse(text: Str) -> Transcript {
+  var reader = Reader {}
+  reader.begin_stretch()
+  for token in marks.tokenize(text) { reader.add(token) }
+  reader.check_closed()
+
+  var stretches = reader.stretches.map(marked => Stretch { slot: none, is_moved: marked.is_moved })
+  has_keeps = reader.stretches.any(marked => marked.is_kept)
+  for slot, stretch in reader.running_order() {
+    if reader.stretches[stretch].plays(has_keeps) { stretches[stretch].slot = slot }
+  }
+
+  Transcript { words: reader.words, stretches }
+}
+
+// The marks that are open around a stretch.
+data Marked { is_struck: Bool, is_kept: Bool, is_moved: Bool }
+
+fn Marked.plays(self, has_keeps: Bool) -> Bool {
+  not @is_struck and (@is_kept or @is_moved or not has_keeps)
+}
+
+data Label { name: Text, line: Int }
+
+fn Label.key(self) -> Text { unicode.name_key(@name) }
+
+fn Label.mistake(self, problem: Str) -> Mistake {
+  Mistake { line: @line, message: "passage {@name} {problem}" }
+}
+
+type Part = stretch(Size) | placed(Label)
+
+data Passage { label: Label, parts: List<Part> = [] }
+
+type Reader {
+  words: List<WrittenWord> = [],
+  stretches: List<Marked> = [],
+  unmoved: List<Part> = [],
+  passages: Map<Text, Passage> = Map(),
+  placements: Map<Text, Label> = Map(),
+  open_passages: List<Label> = [],
+  strike_line: Int? = none,  // Where the open strikeout began.
+  keep_line: Int? = none,
+}
+
+fn Reader.add(edit self, token: Token) {
+  line = token.line
+  match token.mark {
+    :word(text) | :note(text) => {
+      @words.push(WrittenWord { text, line, stretch: @stretches.size - 1 })
+      return
+    }
+    :strike => @toggle_strike(token)
+    :open_keep => {
+      if @keep_line is some(opened) { fail unclosed_keep(opened) }
+      @keep_line = line
+    }
+    :close_keep => {
+      if @keep_line is none {
+        fail Mistake { line, message: "this ]] closes no kept passage" }
+      }
+
+      @keep_line = none
+    }
+    :open_passage(name) => @open_passage(Label { name, line })
+    :close_passage => {
+      _ = @open_passages.pop() else fail Mistake { line, message: "this } closes no passage" }
+    }
+    :place_passage(name) => @place_passage(Label { name, line })
+  }
+
+  @begin_stretch()
+}
+
+fn Reader.toggle_strike(edit self, token: Token) {
+  opened = @strike_line else {
+    @strike_line = token.line
+    return
+  }
+
+  // Otherwise two strikeouts that were both left open would strike all the lines between them.
+  looks_like_opening = token.follows_space and not token.precedes_space
+  if token.line > opened and looks_like_opening { fail unclosed_strike(opened) }
+  @strike_line = none
+}
+
+fn Reader.open_passage(edit self, label: Label) {
+  if @passages.has(label.key()) { fail label.mistake("is labeled twice") }
+  @passages[label.key()] = Passage { label }
+  @open_passages.push(label)
+}
+
+fn Reader.place_passage(edit self, label: Label) {
+  if @placements.has(label.key()) { fail label.mistake("is placed twice") }
+  @placements[label.key()] = label
+  @add_part(:placed(label))
+}
+
+fn Reader.begin_stretch(edit self) {
+  @add_part(:stretch(@stretches.size))
+  @stretches.push(Marked {
+    is_struck: @strike_line is not none,
+    is_kept: @keep_line is not none,
+    is_moved: not @open_passages.is_empty(),
+  })
+}
+
+fn Reader.add_part(edit self, part: Part) {
+  if @open_passages.last() is some(label) {
+    edit passage = @passages.get(label.key()) else panic("a passage is stored when it's opened")
+    passage.parts.push(part)
+  } else {
+    @unmoved.push(part)
+  }
+}
+
+fn Reader.check_closed(self) {
+  if @strike_line is some(line) { fail unclosed_strike(line) }
+  if @keep_line is some(line) { fail unclosed_keep(line) }
+  if @open_passages.last() is some(label) { fail label.mistake("has no closing }") }
+}
+
+fn unclosed_strike(line: Int) -> Mistake {
+  Mistake { line, message: "a strikeout has no closing ~~" }
+}
+
+fn unclosed_keep(line: Int) -> Mistake {
+  Mistake { line, message: "a kept passage has no closing ]]" }
+}
+
+// Lists every stretch, with each labeled passage where it's placed.
+fn Reader.running_order(self) -> List<Size> {
+  for key, label in @placements {
+    if not @passages.has(key) {
+      fail label.mistake("is placed, but no passage has that label")
+    }
+  }
+
+  for key, passage in @passages {
+    if not @placements.has(key) {
+      fail passage.label.mistake("has no place: write \{{passage.label.name}} where it should go")
+    }
+  }
+
+  var order = List<Size>(), reached = Set<Text>(), pending = @unmoved.reversed()
+  while pending.pop() is some(part) {
+    match part {
+      :stretch(stretch) => order.push(stretch)
+      :placed(label) => {
+        passage = @passages.get(label.key()) else panic("every placement has a passage")
+        reached.add(label.key())
+        pending.append(passage.parts.reversed())
+      }
+    }
+  }
+
+  for key, label in @placements {
+    if not reached.has(key) {
+      fail label.mistake("is placed inside a passage that contains itself")
+    }
+  }
+
+  order
+}
