@@ -1,6 +1,7 @@
 // What the producer's marks ask for. The marks divide her copy into stretches, and this module
 // works out which stretches play, and in what order. It knows nothing of the recording.
 import unicode
+import ./likeness
 import ./marks { Mistake, Token }
 
 // The text between one mark and the next, which may have no words. `slot` is its place in the
@@ -9,7 +10,11 @@ pub data Stretch { slot: Size?, is_moved: Bool }
 
 pub fn Stretch.plays(self) -> Bool { @slot is not none }
 
-pub data WrittenWord { text: Text, line: Int, stretch: Size }
+// What a word looks like. Only speech is expected in the recording, though the others may be there:
+// "Sanoin:" at the start of a line looks like a speaker's name.
+pub type Role = speech | punctuation | note | speaker
+
+pub data WrittenWord { text: Text, role: Role, follows_space: Bool, line: Int, stretch: Size }
 
 // Words and stretches are in the order that they're written, which is that of the recording.
 pub data Transcript { words: List<WrittenWord>, stretches: List<Stretch> }
@@ -63,10 +68,12 @@ type Reader {
 fn Reader.add(edit self, token: Token) {
   line = token.line
   match token.mark {
-    :word(text) | :note(text) => {
-      @words.push(WrittenWord { text, line, stretch: @stretches.size - 1 })
-      return
-    }
+    :word(text) => return @add_word(
+      text,
+      if likeness.is_punctuation(text) { :punctuation } else { :speech },
+      token,
+    )
+    :note(text) => return @add_word(text, :note, token)
     :strike => @toggle_strike(token)
     :open_keep => {
       if @keep_line is some(opened) { fail unclosed_keep(opened) }
@@ -87,6 +94,25 @@ fn Reader.add(edit self, token: Token) {
   }
 
   @begin_stretch()
+}
+
+fn Reader.add_word(edit self, text: Str, role: Role, token: Token) {
+  Token { follows_space, line, .. } = token
+  @words.push(WrittenWord { text, role, follows_space, line, stretch: @stretches.size - 1 })
+  if text.ends_with(":") { @mark_speaker(line) }
+}
+
+// A speaker's name is the capitalized words that begin a line, up to a colon.
+fn Reader.mark_speaker(edit self, line: Int) {
+  first = @words.partition_point(word => word.line < line)
+  if @words[first..].all(word => word.role is :speech and is_capitalized(word.text)) {
+    for edit word in @words[first..] { word.role = :speaker }
+  }
+}
+
+// A number counts too, as in "Puhuja 2:".
+fn is_capitalized(word: Str) -> Bool {
+  word.chars.first() is some(c) and (unicode.is_upper(c) or c.is_digit())
 }
 
 fn Reader.toggle_strike(edit self, token: Token) {

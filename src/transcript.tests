@@ -28,6 +28,11 @@ test "a passage plays where it's placed" {
   expect edited(`~~a {x} b~~ c {x: d}`) == "d c"
 }
 
+test "speakers, notes and loose punctuation are told from speech" {
+  expect parse("Puhuja 2: Näin: – [nauraa]\nHän sanoi: joo").words.map(word => word.role)
+    == [:speaker, :speaker, :speech, :punctuation, :note, :speech, :speech, :speech]
+}
+
 fn refusal(text: Str) -> Text {
   _ = parse(text) catch e { return "{e.line}: {e.message}" }
   "accepted"

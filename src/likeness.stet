@@ -1,0 +1,73 @@
+// Decides whether two spellings could be the same speech.
+import spelling
+import unicode
+
+// The words in `from..to`.
+pub data Span { from: Size, to: Size } where from <= to
+
+pub fn Span.count(self) -> Size { @to - @from }
+
+// Signs such as % count as punctuation in Unicode, but they're read aloud.
+fn is_sounded(c: Char) -> Bool {
+  unicode.is_letter(c)
+    or unicode.is_digit(c)
+    or c is '%' | '&' | '§' | '@' | '+'
+    or unicode.category(c) is :currency_symbol | :other_number
+}
+
+pub fn is_punctuation(word: Str) -> Bool { not word.chars.any(is_sounded) }
+
+// A word without its case and punctuation. Punctuation that stands alone is its own key, since some
+// word lists give it a time.
+fn key(word: Str) -> Text {
+  var sounded = ""
+  for c in unicode.name_key(word).chars {
+    if is_sounded(c) { sounded.push_char(c) }
+  }
+
+  if sounded.is_empty() { word } else { sounded }
+}
+
+// The keys of a list of words, end to end, so that several words can be compared as one compound.
+pub type Spellings { letters: Text, starts: List<Size> }
+
+pub fn Spellings.new(words: [Text]) -> Spellings {
+  var letters = "", starts: List<Size> = [0]
+  for word in words {
+    letters.add(key(word))
+    starts.push(letters.size)
+  }
+
+  Spellings { letters, starts }
+}
+
+pub fn Spellings.count(self) -> Size { @starts.size - 1 }
+
+pub fn Spellings.keys(self) -> List<Str> { List.filled_by(@count(), at => @joined(at, at + 1)) }
+
+fn Spellings.joined(self, from: Size, to: Size) -> Str { @letters[@starts[from]..@starts[to]] }
+
+// 0 is the same spelling, and 5 means that half of the letters differ.
+pub type Difference = Int where 0 <= it <= 5
+
+// Compares two runs of words as if each were one word. Returns none if they aren't alike.
+pub fn difference(a: Spellings, a_span: Span, b: Spellings, b_span: Span) -> Difference? {
+  a_letters = a.joined(a_span.from, a_span.to)
+  b_letters = b.joined(b_span.from, b_span.to)
+  longer = max(a_letters.char_count(), b_letters.char_count())
+  edits = try spelling.distance(a_letters, b_letters, longer / 2)
+  if has_spare_word(a, a_span, b_letters, edits) or has_spare_word(b, b_span, a_letters, edits) {
+    return none
+  }
+
+  if edits == 0 { 0 } else { 1 + 8 * edits / longer }
+}
+
+// A word at either end is no part of a compound if the rest are closer to it without that word.
+// Otherwise a long word would swallow a short neighbor.
+fn has_spare_word(words: Spellings, span: Span, compound: Str, edits: Int) -> Bool {
+  if span.count() < 2 or edits == 0 { return false }
+  [words.joined(span.from + 1, span.to), words.joined(span.from, span.to - 1)].any(
+    rest => spelling.distance(rest, compound, edits - 1) is not none
+  )
+}
