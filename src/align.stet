@@ -5,27 +5,42 @@ import ./likeness { Span, Spellings }
 import ./recording { TimedWord }
 import ./transcript { Transcript, WrittenWord }
 
-// Timed words and the written words that stand in their place. If they aren't alike, they're what's
-// left between two matches that are, and either side may be empty.
-pub data Match { timed: Span, written: Span, is_alike: Bool }
+// Unmatched words are all that's left between two other matches, and either side
+// may be empty.
+pub type Fit = same | respelled | unmatched
+
+// Timed words, and the written words that stand in their place.
+pub data Match { timed: Span, written: Span, fit: Fit }
 
 // The most words that may be one word on the other side.
 const max_compound: u8 = 4
 
-// A match costs its `likeness.Difference`, and the words that have none cost these. They're set so:
-// - Kept words have the first claim on sound. A struck word is free to leave out, so the kept one
-//   gets the match in "~~Helsinkissä~~ Helsingissä".
-// - Replacing a word is cheaper than missing it, so a correction stays opposite what was said even
-//   if it now looks like a struck neighbor.
-// - Adding a word in a gap of its own is cheaper than replacing a struck neighbor with it.
-const cost_of_gap = 2
-const cost_of_added_word = 30
-const cost_of_replaced_word = 33
-const cost_of_missing_word = 40
+// A match costs its `likeness.Difference`, and a word that has none costs one of these:
+// - A struck word is free to add, and a kept one costs more than any match. So the kept word gets
+//   the sound in "~~Helsinkissä~~ Helsingissä".
+// - Replacing costs more than adding, so a new word doesn't take an unlike struck word's sound.
+// - Missing a timed word costs far less than replacing it, so that 25 can stand for several words
+//   without pulling its neighbors out of line.
+const cost_of_added_word = 6
+const cost_of_missing_word = 4
+const cost_of_replaced_word = 13
 
-// Returns matches that cover all the words of both sides, in order. The search strays at most
-// `reach` words from a plain diff's route, so its work grows only in step with the interview.
-pub fn align(timed: [TimedWord], marked: Transcript, reach: Size = 12) -> List<Match> {
+// A run of such words also costs something to begin. Those with nothing opposite them cost the
+// most, so a correction stays opposite what was said, even if it looks more like a struck neighbor.
+table Run   | opening_cost: Int {
+  matching  | 0
+  replacing | 4
+  adding    | 20
+  missing   | 6
+}
+
+// The search stays near the landmarks that both sides share, so that its work grows only in step
+// with the interview. Between two that are far apart, it strays this far from a straight line.
+const max_drift = 100
+
+// Returns matches that cover all the words of both sides, in order. The search may pass a landmark
+// by as many as `reach` words.
+pub fn align(timed: [TimedWord], marked: Transcript, reach: Size = 6) -> List<Match> {
   var search = Search(timed, marked, reach)
   for row in 0..=timed.size {
     first = search.rows[row].first_column
@@ -38,19 +53,26 @@ pub fn align(timed: [TimedWord], marked: Transcript, reach: Size = 12) -> List<M
 type StepKind =
   | alike
   | unmatched
-  | silent  // Passes a speaker, a note or punctuation, for free and without opening a gap.
+  | silent  // Passes a speaker, a note or punctuation, for free and without ending the run.
 
 // One step of a route, and how many words of each side it covers.
 data Step { kind: StepKind, timed: u8, written: u8 }
 
-data Route { cost: Int, last_step: Step, was_in_gap: Bool }
-
-// A gap costs extra to open, so a cell keeps the best route that's in one and the best that isn't.
-data Cell { in_gap: Route? = none, out_of_gap: Route? = none }
-
-fn Cell.route(self, is_in_gap: Bool) -> Route? {
-  if is_in_gap { @in_gap } else { @out_of_gap }
+fn Step.run_after(self, before: Run) -> Run {
+  match @kind {
+    :alike => :matching
+    :unmatched => {
+      if @timed == 0 { return :adding }
+      if @written == 0 and before is not :replacing { :missing } else { :replacing }
+    }
+    :silent => before
+  }
 }
+
+data Route { cost: i32, last_step: Step, run_before: Run }
+
+// The cheapest route that arrives in each kind of run.
+data Cell { routes: [Route?; 4] = [none; 4] }
 
 data Row { first_column: Size, cells: List<Cell> }
 
@@ -59,32 +81,52 @@ type Search { timed: Spellings, written: Spellings, marked: read Transcript, row
 fn Search.new(timed_words: [TimedWord], marked: Transcript, reach: Size) -> Search {
   timed = Spellings(timed_words.map(word => word.text))
   written = Spellings(marked.words.map(word => word.text))
-  guide = diff_route(timed.keys(), written.keys())
+  guide = likely_columns(timed.keys(), written.keys())
   var rows = List.filled_by(guide.size, row => {
-    first_column = if row > reach { max(guide[row - reach - 1] - reach, 0) } else { 0 }
-    last_column = min(guide[min(row + reach, guide.size - 1)] + reach, written.count())
+    first_column = if row > reach { max(guide[row - reach - 1].from - reach, 0) } else { 0 }
+    last_column = min(guide[min(row + reach, guide.size - 1)].to + reach, written.count())
     Row { first_column, cells: List.filled(last_column - first_column + 1, Cell {}) }
   })
 
   no_step = Step { kind: :silent, timed: 0, written: 0 }
-  rows[0].cells[0].out_of_gap = Route { cost: 0, last_step: no_step, was_in_gap: false }
+  rows[0].cells[0].routes[Int(Run.matching)] = Route {
+    cost: 0,
+    last_step: no_step,
+    run_before: :matching,
+  }
+
   Search { timed, written, marked, rows }
 }
 
-// Returns a column for each row, on straight lines between the words that a diff finds unchanged.
-fn diff_route(timed: [Str], written: [Str]) -> List<Int> {
-  var corners = diff.items(timed, written)
-    .filter_map(change => if change is :same(row, column) { (row, column) } else { none })
-  corners.push((timed.size, written.size))
+// For each row, returns the columns from the landmark before it to the one after it.
+fn likely_columns(timed: [Str], written: [Str]) -> List<Span> {
+  var spans = List<Span>(), previous = 0
+  for (row, column) in landmarks(timed, written) + [(timed.size, written.size)] {
+    count = row + 1 - spans.size
+    for done in 1..=count {
+      straight = previous + (column - previous) * done / count
+      spans.push(Span {
+        from: max(previous, straight - max_drift),
+        to: min(column, straight + max_drift),
+      })
+    }
 
-  var route = List<Int>(), previous = 0
-  for (row, column) in corners {
-    count = row + 1 - route.size
-    for done in 1..=count { route.push(previous + (column - previous) * done / count) }
     previous = column
   }
 
-  route
+  spans
+}
+
+// Finds the words that occur just once on each side, and in the same order. A diff also pairs up
+// common words, but those may be from different sentences.
+fn landmarks(timed: [Str], written: [Str]) -> List<(Size, Size)> {
+  var counts = Map<Text, Int>()
+  for key in timed { counts.increment(key) }
+  for key in written { counts.increment(key) }
+
+  diff.items(timed, written).filter_map(change => {
+    if change is :same(row, column) and counts.get(timed[row]) == 2 { (row, column) } else { none }
+  })
 }
 
 fn Search.cell(self, row: Size, column: Size) -> edit Cell? {
@@ -114,13 +156,12 @@ fn Search.try_step(edit self, row: Size, column: Size, step: Step) {
 
   start = @cell(row, column) else panic("steps start inside the grid")
   edit end = @cell(timed.to, written.to) else panic("this cell was just found")
-  for was_in_gap in [false, true] {
-    route = start.route(was_in_gap) else continue
-    is_in_gap = step.kind is :unmatched or (step.kind is :silent and was_in_gap)
-    cost = route.cost + step_cost + if is_in_gap and not was_in_gap { cost_of_gap } else { 0 }
-    edit best = if is_in_gap { end.in_gap } else { end.out_of_gap }
-    if best is some(rival) and rival.cost <= cost { continue }
-    best = Route { cost, last_step: step, was_in_gap }
+  for run_before in Run.all {
+    route = start.routes[Int(run_before)] else continue
+    run = step.run_after(run_before)
+    cost = route.cost + step_cost + if run == run_before { 0 } else { run.opening_cost }
+    if end.routes[Int(run)] is some(rival) and rival.cost <= cost { continue }
+    end.routes[Int(run)] = Route { cost: i32(cost), last_step: step, run_before }
   }
 }
 
@@ -137,7 +178,7 @@ fn Search.cost(self, kind: StepKind, timed: Span, written: Span) -> Int? {
       [word] = words else return cost_of_missing_word
       if not is_speech { return none }
       if timed.count() == 1 { return cost_of_replaced_word }
-      if @marked.stretches[word.stretch].plays() { cost_of_added_word } else { 0 }
+      if @marked.plays(word) { cost_of_added_word } else { 0 }
     }
     :silent => if is_speech { none } else { 0 }
   }
@@ -147,28 +188,31 @@ fn Search.cost(self, kind: StepKind, timed: Span, written: Span) -> Int? {
 fn Search.best_route(self) -> List<Match> {
   var row = @timed.count(), column = @written.count(), matches = List<Match>()
   last = @cell(row, column) else panic("the last row reaches the last column")
-  var is_in_gap = match (last.in_gap, last.out_of_gap) {
-    (some(inside), some(outside)) => inside.cost < outside.cost
-    (_, outside) => outside is none
-  }
+  var run = Run.all.min_by(ending => last.routes[Int(ending)]?.cost else Int.max_value())
+    else panic("there are four kinds of run")
 
   while row > 0 or column > 0 {
     cell = @cell(row, column) else panic("a route stays inside the grid")
-    route = cell.route(is_in_gap) else panic("the rows overlap, so a route leads back to the start")
+    route = cell.routes[Int(run)] else panic("the rows overlap, so a route leads back to the start")
     timed = Span { from: row - route.last_step.timed, to: row }
     written = Span { from: column - route.last_step.written, to: column }
-    is_alike = route.last_step.kind is :alike
-    if not is_alike and edit matches.last() is some(later) and not later.is_alike {
+    fit = @fit(route.last_step.kind, timed, written)
+    if fit is :unmatched and edit matches.last() is some(later) and later.fit is :unmatched {
       later.timed.from = timed.from
       later.written.from = written.from
     } else {
-      matches.push(Match { timed, written, is_alike })
+      matches.push(Match { timed, written, fit })
     }
 
     row = timed.from
     column = written.from
-    is_in_gap = route.was_in_gap
+    run = route.run_before
   }
 
   matches.reversed()
+}
+
+fn Search.fit(self, kind: StepKind, timed: Span, written: Span) -> Fit {
+  if kind is not :alike { return :unmatched }
+  if likeness.difference(@timed, timed, @written, written) == 0 { :same } else { :respelled }
 }

@@ -1,8 +1,5 @@
 import random
-
-fn timed_words(speech: Str) -> List<TimedWord> {
-  speech.words().map(text => TimedWord { text, start: 0, end: 0 })
-}
+import ./samples { timed_words }
 
 // Shows each match as timed=written, or as timed/written if the two aren't alike.
 fn aligned(speech: Str, text: Str) -> Text {
@@ -12,7 +9,9 @@ fn aligned(speech: Str, text: Str) -> Text {
   for found in align(timed, marked) {
     said = timed[found.timed.from..found.timed.to].map(word => word.text)
     written = marked.words[found.written.from..found.written.to].map(word => word.text)
-    shown.push([said.join(" "), written.join(" ")].join(if found.is_alike { "=" } else { "/" }))
+    shown.push(
+      [said.join(" "), written.join(" ")].join(if found.fit is :unmatched { "/" } else { "=" })
+    )
   }
 
   shown.join(" | ")

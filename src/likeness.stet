@@ -50,12 +50,15 @@ fn Spellings.joined(self, from: Size, to: Size) -> Str { @letters[@starts[from].
 // 0 is the same spelling, and 5 means that half of the letters differ.
 pub type Difference = Int where 0 <= it <= 5
 
-// Compares two runs of words as if each were one word. Returns none if they aren't alike.
+// Compares two runs of words as if each were one word. Returns none if they aren't alike, which
+// is when over half of the letters differ, or over a third for a compound.
 pub fn difference(a: Spellings, a_span: Span, b: Spellings, b_span: Span) -> Difference? {
   a_letters = a.joined(a_span.from, a_span.to)
   b_letters = b.joined(b_span.from, b_span.to)
   longer = max(a_letters.char_count(), b_letters.char_count())
-  edits = try spelling.distance(a_letters, b_letters, longer / 2)
+  is_compound = a_span.count() > 1 or b_span.count() > 1
+  edits =
+    try spelling.distance(a_letters, b_letters, if is_compound { longer / 3 } else { longer / 2 })
   if has_spare_word(a, a_span, b_letters, edits) or has_spare_word(b, b_span, a_letters, edits) {
     return none
   }

@@ -25,6 +25,7 @@ test "a compound may be written as one word or several" {
 test "a word doesn't swallow its neighbor" {
   expect compare(each("ei pitänyt", "pitänyt ei"), "pitänyt") is none
   expect compare("pitänyt", "ei pitänyt") is none
+  expect compare("et toi", "että") is none
 }
 
 expect is_punctuation(each("–", "...", "?”"))

@@ -20,6 +20,12 @@ pub data WrittenWord { text: Text, role: Role, follows_space: Bool, line: Int, s
 pub data Transcript { words: List<WrittenWord>, stretches: List<Stretch> }
   where stretches.size > 0 and every word in words { word.stretch < stretches.size }
 
+pub fn Transcript.plays(self, word: WrittenWord) -> Bool { @stretches[word.stretch].plays() }
+
+pub spec fn Transcript.removes_nothing(self) -> Bool {
+  every stretch in @stretches { stretch.slot is not none }
+}
+
 pub fn parse(text: Str) -> Transcript {
   var reader = Reader {}
   reader.begin_stretch()

@@ -1,0 +1,85 @@
+// Carries the marks over from the written words to the timed ones. In any doubt, the sound stays.
+import ./align { Match }
+import ./transcript { Stretch, Transcript, WrittenWord }
+
+// The written words that stand for a match's sound. Unless they matched a timed word, speakers,
+// notes and punctuation stand for none.
+pub fn spoken_words(marked: Transcript, found: Match) -> List<WrittenWord> {
+  marked.words[found.written.from..found.written.to].filter(
+    word => word.role is :speech or found.fit is not :unmatched
+  )
+}
+
+// The stretches from the written word before a match to the one after it. Unmatched sound could
+// belong to any of them, including an empty one between two strikeouts.
+pub fn stretches_around(marked: Transcript, found: Match) -> [Stretch] {
+  first = marked.words.get(found.written.from - 1)?.stretch else 0
+  last = marked.words.get(found.written.to)?.stretch else (marked.stretches.size - 1)
+  marked.stretches[first..last + 1]
+}
+
+// Returns the place of a match's sound in the running order, or none if it's cut out.
+pub fn slot_of(marked: Transcript, matches: [Match], at: Size) -> Size? {
+  require at < matches.size
+
+  // Sound stays if any word that's written in its place stays, however that word is spelled.
+  claim every word in marked.words[matches[at].written.from..matches[at].written.to] {
+    if word.role is :speech and marked.stretches[word.stretch].slot is not none {
+      result is not none
+    }
+  }
+
+  // Only a mark removes sound.
+  claim if marked.removes_nothing() { result is not none }
+
+  words = spoken_words(marked, matches[at])
+  if words.first_where(word => marked.plays(word)) is some(kept) {
+    return marked.stretches[kept.stretch].slot
+  }
+
+  if accounts_for_sound(marked, matches, at, words.size) { return none }
+
+  // Unmatched sound at the edge of a moved passage stays behind.
+  candidates = stretches_around(marked, matches[at]).filter(stretch => stretch.plays())
+  (try candidates.min_by(stretch => stretch.is_moved)).slot
+}
+
+// Whether a match's sound is surely that of its written words. Unlike ones, such as 2 for "kaksi",
+// go by their position if they're one for one, unless the sound could be the rest of a kept word
+// that was corrected, as "radio" is when "yleis radio" becomes "Yle".
+fn accounts_for_sound(marked: Transcript, matches: [Match], at: Size, written_count: Size) -> Bool {
+  if matches[at].fit is not :unmatched { return true }
+  has_corrected_neighbor = [at - 1, at + 1].any(side => {
+    neighbor = matches.get(side) else return false
+    neighbor.fit is :respelled and spoken_words(marked, neighbor).any(word => marked.plays(word))
+  })
+
+  not has_corrected_neighbor and matches[at].timed.count() == written_count
+}
+
+// Lists the timed words that play, by their positions in the recording, in the order they're heard.
+pub fn running_order(marked: Transcript, matches: [Match]) -> List<Size> {
+  in_slot_order(word_slots(marked, matches))
+}
+
+// Returns the slot of each timed word.
+fn word_slots(marked: Transcript, matches: [Match]) -> List<Size?> {
+  var slots = List<Size?>()
+  for at, found in matches { slots.grow_to(found.timed.to, slot_of(marked, matches, at)) }
+  slots
+}
+
+fn in_slot_order(slots: [Size?]) -> List<Size> {
+  claim every word in result { word < slots.size }
+  claim every word, slot in slots {
+    result.count(played => played == word) == if slot is none { 0 } else { 1 }
+  }
+
+  var order = List<Size>()
+  for word, slot in slots {
+    if slot is not none { order.push(word) }
+  }
+
+  order.sort_by(word => slots[word] else panic("only words with a slot were listed"))
+  order
+}
