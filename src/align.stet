@@ -1,12 +1,11 @@
 // Aligns the producer's copy with the timed words, as the cheapest route through a grid that has a
 // row for each timed word and a column for each written one.
-import diff
+import ./corridor
 import ./likeness { Span, Spellings }
 import ./recording { TimedWord }
 import ./transcript { Transcript, WrittenWord }
 
-// Unmatched words are all that's left between two other matches, and either side
-// may be empty.
+// Unmatched words are all that's left between two other matches, and either side may be empty.
 pub type Fit = same | respelled | unmatched
 
 // Timed words, and the written words that stand in their place.
@@ -25,8 +24,8 @@ const cost_of_added_word = 6
 const cost_of_missing_word = 4
 const cost_of_replaced_word = 13
 
-// A run of such words also costs something to begin. Those with nothing opposite them cost the
-// most, so a correction stays opposite what was said, even if it looks more like a struck neighbor.
+// A run of such words also costs something to begin. Written words with no sound cost the most, so
+// a correction stays opposite what was said, even if it now looks more like a struck neighbor.
 table Run   | opening_cost: Int {
   matching  | 0
   replacing | 4
@@ -34,12 +33,7 @@ table Run   | opening_cost: Int {
   missing   | 6
 }
 
-// The search stays near the landmarks that both sides share, so that its work grows only in step
-// with the interview. Between two that are far apart, it strays this far from a straight line.
-const max_drift = 100
-
-// Returns matches that cover all the words of both sides, in order. The search may pass a landmark
-// by as many as `reach` words.
+// Returns matches that cover all the words of both sides, in order. `reach` widens the corridor.
 pub fn align(timed: [TimedWord], marked: Transcript, reach: Size = 6) -> List<Match> {
   var search = Search(timed, marked, reach)
   for row in 0..=timed.size {
@@ -81,11 +75,9 @@ type Search { timed: Spellings, written: Spellings, marked: read Transcript, row
 fn Search.new(timed_words: [TimedWord], marked: Transcript, reach: Size) -> Search {
   timed = Spellings(timed_words.map(word => word.text))
   written = Spellings(marked.words.map(word => word.text))
-  guide = likely_columns(timed.keys(), written.keys())
-  var rows = List.filled_by(guide.size, row => {
-    first_column = if row > reach { max(guide[row - reach - 1].from - reach, 0) } else { 0 }
-    last_column = min(guide[min(row + reach, guide.size - 1)].to + reach, written.count())
-    Row { first_column, cells: List.filled(last_column - first_column + 1, Cell {}) }
+  var rows = corridor.columns(timed.keys(), written.keys(), marked, reach).map(columns => Row {
+    first_column: columns.from,
+    cells: List.filled(columns.count(), Cell {}),
   })
 
   no_step = Step { kind: :silent, timed: 0, written: 0 }
@@ -96,37 +88,6 @@ fn Search.new(timed_words: [TimedWord], marked: Transcript, reach: Size) -> Sear
   }
 
   Search { timed, written, marked, rows }
-}
-
-// For each row, returns the columns from the landmark before it to the one after it.
-fn likely_columns(timed: [Str], written: [Str]) -> List<Span> {
-  var spans = List<Span>(), previous = 0
-  for (row, column) in landmarks(timed, written) + [(timed.size, written.size)] {
-    count = row + 1 - spans.size
-    for done in 1..=count {
-      straight = previous + (column - previous) * done / count
-      spans.push(Span {
-        from: max(previous, straight - max_drift),
-        to: min(column, straight + max_drift),
-      })
-    }
-
-    previous = column
-  }
-
-  spans
-}
-
-// Finds the words that occur just once on each side, and in the same order. A diff also pairs up
-// common words, but those may be from different sentences.
-fn landmarks(timed: [Str], written: [Str]) -> List<(Size, Size)> {
-  var counts = Map<Text, Int>()
-  for key in timed { counts.increment(key) }
-  for key in written { counts.increment(key) }
-
-  diff.items(timed, written).filter_map(change => {
-    if change is :same(row, column) and counts.get(timed[row]) == 2 { (row, column) } else { none }
-  })
 }
 
 fn Search.cell(self, row: Size, column: Size) -> edit Cell? {

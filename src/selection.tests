@@ -30,6 +30,13 @@ test "a correction that's made by striking removes nothing" {
     == "helsinkissä"
 }
 
+test "a long sentence that's struck and retyped with corrections keeps its sound" {
+  words = List.filled_by(40, at => "{(at + 100).pow(5)}")
+  speech = words.join(" ")
+  retyped = words.map(word => "{word}x").join(" ")
+  expect heard(speech, each("~~{speech}~~ {retyped}", "{retyped} ~~{speech}~~")) == speech
+}
+
 test "words that the copy lacks stay, unless one strikeout encloses them" {
   expect heard("no ei ole", "ole") == "no ei ole"
   expect heard("no ei ole", "~~ei~~") == "no ole"
