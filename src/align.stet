@@ -35,13 +35,15 @@ table Run   | opening_cost: Int {
 
 // Returns matches that cover all the words of both sides, in order. `reach` widens the corridor.
 pub fn align(timed: [TimedWord], marked: Transcript, reach: Size = 6) -> List<Match> {
+  claim timed.is_empty() or any found in result { found.timed.to == timed.size }
+
   var search = Search(timed, marked, reach)
   for row in 0..=timed.size {
     first = search.rows[row].first_column
     for column in first..first + search.rows[row].cells.size { search.step_from(row, column) }
   }
 
-  search.best_route()
+  search.best_route(timed.size, marked.words.size)
 }
 
 type StepKind =
@@ -146,13 +148,17 @@ fn Search.cost(self, kind: StepKind, timed: Span, written: Span) -> Int? {
 }
 
 // Walks back from the last cell, and joins the steps between two alike matches into one match.
-fn Search.best_route(self) -> List<Match> {
-  var row = @timed.count(), column = @written.count(), matches = List<Match>()
+fn Search.best_route(self, last_row: Size, last_column: Size) -> List<Match> {
+  claim last_row == 0 or (result.last() is some(found) and found.timed.to == last_row)
+
+  var row = last_row, column = last_column, matches = List<Match>()
   last = @cell(row, column) else panic("the last row reaches the last column")
   var run = Run.all.min_by(ending => last.routes[Int(ending)]?.cost else Int.max_value())
     else panic("there are four kinds of run")
 
   while row > 0 or column > 0 {
+    invariant if matches.is_empty() { row == last_row } else { matches[0].timed.to == last_row }
+
     cell = @cell(row, column) else panic("a route stays inside the grid")
     route = cell.routes[Int(run)] else panic("the rows overlap, so a route leads back to the start")
     timed = Span { from: row - route.last_step.timed, to: row }

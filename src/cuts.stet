@@ -13,6 +13,10 @@ pub data NoRoomToCut { pause: Size }
 
 // The timed words that the pieces play, in the order that they're heard.
 pub spec fn words_played(pieces: [Piece]) -> [Int] {
+  claim every word in result {
+    any piece in pieces { piece.from <= word < piece.to }
+  }
+
   last = pieces.last() else return []
   words_played(pieces[..pieces.size - 1]) + range_list(last.from, last.to)
 }
@@ -38,6 +42,12 @@ pub spec fn holds_just_its_words(piece: Piece, words: [TimedWord]) -> Bool {
 pub fn place(source: Recording, order: [Size], padding: Ms) -> List<Piece> {
   require every word in order { word < source.words.size }
   claim if succeeds { words_played(result) == order }
+  claim if succeeds {
+    every word in order {
+      any piece in result { piece.from <= word < piece.to }
+    }
+  }
+
   claim if succeeds {
     every piece in result { cuts_no_word(piece, source.words) }
   }

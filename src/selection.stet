@@ -37,7 +37,7 @@ pub fn slot_of(marked: Transcript, matches: [Match], at: Size) -> Size? {
     return marked.stretches[kept.stretch].slot
   }
 
-  if accounts_for_sound(marked, matches, at, words.size) { return none }
+  if not words.is_empty() and accounts_for_sound(marked, matches, at, words.size) { return none }
 
   // Unmatched sound at the edge of a moved passage stays behind.
   candidates = stretches_around(marked, matches[at]).filter(stretch => stretch.plays())
@@ -59,11 +59,27 @@ fn accounts_for_sound(marked: Transcript, matches: [Match], at: Size, written_co
 
 // Lists the timed words that play, by their positions in the recording, in the order they're heard.
 pub fn running_order(marked: Transcript, matches: [Match]) -> List<Size> {
+  claim every word in result {
+    any found in matches { word < found.timed.to }
+  }
+
+  claim if marked.removes_nothing() {
+    every found in matches {
+      every word in 0..found.timed.to { result.has(word) }
+    }
+  }
+
   in_slot_order(word_slots(marked, matches))
 }
 
 // Returns the slot of each timed word.
 fn word_slots(marked: Transcript, matches: [Match]) -> List<Size?> {
+  claim every found in matches { found.timed.to <= result.size }
+  claim result.is_empty() or any found in matches { found.timed.to == result.size }
+  claim if marked.removes_nothing() {
+    every slot in result { slot is not none }
+  }
+
   var slots = List<Size?>()
   for at, found in matches { slots.grow_to(found.timed.to, slot_of(marked, matches, at)) }
   slots

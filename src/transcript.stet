@@ -18,7 +18,9 @@ pub data WrittenWord { text: Text, role: Role, follows_space: Bool, line: Int, s
 
 // Words and stretches are in the order that they're written, which is that of the recording.
 pub data Transcript { words: List<WrittenWord>, stretches: List<Stretch> }
-  where stretches.size > 0 and every word in words { word.stretch < stretches.size }
+  where stretches.size > 0
+    and every word in words { word.stretch < stretches.size }
+    and every i in 1..words.size { words[i - 1].stretch <= words[i].stretch }
 
 pub fn Transcript.plays(self, word: WrittenWord) -> Bool { @stretches[word.stretch].plays() }
 

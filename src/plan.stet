@@ -1,0 +1,39 @@
+// The whole edit: from a recording and a marked transcript to the pieces that play.
+import ./align { Match }
+import ./cuts { Piece }
+import ./recording { Recording }
+import ./selection
+import ./times { Ms }
+import ./transcript { Transcript }
+
+pub type Plan {
+  pub readonly source: Recording,
+  pub readonly marked: Transcript,
+  pub readonly matches: List<Match>,
+  pub readonly pieces: List<Piece>,
+  pub readonly running_length: Ms,
+}
+  // No cut falls inside a timed word.
+  claim every piece in @pieces { cuts.cuts_no_word(piece, @source.words) }
+  // Padding never brings back any part of a word that a piece leaves out.
+  claim every piece in @pieces { cuts.holds_just_its_words(piece, @source.words) }
+  claim @running_length == @pieces.sum(piece => piece.end - piece.start)
+
+pub fn Plan.new(take source: Recording, take marked: Transcript, padding: Ms) -> Plan {
+  // Unless a mark removes something, every timed word is heard, whatever the written words are.
+  claim if succeeds and result.marked.removes_nothing() {
+    every word in result.source.words {
+      any piece in result.pieces { piece.start <= word.start and word.end <= piece.end }
+    }
+  }
+
+  claim if succeeds {
+    identical(result.source, old source) and identical(result.marked, old marked)
+  }
+
+  matches = align.align(source.words, marked)
+  order = selection.running_order(marked, matches)
+  pieces = cuts.place(source, order, padding)
+  running_length = cuts.running_length(pieces)
+  Plan { source, marked, matches, pieces, running_length }
+}
