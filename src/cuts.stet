@@ -106,14 +106,17 @@ fn cut_around(source: Recording, from: Size, to: Size, padding: Ms) -> Piece {
   Piece {
     from,
     to,
-    start: before.to - share(before, padding),
-    end: after.from + share(after, padding),
+    start: before.to - share(source, from, padding),
+    end: after.from + share(source, to, padding),
   }
 }
 
-// A piece takes at most half of a pause. That keeps the cut away from the word on the other side,
+// A piece takes at most half of a pause between words. That keeps the cut away from the other word,
 // and when a move parts two kept words, it stops the silence between them from playing twice.
-fn share(pause: Pause, padding: Ms) -> Int { min(padding, pause.length() / 2) }
+fn share(source: Recording, pause: Size, padding: Ms) -> Int {
+  length = source.pauses[pause].length()
+  min(padding, if source.is_between_words(pause) { length / 2 } else { length })
+}
 
 pub fn running_length(pieces: [Piece]) -> Ms {
   claim result == pieces.sum(piece => piece.end - piece.start)
@@ -141,5 +144,5 @@ pub fn tight_pauses(source: Recording, pieces: [Piece], min_pause: Ms) -> Set<Si
 }
 
 fn is_tight(source: Recording, pause: Size, min_pause: Ms) -> Bool {
-  0 < pause < source.words.size and source.pauses[pause].length() < min_pause
+  source.is_between_words(pause) and source.pauses[pause].length() < min_pause
 }

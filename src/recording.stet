@@ -44,3 +44,5 @@ pub fn Recording.new(listed: [TimedWord], duration: Ms? = none) -> Recording {
   pauses.push(Pause { from: speech_end, to: end })
   Recording { words, pauses }
 }
+
+pub fn Recording.is_between_words(self, pause: Size) -> Bool { 0 < pause < @words.size }
