@@ -12,7 +12,7 @@ pub type Fit = same | respelled | unmatched
 pub data Match { timed: Span, written: Span, fit: Fit }
 
 // The most words that may be one word on the other side.
-const max_compound: u8 = 4
+pub const max_compound: u8 = 4
 
 // A match costs its `likeness.Difference`, and a word that has none costs one of these:
 // - A struck word is free to add, and a kept one costs more than any match. So the kept word gets

@@ -17,6 +17,8 @@ fn is_sounded(c: Char) -> Bool {
 
 pub fn is_punctuation(word: Str) -> Bool { not word.chars.any(is_sounded) }
 
+pub fn ends_in_punctuation(word: Str) -> Bool { word.chars.last() is some(c) and not is_sounded(c) }
+
 // A word without its case and punctuation. Punctuation that stands alone is its own key, since some
 // word lists give it a time.
 fn key(word: Str) -> Text {

@@ -28,6 +28,10 @@ test "an edit is printed" with scenarios {
         1  0:00:00.400  0:00:01.200  0:00:00.800  0:00:00.000
         2  0:00:01.715  0:00:02.600  0:00:00.885  0:00:00.800
 
+    Script
+        1  Minä olen
+        2  kesämökillä.
+
     Running length 0:00:01.685 (1685 ms)
 
     """

@@ -37,3 +37,11 @@ pub fn Plan.new(take source: Recording, take marked: Transcript, padding: Ms) ->
   running_length = cuts.running_length(pieces)
   Plan { source, marked, matches, pieces, running_length }
 }
+
+// Whether the sound of the match at this position is in the edit.
+pub fn Plan.plays(self, at: Size) -> Bool { selection.slot_of(@marked, @matches, at) is not none }
+
+// A match's words, as the word list spells them.
+pub fn Plan.said(self, found: Match) -> Text {
+  @source.words[found.timed.from..found.timed.to].map(word => word.text).join(" ")
+}

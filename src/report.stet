@@ -1,11 +1,20 @@
 // Prints a plan.
+import printf
 import unicode
+import unicode/wrapping
 import ./plan { Plan }
+import ./script { Paragraph }
 import ./times { clock }
+
+const line_width = 72
 
 pub fn as_text(edit_plan: Plan) -> Text {
   length = edit_plan.running_length
-  [piece_table(edit_plan), "Running length {clock(length)} ({length} ms)\n"].join("\n")
+  [
+    piece_table(edit_plan),
+    script_section(edit_plan),
+    "Running length {clock(length)} ({length} ms)\n",
+  ].join("\n")
 }
 
 fn piece_table(edit_plan: Plan) -> Text {
@@ -23,4 +32,25 @@ fn piece_table(edit_plan: Plan) -> Text {
   }
 
   unicode.format_table(rows, [:right])
+}
+
+fn script_section(edit_plan: Plan) -> Text {
+  var text = "Script\n"
+  for at, paragraphs in script.of_pieces(edit_plan) {
+    text += hanging("{at + 1}".pad_start(5), paragraphs.map(with_speaker))
+  }
+
+  text
+}
+
+fn with_speaker(paragraph: Paragraph) -> Text {
+  if paragraph.speaker is some(name) { "{name}: {paragraph.text}" } else { paragraph.text }
+}
+
+// Wraps paragraphs into a column, with the label to the left of its first line.
+fn hanging(label: Str, paragraphs: [Text]) -> Text {
+  safe_text = paragraphs.map(paragraph => printf.replace_control_chars(paragraph)).join("\n")
+  lines = wrapping.at_spaces(safe_text, F64(line_width), word => F64(unicode.display_width(word)))
+  line_break = "\n" + " ".repeat(label.size + 2)
+  "{label}  {lines.join(line_break)}\n"
 }
