@@ -18,6 +18,7 @@ data Options {
   words: cli.File,       // the timed words, as CSV, TSV or JSON, with start, end and word
   transcript: cli.File,  // marked with ~~strike~~, [[keep]], {A: move this} and {A} for where to
   padding: Ms = 100,     // the most silence to keep at each end of a piece
+  min_pause: Ms = 80,    // warn of a cut in a pause that's shorter than this
   duration: Text?,       // the recording's length, which lets the last word be padded
 }
 
@@ -25,6 +26,7 @@ Options is cli.Cli {
   words as "WORDS"
   transcript as "TRANSCRIPT"
   padding as "--padding MS"
+  min_pause as "--min-pause MS"
   duration as "--duration SECONDS"
 }
 
@@ -77,7 +79,7 @@ fn run(options: Options) -> Text {
     fail mistake_in(options.transcript, describe_overlap(source, e.pause))
   }
 
-  report.as_text(edit_plan)
+  report.as_text(edit_plan, options.min_pause)
 }
 
 fn main() -> u8 {

@@ -34,13 +34,17 @@ test "an edit is printed" with scenarios {
 
     Running length 0:00:01.685 (1685 ms)
 
+    Warnings
+      0:00:01.700  line 1  Too tight to cut cleanly: 30 ms between "tota" and "kesä".
+
     """
   with_tool(() => { expect run_command("words copy") == CommandResult { stdout } })
 }
 
-test "options set the padding and the recording's end" with scenarios {
+test "options set the padding, the shortest clean pause and the recording's end" with scenarios {
   with_tool(() => {
     expect run_command("words copy --padding 0").stdout.contains("(1470 ms)")
+    expect run_command("words copy --min-pause 30").stdout.ends_with("No warnings\n")
     expect run_command("words copy --duration 2,65").stdout.contains("(1735 ms)")
     expect run_command("words copy --duration 2")
       == refused(1, "words: speech goes on until 0:00:02.600, which is past --duration")
@@ -98,7 +102,7 @@ test "damaged input doesn't crash or hang the program" (
       return 0
     }
 
-    report.as_text(edit_plan).size
+    report.as_text(edit_plan, 80).size
   })
 }
 

@@ -4,16 +4,18 @@ import unicode
 import unicode/wrapping
 import ./plan { Plan }
 import ./script { Paragraph }
-import ./times { clock }
+import ./times { Ms, clock }
+import ./warnings { Warning }
 
 const line_width = 72
 
-pub fn as_text(edit_plan: Plan) -> Text {
+pub fn as_text(edit_plan: Plan, min_pause: Ms) -> Text {
   length = edit_plan.running_length
   [
     piece_table(edit_plan),
     script_section(edit_plan),
     "Running length {clock(length)} ({length} ms)\n",
+    warning_section(warnings.find(edit_plan, min_pause)),
   ].join("\n")
 }
 
@@ -45,6 +47,13 @@ fn script_section(edit_plan: Plan) -> Text {
 
 fn with_speaker(paragraph: Paragraph) -> Text {
   if paragraph.speaker is some(name) { "{name}: {paragraph.text}" } else { paragraph.text }
+}
+
+fn warning_section(found: [Warning]) -> Text {
+  if found.is_empty() { return "No warnings\n" }
+  rows: List<List<Text>> =
+    found.map(warning => ["", clock(warning.time), "line {warning.line}", warning.message])
+  "Warnings\n" + unicode.format_table(rows, [])
 }
 
 // Wraps paragraphs into a column, with the label to the left of its first line.

@@ -1,0 +1,58 @@
+import ./samples { plan_of }
+import ./script
+
+fn messages(speech: Str, text: Str) -> List<Text> {
+  find(plan_of(speech, text), min_pause: 500).map(warning => warning.message)
+}
+
+test "a cut in a short pause is warned of, but the recording's ends and uncut pauses aren't" {
+  expect find(plan_of("no joo tota", "No joo\n~~tota~~"), min_pause: 501) == [
+    Warning {
+      kind: :tight_cut,
+      time: 2500,
+      line: 2,
+      message: `Too tight to cut cleanly: 500 ms between "joo" and "tota".`,
+    },
+  ]
+  expect messages("no joo tota", "No joo\n~~tota~~").is_empty()
+}
+
+test "corrections, speakers, notes and differences inside a strikeout need no warning" {
+  expect messages("mä oon kesä mökillä", "Aino: – Minä olen [yskii] kesämökillä.").is_empty()
+  expect messages("no kakskyt viis kai joo", each("~~no 25 kai~~ joo", "~~no kai~~ joo")).is_empty()
+}
+
+test "words that only one side has are warned of" {
+  expect messages("se ei ole", "se ole")
+    == [`"ei" isn't in the transcript. It stays unless it's written in and struck.`]
+  expect messages("se ole", "se ei ole") == [`"ei" isn't among the timed words.`]
+  expect messages("a b c d e f g h i", "")[0].starts_with(`"a b c … g h i" (9 words) isn't`)
+}
+
+test "a mark that isn't followed is warned of" {
+  expect messages("kesämökki", each("~~kesä~~mökki", `{A} kesä{A: mökki}`))
+    == [`"kesämökki" stays whole, since the marks on "kesä mökki" don't fit it.`]
+  expect messages("noin kakskyt viis", "noin ~~25~~")
+    == [`"kakskyt viis" stays whole, since the marks on "25" don't fit it.`]
+  expect messages("Matti", "~~Matti~~ Antti")
+    == [`Nothing is cut for "Matti", which was retyped or has no timed word.`]
+}
+
+test "a word that's matched only by its position is warned of" {
+  expect messages("noin kaksi", "noin 2") == [`"2" is taken to mean "kaksi", which stays.`]
+  expect messages("noin kaksi", "noin ~~2~~") == [`"2" is taken to mean "kaksi", which is cut.`]
+}
+
+type Word = se | sen | on | rauta | tie | rautatie
+
+test "with no warning, the script is just what the marks kept" (
+  said: List<Word>,
+  written: List<(Word, Bool)>,
+) {
+  speech = said.map(word => word.name).join(" ")
+  text = written.map(((word, is_kept)) => if is_kept { "{word}" } else { "~~{word}~~" }).join(" ")
+  kept = written.filter(pair => pair.1).map(pair => pair.0.name).join(" ")
+  paragraphs = script.of_pieces(plan_of(speech, text))
+    .flat_map(piece => piece.map(paragraph => paragraph.text))
+  expect paragraphs.join(" ") == kept or not messages(speech, text).is_empty()
+}
