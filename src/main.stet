@@ -6,6 +6,7 @@ import charset
 import cli
 import io
 import system
+import ./json_report
 import ./plan { Plan }
 import ./recording { Recording }
 import ./report
@@ -20,6 +21,7 @@ data Options {
   padding: Ms = 100,     // the most silence to keep at each end of a piece
   min_pause: Ms = 80,    // warn of a cut in a pause that's shorter than this
   duration: Text?,       // the recording's length, which lets the last word be padded
+  json: Bool,            // print JSON, with times in milliseconds
 }
 
 Options is cli.Cli {
@@ -79,6 +81,7 @@ fn run(options: Options) -> Text {
     fail mistake_in(options.transcript, describe_overlap(source, e.pause))
   }
 
+  if options.json { return json_report.encode(edit_plan, options.min_pause) }
   report.as_text(edit_plan, options.min_pause)
 }
 

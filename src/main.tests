@@ -1,4 +1,5 @@
 // These tests run the real main on a simulated machine.
+import json
 import tasks
 import server/scenarios { CommandResult, run_command, start_command, write_file }
 
@@ -39,6 +40,21 @@ test "an edit is printed" with scenarios {
 
     """
   with_tool(() => { expect run_command("words copy") == CommandResult { stdout } })
+}
+
+test "--json prints the same edit" with scenarios {
+  expected = `{"pieces":[`
+    + `{"source_in_ms":400,"source_out_ms":1200,"length_ms":800,"plays_at_ms":0,`
+    + `"script":[{"text":"Minä olen"}]},`
+    + `{"source_in_ms":1715,"source_out_ms":2600,"length_ms":885,"plays_at_ms":800,`
+    + `"script":[{"text":"kesämökillä."}]}],`
+    + `"running_length_ms":1685,`
+    + `"warnings":[{"kind":"tight_cut","source_ms":1700,"line":1,`
+    + `"message":"Too tight to cut cleanly: 30 ms between \"tota\" and \"kesä\"."}]}`
+  stdout = json.pretty(expected) + "\n"
+  with_tool(() => {
+    expect run_command("words copy --json") == CommandResult { stdout }
+  })
 }
 
 test "options set the padding, the shortest clean pause and the recording's end" with scenarios {

@@ -1,7 +1,8 @@
-// Prints a plan.
+// A plan as text, for the producer.
 import printf
 import unicode
 import unicode/wrapping
+import ./cuts
 import ./plan { Plan }
 import ./script { Paragraph }
 import ./times { Ms, clock }
@@ -21,16 +22,15 @@ pub fn as_text(edit_plan: Plan, min_pause: Ms) -> Text {
 
 fn piece_table(edit_plan: Plan) -> Text {
   var rows: List<List<Text>> = [["Piece", "Source in", "Source out", "Length", "Plays at"]]
-  var plays_at = 0
+  play_times = cuts.play_times(edit_plan.pieces)
   for at, piece in edit_plan.pieces {
     rows.push([
       "{at + 1}",
       clock(piece.start),
       clock(piece.end),
       clock(piece.length()),
-      clock(plays_at),
+      clock(play_times[at]),
     ])
-    plays_at += piece.length()
   }
 
   unicode.format_table(rows, [:right])

@@ -1,4 +1,5 @@
 // The places in an edit that the producer should listen to before she trusts it.
+import json { Json }
 import ./align { Match }
 import ./cuts
 import ./plan { Plan }
@@ -10,6 +11,8 @@ pub type Kind = tight_cut | not_in_transcript | not_in_recording | mark_not_foll
 
 // `time` is in the recording, and `line` is in the transcript.
 pub data Warning { kind: Kind, time: Ms, line: Int, message: Text }
+
+pub Warning is Json { time as "source_ms" }
 
 // Returns the warnings in the order of the recording.
 pub fn find(edit_plan: Plan, min_pause: Ms) -> List<Warning> {
