@@ -20,7 +20,7 @@ pub const max_compound: u8 = 4
 // - Replacing costs more than adding, so a new word doesn't take an unlike struck word's sound.
 // - Missing a timed word costs far less than replacing it, so that 25 can stand for several words
 //   without pulling its neighbors out of line.
-const cost_of_added_word = 6
+const cost_of_added_word = 12
 const cost_of_missing_word = 4
 const cost_of_replaced_word = 13
 
@@ -135,7 +135,12 @@ fn Search.cost(self, kind: StepKind, timed: Span, written: Span) -> Int? {
   match kind {
     :alike => {
       difference = try likeness.difference(@timed, timed, @written, written)
-      if is_speech or difference == 0 { difference } else { none }
+      if difference == 0 { return 0 }
+      if not is_speech { return none }
+
+      // A loose compound pays for its extra timed words, or it would beat an exact match that
+      // leaves them missing. It still has to beat adding the word.
+      min(difference + (timed.count() - 1) * cost_of_missing_word, cost_of_added_word - 1)
     }
     :unmatched => {
       [word] = words else return cost_of_missing_word

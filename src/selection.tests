@@ -46,6 +46,11 @@ test "words that the copy lacks stay, unless one strikeout encloses them" {
   expect heard("no ei ole", `{A: no} ole {A}`) == "ei ole no"
 }
 
+test "a strikeout doesn't drift onto similar words in a passage that the copy lacks" {
+  expect heard("kalatalous ja sitten kala ta lou meni", "~~kalatalous~~")
+    == "ja sitten kala ta lou meni"
+}
+
 test "an unlike struck word removes sound only if no kept word could own it" {
   expect heard("noin kaksi euroa", "noin ~~2~~ euroa") == "noin euroa"
   expect heard("noin kakskyt viis euroa", "noin 25 ~~öö~~ euroa") == "noin kakskyt viis euroa"
