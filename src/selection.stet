@@ -85,10 +85,17 @@ fn word_slots(marked: Transcript, matches: [Match]) -> List<Size?> {
   slots
 }
 
+// Words that share a slot stay in the order of the recording.
 fn in_slot_order(slots: [Size?]) -> List<Size> {
   claim every word in result { word < slots.size }
   claim every word, slot in slots {
     result.count(played => played == word) == if slot is none { 0 } else { 1 }
+  }
+
+  claim every k in 1..result.size {
+    slots[result[k - 1]] is some(earlier)
+      and slots[result[k]] is some(later)
+      and (earlier < later or (earlier == later and result[k - 1] < result[k]))
   }
 
   var order = List<Size>()
@@ -96,6 +103,6 @@ fn in_slot_order(slots: [Size?]) -> List<Size> {
     if slot is not none { order.push(word) }
   }
 
-  order.sort_by(word => slots[word] else panic("only words with a slot were listed"))
+  order.sort_by(word => (slots[word] else panic("only words with a slot were listed"), word))
   order
 }
