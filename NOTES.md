@@ -3,7 +3,8 @@
 ## Open questions
 - **What is a kept passage?** It could be whatever isn't struck, or a passage picked out by a mark. Both work: a transcript with no keep marks plays whole, and one with keep marks plays only its kept and moved passages.
 - **Is a word that was deleted from the transcript struck?** No, since a deletion can't be told from a correction that made two words one. It stays, with a warning.
-- **What if a word is struck and a similar one is typed beside it,** as in `~~Helsinkissä~~ Helsingissä`? That's taken as a spelling correction, so the sound stays, with a warning. A pseudonym that resembles the struck name is taken the same way.
+- **What if a word is struck and a similar one is typed beside it,** as in `~~Helsinkissä~~ Helsingissä`? That's taken as a spelling correction, so the sound stays, with a warning. A pseudonym that resembles the struck name is taken the same way. An unlike word, as in `~~kaksi~~ 2`, isn't a spelling: the strikeout is followed, with a warning that the new word has no sound.
+- **Which of two equal words is struck, if both neighbors were changed to unlike words?** The text can't always say, as with `tuo ~~toi~~ tuo 25` for "toi toi toi kakskyt viis". One of them is cut, and the neighbors get warnings.
 - **What if a cut is needed where timed words overlap?** Any cut there would break a rule below, so the edit is refused and the message names the words.
 
 ## Rules that must always hold
@@ -14,3 +15,16 @@
 5. The running length is the sum of the pieces, in whole milliseconds.
 6. Correcting a spelling never removes any sound.
 7. I'm warned of every cut where speech is too tight.
+
+## Other rules
+- Two words are alike if at most half of their letters differ, ignoring case and punctuation. A compound may stand for up to four words, if at most a third differ.
+- Unlike words at the edge of a strikeout are cut only if they stand one for one, and no corrected word that stays is beside them. So `~~25~~` doesn't cut "kakskyt viis". Either way there's a warning.
+- Timed words that the transcript lacks are cut, with no warning, if one strikeout encloses them or they're away from every kept passage. At the edge of a moved passage, they stay behind.
+- A timed word that's only partly struck or moved stays whole, and goes with its first part that plays.
+- A speaker's name, a note or loose punctuation counts as speech only where the word list has it, spelled the same.
+- Each labeled passage must be placed exactly once, and not inside itself. Labels ignore case. A passage plays even if its place is inside a strikeout.
+- A `~~` directly before a word can't close a strikeout from an earlier line. It's reported as a strikeout left open.
+- Padding takes at most half of a pause between words, so no silence plays twice. Pauses inside a piece keep their length.
+- Times are rounded to the nearest millisecond as they're read, and words are sorted by their start.
+- The script has the producer's spelling, but follows the word list where her copy lacks or strikes some of what's heard. It leaves out written words that have no sound.
+- Files may be in UTF-8, UTF-16 or Windows-1252.
