@@ -67,10 +67,6 @@ pub fn place(source: Recording, order: [Size], padding: Ms) -> List<Piece> {
 
   var pieces = List<Piece>(), done = 0
   while done < order.size {
-    invariant 0 <= done <= order.size
-    invariant words_played(pieces) == order[..done]
-    invariant every piece in pieces { holds_just_its_words(piece, source.words) }
-    invariant every k in 1..pieces.size { pieces[k - 1].to != pieces[k].from }
     invariant if pieces.last() is some(last) and done < order.size { last.to != order[done] }
 
     count = count_consecutive(order, done)

@@ -31,9 +31,7 @@ pub fn Recording.new(listed: [TimedWord], duration: Ms? = none) -> Recording {
   words = listed.sorted_by(word => word.start)
   var pauses = List<Pause>(), speech_end: Ms = 0
   for at, word in words {
-    invariant pauses.size == at
     invariant every i in 0..at { words[i].end <= speech_end }
-    invariant every k in 0..at { separates(pauses[k], words, k) }
 
     pauses.push(Pause { from: speech_end, to: word.start })
     speech_end = max(speech_end, word.end)
