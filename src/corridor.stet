@@ -9,7 +9,7 @@ const max_drift = 100
 
 // Returns the columns to search in each row, from the row before the first timed word to the one
 // after the last. They pass each landmark by `reach` words, and overlap those of the row before.
-pub fn columns(timed: [Str], written: [Str], marked: Transcript, reach: Size) -> List<Span> {
+pub fn columns(timed: [[Char]], written: [[Char]], marked: Transcript, reach: Size) -> List<Span> {
   corners = landmarks(timed, written, marked) + [(timed.size, written.size)]
   var lowest = List<Int>(), highest = List<Int>(), previous = 0
   for (row, column) in corners {
@@ -31,8 +31,8 @@ pub fn columns(timed: [Str], written: [Str], marked: Transcript, reach: Size) ->
 
 // Finds the words that occur just once on each side, and in the same order. A diff also pairs up
 // common words, but those may be from different sentences.
-fn landmarks(timed: [Str], written: [Str], marked: Transcript) -> List<(Size, Size)> {
-  var uses_of = Map<Text, Int>(), stretch_sizes = List.filled(marked.stretches.size, 0)
+fn landmarks(timed: [[Char]], written: [[Char]], marked: Transcript) -> List<(Size, Size)> {
+  var uses_of = Map<List<Char>, Int>(), stretch_sizes = List.filled(marked.stretches.size, 0)
   for key in timed { uses_of.increment(key) }
   for key in written { uses_of.increment(key) }
   for word in marked.words { stretch_sizes[word.stretch] += 1 }

@@ -1,6 +1,6 @@
 // Decides whether two spellings could be the same speech.
-import spelling
 import unicode
+import ./edit_distance
 
 // The words in `from..to`.
 pub data Span { from: Size, to: Size } where from <= to
@@ -31,12 +31,12 @@ fn key(word: Str) -> Text {
 }
 
 // The keys of a list of words, end to end, so that several words can be compared as one compound.
-pub type Spellings { letters: Text, starts: List<Size> }
+pub type Spellings { letters: List<Char>, starts: List<Size> }
 
 pub fn Spellings.new(words: [Text]) -> Spellings {
-  var letters = "", starts: List<Size> = [0]
+  var letters = List<Char>(), starts: List<Size> = [0]
   for word in words {
-    letters.add(key(word))
+    letters.append(key(word).char_list())
     starts.push(letters.size)
   }
 
@@ -45,9 +45,9 @@ pub fn Spellings.new(words: [Text]) -> Spellings {
 
 pub fn Spellings.count(self) -> Size { @starts.size - 1 }
 
-pub fn Spellings.keys(self) -> List<Str> { List.filled_by(@count(), at => @joined(at, at + 1)) }
+pub fn Spellings.keys(self) -> List<[Char]> { List.filled_by(@count(), at => @joined(at, at + 1)) }
 
-fn Spellings.joined(self, from: Size, to: Size) -> Str { @letters[@starts[from]..@starts[to]] }
+fn Spellings.joined(self, from: Size, to: Size) -> [Char] { @letters[@starts[from]..@starts[to]] }
 
 // 0 is the same spelling, and 5 means that half of the letters differ.
 pub type Difference = Int where 0 <= it <= 5
@@ -57,10 +57,13 @@ pub type Difference = Int where 0 <= it <= 5
 pub fn difference(a: Spellings, a_span: Span, b: Spellings, b_span: Span) -> Difference? {
   a_letters = a.joined(a_span.from, a_span.to)
   b_letters = b.joined(b_span.from, b_span.to)
-  longer = max(a_letters.char_count(), b_letters.char_count())
+  longer = max(a_letters.size, b_letters.size)
   is_compound = a_span.count() > 1 or b_span.count() > 1
-  edits =
-    try spelling.distance(a_letters, b_letters, if is_compound { longer / 3 } else { longer / 2 })
+  edits = try edit_distance.at_most(
+    a_letters,
+    b_letters,
+    if is_compound { longer / 3 } else { longer / 2 },
+  )
   if has_spare_word(a, a_span, b_letters, edits) or has_spare_word(b, b_span, a_letters, edits) {
     return none
   }
@@ -70,9 +73,9 @@ pub fn difference(a: Spellings, a_span: Span, b: Spellings, b_span: Span) -> Dif
 
 // A word at either end is no part of a compound if the rest are closer to it without that word.
 // Otherwise a long word would swallow a short neighbor.
-fn has_spare_word(words: Spellings, span: Span, compound: Str, edits: Int) -> Bool {
+fn has_spare_word(words: Spellings, span: Span, compound: [Char], edits: Int) -> Bool {
   if span.count() < 2 or edits == 0 { return false }
   [words.joined(span.from + 1, span.to), words.joined(span.from, span.to - 1)].any(
-    rest => spelling.distance(rest, compound, edits - 1) is not none
+    rest => edit_distance.at_most(rest, compound, edits - 1) is not none
   )
 }
