@@ -27,4 +27,4 @@
 - Padding takes at most half of a pause between words, so no silence plays twice. Pauses inside a piece keep their length.
 - Times are rounded to the nearest millisecond as they're read, and words are sorted by their start.
 - The script has the producer's spelling, but follows the word list where her copy lacks or strikes some of what's heard. It leaves out written words that have no sound.
-- Files may be in UTF-8, UTF-16 or Windows-1252.
+- Files must be in UTF-8. Any other encoding is refused.

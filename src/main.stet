@@ -2,7 +2,6 @@
 //
 // Exits with 0 if it printed an edit, even one with warnings, with 1 for a mistake in a file, and
 // with 2 for a wrong option or a file that can't be read.
-import charset
 import cli
 import io
 import system
@@ -40,11 +39,10 @@ fn mistake_in(file: cli.File, problem: Str) -> Failure {
 
 fn cant_start(message: Str) -> Failure { Failure { exit_code: 2, message } }
 
-// Word processors also save plain text as UTF-16 or Windows-1252.
+// Word processors and spreadsheets begin their UTF-8 with a byte-order mark.
 fn read_text(file: cli.File) -> Text {
-  bytes = io.read(file.path()) catch e { fail cant_start("{e.unquoted()}") }
-  (text, _) = charset.decode_text_file(bytes) else fail cant_start("{file}: isn't a text file")
-  text
+  text = io.read_text(file.path()) catch e { fail cant_start("{e.unquoted()}") }
+  text.trim_prefix("\u{feff}")
 }
 
 fn parse_duration(given: Text?) -> Ms? {

@@ -70,13 +70,16 @@ test "options set the padding, the shortest clean pause and the recording's end"
   })
 }
 
-test "a transcript may be saved in a word processor's encoding" with scenarios {
+test "files are UTF-8, with or without a byte-order mark" with scenarios {
   latin: List<u8> = marked_copy.chars.map(c => u8(Int(c)))
   utf16: List<u8> = [0xff, 0xfe] + latin.flat_map(byte => [byte, 0])
-  saved = each(latin, utf16, concat(["\u{feff}", marked_copy]))
+  saved = each(latin, utf16)
   with_tool(() => {
+    write_file("marked", "\u{feff}{marked_copy}")
+    expect run_command("words marked") == run_command("words copy")
+
     write_file("saved", saved)
-    expect run_command("words saved") == run_command("words copy")
+    expect run_command("words saved") == refused(2, "saved: it isn't UTF-8 text")
   })
 }
 
