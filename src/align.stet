@@ -20,16 +20,20 @@ pub const max_compound: u8 = 4
 // - Replacing costs more than adding, so a new word doesn't take an unlike struck word's sound.
 // - Missing a timed word costs far less than replacing it, so that 25 can stand for several words
 //   without pulling its neighbors out of line.
+// - Replacing costs as much as adding and missing, so a rewording's cost depends only on its size.
+//   Two rewordings then gain nothing by swallowing the word between them, however uneven they are.
 const cost_of_added_word = 12
 const cost_of_missing_word = 4
-const cost_of_replaced_word = 13
+const cost_of_replaced_word = cost_of_added_word + cost_of_missing_word
 
 // A run of such words also costs something to begin. Written words with no sound cost the most, so
-// a correction stays opposite what was said, even if it now looks more like a struck neighbor.
+// a correction stays opposite what was said, even if it now looks more like a struck neighbor. But
+// adding has to cost less than rewording a neighbor that's alike, or it would swallow that word.
 table Run   | opening_cost: Int {
   matching  | 0
   replacing | 4
-  adding    | 20
+  adding    | 14
+  striking  | 14
   missing   | 6
 }
 
@@ -49,6 +53,7 @@ pub fn align(timed: [TimedWord], marked: Transcript, reach: Size = 6) -> List<Ma
 type StepKind =
   | alike
   | unmatched
+  | struck  // Passes a word that doesn't play, and gives it no sound.
   | silent  // Passes a speaker, a note or punctuation, for free and without ending the run.
 
 // One step of a route, and how many words of each side it covers.
@@ -58,9 +63,10 @@ fn Step.run_after(self, before: Run) -> Run {
   match @kind {
     :alike => :matching
     :unmatched => {
-      if @timed == 0 { return :adding }
-      if @written == 0 and before is not :replacing { :missing } else { :replacing }
+      if before is :replacing or @timed == @written { return :replacing }
+      if @timed == 0 { :adding } else { :missing }
     }
+    :struck => :striking
     :silent => before
   }
 }
@@ -68,7 +74,7 @@ fn Step.run_after(self, before: Run) -> Run {
 data Route { cost: i32, last_step: Step, run_before: Run }
 
 // The cheapest route that arrives in each kind of run.
-data Cell { routes: [Route?; 4] = [none; 4] }
+data Cell { routes: [Route?; 5] = [none; 5] }
 
 data Row { first_column: Size, cells: List<Cell> }
 
@@ -107,6 +113,7 @@ fn Search.step_from(edit self, row: Size, column: Size) {
   @try_step(row, column, Step { kind: :unmatched, timed: 1, written: 1 })
   @try_step(row, column, Step { kind: :unmatched, timed: 1, written: 0 })
   @try_step(row, column, Step { kind: :unmatched, timed: 0, written: 1 })
+  @try_step(row, column, Step { kind: :struck, timed: 0, written: 1 })
   @try_step(row, column, Step { kind: :silent, timed: 0, written: 1 })
 }
 
@@ -143,11 +150,11 @@ fn Search.cost(self, kind: StepKind, timed: Span, written: Span) -> Int? {
       min(difference + (timed.count() - 1) * cost_of_missing_word, cost_of_added_word - 1)
     }
     :unmatched => {
-      [word] = words else return cost_of_missing_word
+      if words.is_empty() { return cost_of_missing_word }
       if not is_speech { return none }
-      if timed.count() == 1 { return cost_of_replaced_word }
-      if @marked.plays(word) { cost_of_added_word } else { 0 }
+      if timed.count() == 1 { cost_of_replaced_word } else { cost_of_added_word }
     }
+    :struck => if is_speech and not @marked.plays(words[0]) { 0 } else { none }
     :silent => if is_speech { none } else { 0 }
   }
 }
@@ -159,7 +166,7 @@ fn Search.best_route(self, last_row: Size, last_column: Size) -> List<Match> {
   var row = last_row, column = last_column, matches = List<Match>()
   last = @cell(row, column) else panic("the last row reaches the last column")
   var run = Run.all.min_by(ending => last.routes[Int(ending)]?.cost else Int.max_value())
-    else panic("there are four kinds of run")
+    else panic("there are several kinds of run")
 
   while row > 0 or column > 0 {
     invariant if matches.is_empty() { row == last_row } else { matches[0].timed.to == last_row }

@@ -57,3 +57,30 @@ test "an unlike struck word removes sound only if no kept word could own it" {
   expect heard("yleis radio kertoi", "Yle ~~öö~~ kertoi") == "yleis radio kertoi"
   expect heard("no se ei ole vielä totta", "no ~~öö~~") == "no se ei ole vielä totta"
 }
+
+test "a mark on a word that's spelled as it's timed is followed between two rewordings" {
+  expect heard("se maksoi kakskyt viis tota emmä muista", "Se maksoi 25 ~~tota~~ en minä muista")
+    == "se maksoi kakskyt viis emmä muista"
+  expect heard("meitä oli kakskyt viis no emmä tiedä", `{A} Meitä oli 25. {A: No en minä tiedä.}`)
+    == "no emmä tiedä meitä oli kakskyt viis"
+}
+
+test "a mark between two rewordings is followed, however many words they have" {
+  sizes = [1, 2, 3, 12]
+  (said_before, said_after) = ("öö ".repeat(each(sizes)), " yy".repeat(each(sizes)))
+  (before, after) = ("1 ".repeat(each(sizes)), " 2".repeat(each(sizes)))
+  speech = "{said_before}tota{said_after}"
+  left_out = each("{before}~~tota~~{after}", "[[{before}]] tota [[{after}]]")
+  expect heard(speech, left_out) == said_before.trim_end() + said_after
+  expect heard(speech, "\{A} {before}\{A: tota}{after}")
+    == "tota {said_before.trim_end()}{said_after}"
+}
+
+test "a mark is followed beside words that only one side has" {
+  extra = " 1".repeat(each(1, 2, 3, 12))
+  struck = each("~~mä~~", "~~minä~~")
+  expect heard("no mä siis", each("no {struck}{extra} siis", "no{extra} {struck} siis"))
+    == "no siis"
+  expect heard(each("no mä{extra} siis", "no{extra} mä siis"), "no {struck} siis")
+    == "no{extra} siis"
+}
