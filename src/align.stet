@@ -26,6 +26,9 @@ const cost_of_added_word = 12
 const cost_of_missing_word = 4
 const cost_of_replaced_word = cost_of_added_word + cost_of_missing_word
 
+// More than any match, and less than replacing, so "tuo" goes with "toi" and not with "kakskyt".
+const cost_of_faint_likeness = 12
+
 // A run of such words also costs something to begin. Written words with no sound cost the most, so
 // a correction stays opposite what was said, even if it now looks more like a struck neighbor. But
 // adding has to cost less than rewording a neighbor that's alike, or it would swallow that word.
@@ -52,6 +55,7 @@ pub fn align(timed: [TimedWord], marked: Transcript, reach: Size = 6) -> List<Ma
 
 type StepKind =
   | alike
+  | faint  // Pairs two words that aren't alike, but look related, such as toi and tuo.
   | unmatched
   | struck  // Passes a word that doesn't play, and gives it no sound.
   | silent  // Passes a speaker, a note or punctuation, for free and without ending the run.
@@ -61,7 +65,7 @@ data Step { kind: StepKind, timed: u8, written: u8 }
 
 fn Step.run_after(self, before: Run) -> Run {
   match @kind {
-    :alike => :matching
+    :alike | :faint => :matching
     :unmatched => {
       if before is :replacing or @timed == @written { return :replacing }
       if @timed == 0 { :adding } else { :missing }
@@ -110,6 +114,7 @@ fn Search.step_from(edit self, row: Size, column: Size) {
     @try_step(row, column, Step { kind: :alike, timed: 1, written: count })
   }
 
+  @try_step(row, column, Step { kind: :faint, timed: 1, written: 1 })
   @try_step(row, column, Step { kind: :unmatched, timed: 1, written: 1 })
   @try_step(row, column, Step { kind: :unmatched, timed: 1, written: 0 })
   @try_step(row, column, Step { kind: :unmatched, timed: 0, written: 1 })
@@ -148,6 +153,10 @@ fn Search.cost(self, kind: StepKind, timed: Span, written: Span) -> Int? {
       // A loose compound pays for its extra timed words, or it would beat an exact match that
       // leaves them missing. It still has to beat adding the word.
       min(difference + (timed.count() - 1) * cost_of_missing_word, cost_of_added_word - 1)
+    }
+    :faint => {
+      is_faint = is_speech and likeness.is_faintly_alike(@timed, timed, @written, written)
+      if is_faint { cost_of_faint_likeness } else { none }
     }
     :unmatched => {
       if words.is_empty() { return cost_of_missing_word }

@@ -71,6 +71,14 @@ pub fn difference(a: Spellings, a_span: Span, b: Spellings, b_span: Span) -> Dif
   if edits == 0 { 0 } else { 1 + 8 * edits / longer }
 }
 
+// Whether at most two thirds of the letters differ. That's too little to call the words a match.
+pub fn is_faintly_alike(a: Spellings, a_span: Span, b: Spellings, b_span: Span) -> Bool {
+  a_letters = a.joined(a_span.from, a_span.to)
+  b_letters = b.joined(b_span.from, b_span.to)
+  longer = max(a_letters.size, b_letters.size)
+  edit_distance.at_most(a_letters, b_letters, longer * 2 / 3) is not none
+}
+
 // A word at either end is no part of a compound if the rest are closer to it without that word.
 // Otherwise a long word would swallow a short neighbor.
 fn has_spare_word(words: Spellings, span: Span, compound: [Char], edits: Int) -> Bool {

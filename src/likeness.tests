@@ -30,3 +30,9 @@ test "a word doesn't swallow its neighbor" {
 
 expect is_punctuation(each("–", "...", "?”"))
 expect not is_punctuation(each("%", "€", "ö,", "5."))
+
+test "words are faintly alike until over two thirds of their letters differ" {
+  (a, b, is_faint) = each(("toi", "tuo", true), ("emmä", "minä", false), ("kaksi", "2", false))
+  whole = Span { from: 0, to: 1 }
+  expect is_faintly_alike(Spellings([a]), whole, Spellings([b]), whole) == is_faint
+}

@@ -132,3 +132,34 @@ test "no correction removes sound from any three phrases, however they're marked
     for third in choices { expect fault_of([first, second, third]) is none }
   }
 }
+
+// The text can't say which "kakskyt viis" of four was struck, and here another one is cut.
+const ambiguous_texts: List<Text> = [
+  "25 ~~kakskyt viis~~ 25 25",
+  "25 ~~kakskyt viis~~ 25 ~~25~~",
+  "25 ~~kakskyt viis~~ kakskyt viis ~~25~~",
+  "~~25~~ kakskyt viis ~~kakskyt viis~~ 25",
+  "~~25~~ kakskyt viis ~~kakskyt viis~~ ~~25~~",
+]
+
+test "no rewording removes sound from any four phrases, unless a repeat is cut in its place" {
+  set_time_limit(300s)
+  choices = choices_with([:plain, :struck])
+  first = each(choices)
+  var losses = List<Interview>()
+  for second in choices {
+    for third in choices {
+      for fourth in choices {
+        four = [first, second, third, fourth]
+        if not four.any(choice => choice.is_reworded()) { continue }
+
+        interview = Interview(four)
+        heard = interview.heard()
+        if interview.wanted.any(word => not heard.has(word)) { losses.push(interview) }
+      }
+    }
+  }
+
+  expect losses.filter(loss => not ambiguous_texts.has(loss.text.trim())) == []
+  for loss in losses { expect loss.heard().size == 6 and loss.is_warned_of() }
+}

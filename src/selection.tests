@@ -84,3 +84,8 @@ test "a mark is followed beside words that only one side has" {
   expect heard(each("no mä{extra} siis", "no{extra} mä siis"), "no {struck} siis")
     == "no{extra} siis"
 }
+
+test "a reworded word goes with the sound that it looks like, and not with a struck repeat's" {
+  expect order_of("toi toi toi kakskyt viis", "tuo ~~toi~~ tuo 25") == [0, 2, 3, 4]
+  expect order_of("toi toi tuo kakskyt viis", "tuo ~~tuo~~ tuo 25") == [0, 1, 2, 3, 4]
+}
