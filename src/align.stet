@@ -3,6 +3,7 @@
 import ./corridor
 import ./likeness { Span, Spellings }
 import ./recording { TimedWord }
+import ./retyping
 import ./transcript { Transcript, WrittenWord }
 
 // Unmatched words are all that's left between two other matches, and either side may be empty.
@@ -28,6 +29,10 @@ const cost_of_replaced_word = cost_of_added_word + cost_of_missing_word
 
 // More than any match, and less than replacing, so "tuo" goes with "toi" and not with "kakskyt".
 const cost_of_faint_likeness = 12
+
+// A word that may be a retyped strikeout costs this much more to leave unmatched. Otherwise it
+// could join a rewording beside it, as in "~~tota~~ tuota 25", and its sound would be cut.
+const cost_of_ignored_correction = 10
 
 // A run of such words also costs something to begin. Written words with no sound cost the most, so
 // a correction stays opposite what was said, even if it now looks more like a struck neighbor. But
@@ -82,7 +87,13 @@ data Cell { routes: [Route?; 5] = [none; 5] }
 
 data Row { first_column: Size, cells: List<Cell> }
 
-type Search { timed: Spellings, written: Spellings, marked: read Transcript, rows: List<Row> }
+type Search {
+  timed: Spellings,
+  written: Spellings,
+  marked: read Transcript,
+  is_retyped: List<Bool>,
+  rows: List<Row>,
+}
 
 fn Search.new(timed_words: [TimedWord], marked: Transcript, reach: Size) -> Search {
   timed = Spellings(timed_words.map(word => word.text))
@@ -99,7 +110,8 @@ fn Search.new(timed_words: [TimedWord], marked: Transcript, reach: Size) -> Sear
     run_before: :matching,
   }
 
-  Search { timed, written, marked, rows }
+  is_retyped = retyping.find(written, marked)
+  Search { timed, written, marked, is_retyped, rows }
 }
 
 fn Search.cell(self, row: Size, column: Size) -> edit Cell? {
@@ -161,7 +173,8 @@ fn Search.cost(self, kind: StepKind, timed: Span, written: Span) -> Int? {
     :unmatched => {
       if words.is_empty() { return cost_of_missing_word }
       if not is_speech { return none }
-      if timed.count() == 1 { cost_of_replaced_word } else { cost_of_added_word }
+      usual = if timed.count() == 1 { cost_of_replaced_word } else { cost_of_added_word }
+      usual + if @is_retyped[written.from] { cost_of_ignored_correction } else { 0 }
     }
     :struck => if is_speech and not @marked.plays(words[0]) { 0 } else { none }
     :silent => if is_speech { none } else { 0 }

@@ -163,3 +163,27 @@ test "no rewording removes sound from any four phrases, unless a repeat is cut i
   expect losses.filter(loss => not ambiguous_texts.has(loss.text.trim())) == []
   for loss in losses { expect loss.heard().size == 6 and loss.is_warned_of() }
 }
+
+// Every way to write a phrase that keeps it: as it was said, corrected, or struck and retyped.
+fn ways_to_keep(phrase: Phrase) -> List<Text> {
+  (said, corrected) = (phrase.said, phrase.corrected)
+  if phrase is :yonder | :number { return ["{said}", "{corrected}"] }
+  ["{said}", "{corrected}", "~~{said}~~ {corrected}", "{corrected} ~~{said}~~"]
+}
+
+test "retyping removes no sound from any three phrases that don't resemble each other" {
+  phrases: List<Phrase> = [:i, :am, :that, :filler, :like, :cottage, :number]
+  three = [each(phrases), each(phrases), each(phrases)]
+  if Set.of(three).size < 3 { return }
+
+  speech = three.map(phrase => phrase.said).join(" ")
+  everything: List<Size> = List.filled_by(speech.words().count(), at => at)
+  for first in ways_to_keep(three[0]) {
+    for second in ways_to_keep(three[1]) {
+      for third in ways_to_keep(three[2]) {
+        interview = Interview { speech, text: "{first} {second} {third}", wanted: everything }
+        expect (interview.text, interview.heard()) == (interview.text, everything)
+      }
+    }
+  }
+}

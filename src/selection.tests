@@ -89,3 +89,9 @@ test "a reworded word goes with the sound that it looks like, and not with a str
   expect order_of("toi toi toi kakskyt viis", "tuo ~~toi~~ tuo 25") == [0, 2, 3, 4]
   expect order_of("toi toi tuo kakskyt viis", "tuo ~~tuo~~ tuo 25") == [0, 1, 2, 3, 4]
 }
+
+test "a retyped word keeps its sound beside another one, or beside a rewording" {
+  expect heard("et oon", each("~~et~~ että ~~oon~~ olen", "~~et~~ että olen ~~oon~~")) == "et oon"
+  expect heard("vuonna ysi kasi", "~~vuonna~~ Vuonna 98") == "vuonna ysi kasi"
+  expect heard("mä oon kakskyt viis", "~~mä oon~~ minä olen 25") == "mä oon kakskyt viis"
+}

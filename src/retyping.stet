@@ -1,0 +1,46 @@
+// Finds the corrections that were made by striking a word and typing it again beside the strikeout.
+import ./align { max_compound }
+import ./likeness { Span, Spellings }
+import ./transcript { Transcript }
+
+// Says of each written word whether it plays, and is alike to what it would have replaced.
+pub fn find(written: Spellings, marked: Transcript) -> List<Bool> {
+  var is_retyped = List.filled(marked.words.size, false), from: Size = 0
+  for run in marked.words.chunks_by(word => marked.plays(word)) {
+    strikeout = Span { from, to: from + run.size }
+    from = strikeout.to
+    if marked.plays(run[0]) { continue }
+
+    for (struck, typed) in possible_corrections(strikeout, marked.words.size) {
+      plays = marked.words[typed.from..typed.to].all(word => marked.plays(word))
+      if plays and likeness.difference(written, struck, written, typed) is not none {
+        for at in typed.from..typed.to { is_retyped[at] = true }
+      }
+    }
+  }
+
+  is_retyped
+}
+
+// Pairs parts of a strikeout with the words that could stand for them. It may be retyped word for
+// word on either side, or just the word or compound at either end may be.
+fn possible_corrections(strikeout: Span, word_count: Size) -> List<(Span, Span)> {
+  Span { from, to } = strikeout
+  size = strikeout.count()
+  var ranges = List<(Int, Int, Int, Int)>()
+  for at in from..to {
+    for typed in [at - size, at + size] { ranges.push((at, at + 1, typed, typed + 1)) }
+  }
+
+  for count in 1..=Int(max_compound) {
+    for (struck, typed) in [(1, count), (min(count, size), 1)] {
+      ranges.push((from, from + struck, from - typed, from))
+      ranges.push((to - struck, to, to, to + typed))
+    }
+  }
+
+  ranges.filter_map(((struck_from, struck_to, typed_from, typed_to)) => {
+    if typed_from < 0 or typed_to > word_count { return none }
+    (Span { from: struck_from, to: struck_to }, Span { from: typed_from, to: typed_to })
+  })
+}
