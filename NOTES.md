@@ -4,7 +4,7 @@
 - **What is a kept passage?** It could be whatever isn't struck, or a passage picked out by a mark. Both work: a transcript with no keep marks plays whole, and one with keep marks plays only its kept and moved passages.
 - **Is a word that was deleted from the transcript struck?** No, since a deletion can't be told from a correction that made two words one. It stays, with a warning.
 - **What if a word is struck and a similar one is typed beside it,** as in `~~Helsinkissä~~ Helsingissä`? That's taken as a spelling correction, so the sound stays, with a warning. A pseudonym that resembles the struck name is taken the same way. An unlike word, as in `~~kaksi~~ 2`, isn't a spelling: the strikeout is followed, with a warning that the new word has no sound.
-- **Which of two equal words is struck, if both neighbors were changed to unlike words?** The text can't always say, as with `tuo ~~toi~~ tuo 25` for "toi toi toi kakskyt viis". One of them is cut, and the neighbors get warnings.
+- **Which of two equal words is struck, if both neighbors were changed to unlike words?** The text can't always say, as with `25 ~~kakskyt viis~~ 25 25` for "kakskyt viis" said four times. One of them is cut, and the neighbors get warnings.
 - **What if a cut is needed where timed words overlap?** Any cut there would break a rule below, so the edit is refused and the message names the words.
 
 ## Rules that must always hold

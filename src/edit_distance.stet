@@ -3,6 +3,10 @@
 pub fn at_most(a: [Char], b: [Char], limit: Int) -> Int? {
   if (a.size - b.size).abs() > limit { return none }
 
+  // Each letter that only one word has takes an edit. That settles most pairs without the table.
+  (in_a, in_b) = (letter_bits(a), letter_bits(b))
+  if max((in_a & ~in_b).count_ones(), (in_b & ~in_a).count_ones()) > limit { return none }
+
   // The entry at i * width + j is the distance between a[..i] and b[..j].
   width = b.size + 1
   var distances = List.filled((a.size + 1) * width, 0)
@@ -23,4 +27,11 @@ pub fn at_most(a: [Char], b: [Char], limit: Int) -> Int? {
 
   total = distances[distances.size - 1]
   if total <= limit { total } else { none }
+}
+
+// Letters that share a bit count as one, which can only make two words look closer.
+fn letter_bits(word: [Char]) -> u64 {
+  var bits: u64 = 0
+  for letter in word { bits |= u64(1) << (Int(letter) % 64) }
+  bits
 }

@@ -22,3 +22,12 @@ test "agrees with the definition" (first: ShortWord, second: ShortWord) {
   expect at_most(a, b, distance) == distance
   expect at_most(a, b, distance - 1) is none
 }
+
+test "agrees with the definition on words that have few letters in common" {
+  // In Unicode, ä is 128 places after d, so the two share a bit.
+  words = ["", "d", "ä", "däd", "kesä", "sade", "äiti", "öö", "25", "käsi"]
+  (a, b) = (each(words).char_list(), each(words).char_list())
+  distance = plain_distance(a, b)
+  expect at_most(a, b, distance) == distance
+  expect at_most(a, b, distance - 1) is none
+}
