@@ -38,6 +38,22 @@ pub spec fn holds_just_its_words(piece: Piece, words: [TimedWord]) -> Bool {
   }
 }
 
+// The piece goes no further than `padding` beyond its own words, and stays inside the recording.
+pub spec fn keeps_to_padding(piece: Piece, source: Recording, padding: Int) -> Bool {
+  piece.to <= source.words.size
+    and source.words[piece.from].start - piece.start <= padding
+    and (any i in piece.from..piece.to { piece.end - source.words[i].end <= padding })
+    and piece.end <= source.pauses[source.words.size].to
+}
+
+// Each end of the piece has all of its padding, if its pause has that much for both sides.
+pub spec fn has_its_padding(piece: Piece, source: Recording, padding: Int) -> Bool {
+  before = source.pauses.get(piece.from) else return false
+  after = source.pauses.get(piece.to) else return false
+  (before.to - before.from < 2 * padding or piece.start == before.to - padding)
+    and (after.to - after.from < 2 * padding or piece.end == after.from + padding)
+}
+
 // `order` lists the timed words to play, by their positions in the recording.
 pub fn place(source: Recording, order: [Size], padding: Ms) -> List<Piece> {
   require every word in order { word < source.words.size }
@@ -54,6 +70,12 @@ pub fn place(source: Recording, order: [Size], padding: Ms) -> List<Piece> {
 
   claim if succeeds {
     every piece in result { holds_just_its_words(piece, source.words) }
+  }
+
+  claim if succeeds {
+    every piece in result {
+      keeps_to_padding(piece, source, padding) and has_its_padding(piece, source, padding)
+    }
   }
 
   // Words that follow each other in both the recording and the edit have no cut between them.
@@ -93,6 +115,8 @@ fn cut_around(source: Recording, from: Size, to: Size, padding: Ms) -> Piece {
   require from < to <= source.words.size
   claim if succeeds { result.from == from and result.to == to }
   claim if succeeds { holds_just_its_words(result, source.words) }
+  claim if succeeds { keeps_to_padding(result, source, padding) }
+  claim if succeeds { has_its_padding(result, source, padding) }
   claim fails == (source.pauses[from].length() < 0 or source.pauses[to].length() < 0)
 
   before = source.pauses[from]
@@ -122,6 +146,11 @@ pub fn running_length(pieces: [Piece]) -> Ms {
 
 // Returns the time in the edit at which each piece begins.
 pub fn play_times(pieces: [Piece]) -> List<Ms> {
+  claim result.size == pieces.size
+  claim every k in 0..pieces.size {
+    result[k] == pieces[..k].sum(piece => piece.end - piece.start)
+  }
+
   var starts = List<Ms>(), elapsed: Ms = 0
   for piece in pieces {
     starts.push(elapsed)

@@ -9,6 +9,7 @@ import ./transcript { Transcript }
 pub type Plan {
   pub readonly source: Recording,
   pub readonly marked: Transcript,
+  pub readonly padding: Ms,
   pub readonly matches: List<Match>,
   pub readonly pieces: List<Piece>,
   pub readonly running_length: Ms,
@@ -17,6 +18,11 @@ pub type Plan {
   claim every piece in @pieces { cuts.cuts_no_word(piece, @source.words) }
   // Padding never brings back any part of a word that a piece leaves out.
   claim every piece in @pieces { cuts.holds_just_its_words(piece, @source.words) }
+  // A piece gets the padding that was asked for where there's room, and never more.
+  claim every piece in @pieces { cuts.keeps_to_padding(piece, @source, @padding) }
+  claim every piece in @pieces { cuts.has_its_padding(piece, @source, @padding) }
+  // Neighbors that need no cut are one piece.
+  claim every k in 1..@pieces.size { @pieces[k - 1].to != @pieces[k].from }
   claim @running_length == @pieces.sum(piece => piece.end - piece.start)
 
 pub fn Plan.new(take source: Recording, take marked: Transcript, padding: Ms) -> Plan {
@@ -28,14 +34,21 @@ pub fn Plan.new(take source: Recording, take marked: Transcript, padding: Ms) ->
   }
 
   claim if succeeds {
-    identical(result.source, old source) and identical(result.marked, old marked)
+    identical(result.source, old source)
+      and identical(result.marked, old marked)
+      and result.padding == padding
+  }
+
+  // An edit is only refused if words overlap.
+  claim if fails {
+    any pause in (old source).pauses { pause.to < pause.from }
   }
 
   matches = align.align(source.words, marked)
   order = selection.running_order(marked, matches)
   pieces = cuts.place(source, order, padding)
   running_length = cuts.running_length(pieces)
-  Plan { source, marked, matches, pieces, running_length }
+  Plan { source, marked, padding, matches, pieces, running_length }
 }
 
 // Whether the sound of the match at this position is in the edit.
