@@ -12,6 +12,21 @@ pub type Fit = same | respelled | unmatched
 // Timed words, and the written words that stand in their place.
 pub data Match { timed: Span, written: Span, fit: Fit }
 
+// Each word of either side is in exactly one match, and the matches are in order.
+pub spec fn cover(matches: [Match], timed_count: Int, written_count: Int) -> Bool {
+  first = matches.first() else return timed_count == 0 and written_count == 0
+  last = matches[matches.size - 1]
+  first.timed.from == 0
+    and first.written.from == 0
+    and last.timed.to == timed_count
+    and last.written.to == written_count
+    and every k in 1..matches.size { follows(matches[k], matches[k - 1]) }
+}
+
+pub spec fn follows(later: Match, earlier: Match) -> Bool {
+  later.timed.from == earlier.timed.to and later.written.from == earlier.written.to
+}
+
 // The most words that may be one word on the other side.
 pub const max_compound: u8 = 4
 
@@ -47,7 +62,7 @@ table Run   | opening_cost: Int {
 
 // Returns matches that cover all the words of both sides, in order. `reach` widens the corridor.
 pub fn align(timed: [TimedWord], marked: Transcript, reach: Size = 6) -> List<Match> {
-  claim timed.is_empty() or any found in result { found.timed.to == timed.size }
+  claim cover(result, timed.size, marked.words.size)
 
   var search = Search(timed, marked, reach)
   for row in 0..=timed.size {
@@ -183,7 +198,7 @@ fn Search.cost(self, kind: StepKind, timed: Span, written: Span) -> Int? {
 
 // Walks back from the last cell, and joins the steps between two alike matches into one match.
 fn Search.best_route(self, last_row: Size, last_column: Size) -> List<Match> {
-  claim last_row == 0 or (result.last() is some(found) and found.timed.to == last_row)
+  claim cover(result, last_row, last_column)
 
   var row = last_row, column = last_column, matches = List<Match>()
   last = @cell(row, column) else panic("the last row reaches the last column")
@@ -191,7 +206,16 @@ fn Search.best_route(self, last_row: Size, last_column: Size) -> List<Match> {
     else panic("there are several kinds of run")
 
   while row > 0 or column > 0 {
-    invariant if matches.is_empty() { row == last_row } else { matches[0].timed.to == last_row }
+    invariant if matches.last() is some(earliest) {
+      matches[0].timed.to == last_row
+        and matches[0].written.to == last_column
+        and earliest.timed.from == row
+        and earliest.written.from == column
+    } else {
+      row == last_row and column == last_column
+    }
+
+    invariant every k in 1..matches.size { follows(matches[k - 1], matches[k]) }
 
     cell = @cell(row, column) else panic("a route stays inside the grid")
     route = cell.routes[Int(run)] else panic("the rows overlap, so a route leads back to the start")

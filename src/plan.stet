@@ -14,6 +14,7 @@ pub type Plan {
   pub readonly pieces: List<Piece>,
   pub readonly running_length: Ms,
 }
+  claim align.cover(@matches, @source.words.size, @marked.words.size)
   // No cut falls inside a timed word.
   claim every piece in @pieces { cuts.cuts_no_word(piece, @source.words) }
   // Padding never brings back any part of a word that a piece leaves out.
