@@ -17,8 +17,14 @@ pub spec fn words_played(pieces: [Piece]) -> [Int] {
     any piece in pieces { piece.from <= word < piece.to }
   }
 
+  claim every piece in pieces {
+    every word in piece.from..piece.to { result.has(word) }
+  }
+
   last = pieces.last() else return []
-  words_played(pieces[..pieces.size - 1]) + range_list(last.from, last.to)
+  own = range_list(last.from, last.to)
+  prove every word in last.from..last.to { own[word - last.from] == word and own.has(word) }
+  words_played(pieces[..pieces.size - 1]) + own
 }
 
 pub spec fn cuts_no_word(piece: Piece, words: [TimedWord]) -> Bool {

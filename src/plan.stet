@@ -2,6 +2,7 @@
 import ./align { Match }
 import ./cuts { Piece }
 import ./recording { Recording }
+import ./rules
 import ./selection
 import ./times { Ms }
 import ./transcript { Transcript }
@@ -19,6 +20,28 @@ pub type Plan {
   claim every piece in @pieces { cuts.cuts_no_word(piece, @source.words) }
   // Padding never brings back any part of a word that a piece leaves out.
   claim every piece in @pieces { cuts.holds_just_its_words(piece, @source.words) }
+  // No piece has any of a struck word's sound.
+  claim every found in @matches {
+    if rules.is_struck(@marked, found) {
+      every at, word in @source.words {
+        if found.timed.from <= at < found.timed.to {
+          every piece in @pieces { word.end <= piece.start or piece.end <= word.start }
+        }
+      }
+    }
+  }
+  // Every kept word is heard whole, once, and in the order that the marks ask for.
+  claim every found in @matches {
+    if rules.is_kept(@marked, found) {
+      every at, word in @source.words {
+        if found.timed.from <= at < found.timed.to {
+          any piece in @pieces { piece.start <= word.start and word.end <= piece.end }
+        }
+      }
+    }
+  }
+  claim rules.plays_kept_words_once(cuts.words_played(@pieces), @marked, @matches)
+  claim rules.is_in_asked_order(cuts.words_played(@pieces), @marked, @matches)
   // A piece gets the padding that was asked for where there's room, and never more.
   claim every piece in @pieces { cuts.keeps_to_padding(piece, @source, @padding) }
   claim every piece in @pieces { cuts.has_its_padding(piece, @source, @padding) }
@@ -48,6 +71,12 @@ pub fn Plan.new(take source: Recording, take marked: Transcript, padding: Ms) ->
   matches = align.align(source.words, marked)
   order = selection.running_order(marked, matches)
   pieces = cuts.place(source, order, padding)
+  prove every found in matches {
+    if rules.is_kept(marked, found) {
+      every word in found.timed.from..found.timed.to { order.has(word) }
+    }
+  }
+
   running_length = cuts.running_length(pieces)
   Plan { source, marked, padding, matches, pieces, running_length }
 }
