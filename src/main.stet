@@ -5,7 +5,7 @@
 import cli
 import io
 import system
-import ./json_report
+import ./cut_list { CutList }
 import ./plan { Plan }
 import ./recording { Recording }
 import ./report
@@ -73,17 +73,35 @@ fn describe_overlap(source: Recording, pause: Size) -> Text {
 }
 
 fn run(options: Options) -> Text {
+  // The output is the list for the plan of these two files, with the options that were given.
+  claim before CutList.new(planned, min_pause) {
+    min_pause == options.min_pause
+      and planned.padding == options.padding
+      and (any read_recording(_, _) returned recorded { identical(planned.source, recorded) })
+      and (any read_transcript(_) returned written { identical(planned.marked, written) })
+  }
+
+  claim if succeeds {
+    any CutList.new(_, _) returned made {
+      result == if options.json { made.as_json() } else { report.as_text(made) }
+    }
+  }
+
   source = read_recording(options.words, parse_duration(options.duration))
   marked = read_transcript(options.transcript)
   edit_plan = Plan(source, marked, options.padding) catch e {
     fail mistake_in(options.transcript, describe_overlap(source, e.pause))
   }
 
-  if options.json { return json_report.encode(edit_plan, options.min_pause) }
-  report.as_text(edit_plan, options.min_pause)
+  list = CutList(edit_plan, options.min_pause)
+  if options.json { list.as_json() } else { report.as_text(list) }
 }
 
 fn main() -> u8 {
+  claim if result == 0 and run called {
+    any run(_) returned printed { io.printed() == printed.bytes }
+  }
+
   options = cli.read<Options>("radio-edit") catch e { return cli.report(e) }
   output = run(options) catch e {
     return io.report(e.exit_code, "radio-edit: {system.unquoted_line(e.message)}")

@@ -121,7 +121,7 @@ test "damaged input doesn't crash or hang the program" (
       return 0
     }
 
-    report.as_text(edit_plan, 80).size
+    report.as_text(CutList(edit_plan, 80)).size
   })
 }
 

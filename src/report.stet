@@ -1,45 +1,43 @@
-// A plan as text, for the producer.
+// A cut list as text, for the producer.
 import printf
 import unicode
 import unicode/wrapping
-import ./cuts
-import ./plan { Plan }
+import ./cut_list { CutList, ListedPiece }
 import ./script { Paragraph }
-import ./times { Ms, clock }
+import ./times { clock }
 import ./warnings { Warning }
 
 const line_width = 72
 
-pub fn as_text(edit_plan: Plan, min_pause: Ms) -> Text {
-  length = edit_plan.running_length
+pub fn as_text(list: CutList) -> Text {
+  length = list.running_length_ms
   [
-    piece_table(edit_plan),
-    script_section(edit_plan),
+    piece_table(list.pieces),
+    script_section(list.pieces),
     "Running length {clock(length)} ({length} ms)\n",
-    warning_section(warnings.find(edit_plan, min_pause)),
+    warning_section(list.warnings),
   ].join("\n")
 }
 
-fn piece_table(edit_plan: Plan) -> Text {
+fn piece_table(pieces: [ListedPiece]) -> Text {
   var rows: List<List<Text>> = [["Piece", "Source in", "Source out", "Length", "Plays at"]]
-  play_times = cuts.play_times(edit_plan.pieces)
-  for at, piece in edit_plan.pieces {
+  for at, piece in pieces {
     rows.push([
       "{at + 1}",
-      clock(piece.start),
-      clock(piece.end),
-      clock(piece.length()),
-      clock(play_times[at]),
+      clock(piece.source_in_ms),
+      clock(piece.source_out_ms),
+      clock(piece.length_ms),
+      clock(piece.plays_at_ms),
     ])
   }
 
   unicode.format_table(rows, [:right])
 }
 
-fn script_section(edit_plan: Plan) -> Text {
+fn script_section(pieces: [ListedPiece]) -> Text {
   var text = "Script\n"
-  for at, paragraphs in script.of_pieces(edit_plan) {
-    text += hanging("{at + 1}".pad_start(5), paragraphs.map(with_speaker))
+  for at, piece in pieces {
+    text += hanging("{at + 1}".pad_start(5), piece.script.map(with_speaker))
   }
 
   text

@@ -14,10 +14,60 @@ pub data Warning { kind: Kind, time: Ms, line: Int, message: Text }
 
 pub Warning is Json { time as "source_ms" }
 
+// Whether a piece begins or ends between two words that are less than `min_pause` apart.
+spec fn is_tight_cut(edit_plan: Plan, pause: Int, min_pause: Int) -> Bool {
+  source = edit_plan.source
+  0 < pause < source.words.size
+    and source.pauses[pause].to - source.pauses[pause].from < min_pause
+    and any piece in edit_plan.pieces { piece.from == pause or piece.to == pause }
+}
+
+// Every tight cut has a warning at the time of its pause, and nothing else is called too tight.
+pub spec fn name_the_tight_cuts(all: [Warning], edit_plan: Plan, min_pause: Int) -> Bool {
+  pauses = edit_plan.source.pauses
+  (every at, pause in pauses {
+    if is_tight_cut(edit_plan, at, min_pause) {
+      any warning in all { warning.kind is :tight_cut and warning.time == pause.from }
+    }
+  })
+    and every warning in all {
+      if warning.kind is :tight_cut {
+        any at, pause in pauses {
+          is_tight_cut(edit_plan, at, min_pause) and warning.time == pause.from
+        }
+      }
+    }
+}
+
 // Returns the warnings in the order of the recording.
 pub fn find(edit_plan: Plan, min_pause: Ms) -> List<Warning> {
+  claim name_the_tight_cuts(result, edit_plan, min_pause)
+
   tight = cuts.tight_pauses(edit_plan.source, edit_plan.pieces, min_pause)
-  var all = tight.map(pause => tight_cut(edit_plan, pause))
+  of_cuts = tight.map(pause => tight_cut(edit_plan, pause))
+  prove every at in tight {
+    any warning in of_cuts {
+      warning.kind is :tight_cut and warning.time == edit_plan.source.pauses[at].from
+    }
+  }
+
+  prove every warning in of_cuts {
+    any at in tight { warning.time == edit_plan.source.pauses[at].from }
+  }
+
+  prove every at: Size { tight.has(at) == is_tight_cut(edit_plan, at, min_pause) }
+  prove name_the_tight_cuts(of_cuts, edit_plan, min_pause)
+  spec first = of_cuts
+  all = of_cuts + of_matches(edit_plan)
+  prove every warning in first { all.has(warning) }
+  prove name_the_tight_cuts(all, edit_plan, min_pause)
+  all.sorted_by(warning => warning.time)
+}
+
+fn of_matches(edit_plan: Plan) -> List<Warning> {
+  claim every warning in result { warning.kind is not :tight_cut }
+
+  var all = List<Warning>()
   for at, found in edit_plan.matches {
     time = edit_plan.source.pauses[found.timed.from].to
     for (kind, message) in doubts(edit_plan, at) {
@@ -25,10 +75,12 @@ pub fn find(edit_plan: Plan, min_pause: Ms) -> List<Warning> {
     }
   }
 
-  all.sorted_by(warning => warning.time)
+  all
 }
 
 fn tight_cut(edit_plan: Plan, at: Size) -> Warning {
+  claim result.kind is :tight_cut and result.time == edit_plan.source.pauses[at].from
+
   pause = edit_plan.source.pauses[at]
   before = quote(edit_plan.source.words[at - 1].text)
   after = quote(edit_plan.source.words[at].text)
@@ -43,6 +95,8 @@ fn tight_cut(edit_plan: Plan, at: Size) -> Warning {
 
 // Says how the edit may differ from what the transcript asks for at one match.
 fn doubts(edit_plan: Plan, at: Size) -> List<(Kind, Text)> {
+  claim every doubt in result { doubt.0 is not :tight_cut }
+
   marked = edit_plan.marked
   found = edit_plan.matches[at]
 
