@@ -132,3 +132,117 @@ test "a reader that goes away ends the tool with 141" with scenarios {
     expect process.wait_for_exit(1m) == 141
   })
 }
+
+type Fate = plain | struck | moved
+
+// A negative pause means that the word begins before the one before it has ended.
+type Gap = Int where -20 <= it <= 250
+data Spoken { pause: Gap, length: u8, fate: Fate }
+type Speech = List<Spoken> where 1 <= it.size <= 8
+
+const unlike_words = ["aaa", "bbb", "ccc", "ddd", "eee", "fff", "ggg", "hhh"]
+
+// A plain version of the whole program, for words that are written as they're timed.
+data Model { fates: List<Fate>, starts: List<Ms> = [], ends: List<Ms> = [] }
+
+fn Model.new(speech: Speech) -> Model {
+  var model = Model { fates: speech.map(word => word.fate) }
+  for word in speech {
+    start = max((model.ends.last() else 20) + word.pause, model.starts.last() else 0)
+    model.starts.push(start)
+    model.ends.push(start + word.length)
+  }
+
+  model
+}
+
+fn Model.write_files(self) {
+  var table = "start,end,word\n", text = ""
+  for at, fate in @fates {
+    word = unlike_words[at]
+    table += "{@starts[at]}e-3,{@ends[at]}e-3,{word}\n"
+    text = match fate {
+      :plain => "{text} {word}"
+      :struck => "{text} ~~{word}~~"
+      :moved => "\{{at}}{text} \{{at}: {word}}"
+    }
+  }
+
+  write_file("words", table)
+  write_file("copy", text)
+}
+
+// Returns the first word of each piece, and the word after its last.
+fn Model.runs(self) -> List<(Int, Int)> {
+  words = List.filled_by(@fates.size, at => at)
+  moved = words.filter(at => @fates[at] is :moved).reversed()
+  var runs = List<(Int, Int)>()
+  for at in moved + words.filter(word => @fates[word] is :plain) {
+    if edit runs.last() is some(last) and last.1 == at {
+      last.1 += 1
+    } else {
+      runs.push((at, at + 1))
+    }
+  }
+
+  runs
+}
+
+fn Model.end_before(self, word: Int) -> Ms { @ends[..word].max() else 0 }
+
+fn Model.pause_before(self, word: Int) -> Int { @starts[word] - @end_before(word) }
+
+fn Model.source_times(self, from: Int, to: Int, padding: Ms) -> (Ms, Ms) {
+  before = if from == 0 { @starts[0] } else { @pause_before(from) / 2 }
+  after = if to == @fates.size { 0 } else { @pause_before(to) / 2 }
+  (@starts[from] - min(before, padding), @end_before(to) + min(after, padding))
+}
+
+test "the text and the JSON have a plain version's times and tight cuts" (
+  speech: Speech,
+  padding: u8,
+  min_pause: u8,
+) with scenarios {
+  model = Model(speech)
+  runs = model.runs()
+  cut_before = List
+    .filled_by(speech.size, at => at)
+    .filter(at => at > 0 and runs.any(((from, to)) => at == from or at == to))
+
+  with_tool(() => {
+    model.write_files()
+    command = "words copy --padding {padding} --min-pause {min_pause}"
+    (as_text, as_json) = (run_command(command), run_command("{command} --json"))
+    if cut_before.any(at => model.pause_before(at) < 0) {
+      expect as_text.exit_code == 1 and as_text.stdout == "" and as_json == as_text
+      return
+    }
+
+    list = json.decode<CutList>(as_json.stdout)
+    lines = as_text.stdout.lines()
+    expect list.pieces.size == runs.size and lines[runs.size + 1] == ""
+    var elapsed: Ms = 0
+    for at, (from, to) in runs {
+      (start, end) = model.source_times(from, to, padding)
+      listed = list.pieces[at]
+      wanted = [start, end, end - start, elapsed]
+      expect [listed.source_in_ms, listed.source_out_ms, listed.length_ms, listed.plays_at_ms]
+        == wanted
+      expect lines[at + 1].words().list().join(" ")
+        == "{at + 1} {wanted.map(time => clock(time)).join(" ")}"
+      expect listed.script.map(paragraph => paragraph.text) == [unlike_words[from..to].join(" ")]
+      elapsed += end - start
+    }
+
+    expect list.running_length_ms == elapsed
+    expect lines.has("Running length {clock(elapsed)} ({elapsed} ms)")
+
+    tight = cut_before.filter(at => model.pause_before(at) < min_pause)
+    expect list.warnings.map(warning => warning.time) == tight.map(at => model.end_before(at))
+    expect lines.filter(line => line.contains("Too tight")).map(line => "{line.trim()}")
+      == tight.map(
+        at => "{clock(model.end_before(at))}  line 1  Too tight to cut cleanly: {model.pause_before(at)} ms "
+          + "between \"{unlike_words[at - 1]}\" and \"{unlike_words[at]}\"."
+      )
+  })
+}

@@ -44,7 +44,7 @@ pub fn find(edit_plan: Plan, min_pause: Ms) -> List<Warning> {
   claim name_the_tight_cuts(result, edit_plan, min_pause)
 
   tight = cuts.tight_pauses(edit_plan.source, edit_plan.pieces, min_pause)
-  of_cuts = tight.map(pause => tight_cut(edit_plan, pause))
+  of_cuts = tight.keys().sorted().map(pause => tight_cut(edit_plan, pause))
   prove every at in tight {
     any warning in of_cuts {
       warning.kind is :tight_cut and warning.time == edit_plan.source.pauses[at].from

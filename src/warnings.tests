@@ -1,3 +1,4 @@
+import ./recording { Recording, TimedWord }
 import ./samples { plan_of }
 import ./script
 
@@ -55,4 +56,13 @@ test "with no warning, the script is just what the marks kept" (
   paragraphs = script.of_pieces(plan_of(speech, text))
     .flat_map(piece => piece.map(paragraph => paragraph.text))
   expect paragraphs.join(" ") == kept or not messages(speech, text).is_empty()
+}
+
+test "tight cuts at the same instant are in the order of the recording" {
+  words = ["no", "ei", "siis"].map(text => TimedWord { text, start: 20, end: 20 })
+  reversed = Plan(Recording(words), transcript.parse(`{B}{A} no {A: ei} {B: siis}`), 0)
+  expect find(reversed, min_pause: 1).map(warning => warning.message) == [
+    `Too tight to cut cleanly: 0 ms between "no" and "ei".`,
+    `Too tight to cut cleanly: 0 ms between "ei" and "siis".`,
+  ]
 }
