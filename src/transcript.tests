@@ -55,3 +55,85 @@ test "a move that would lose or repeat a passage is refused" {
   expect refusal(each(`{x: a {x}}`, `{y: a {x}} {x: b {y}}`))
     == "1: passage x is placed inside a passage that contains itself"
 }
+
+type Stroke = word | strike | keep | open | close | place
+
+// One word or placement. `inside` is the innermost passage around it.
+data Item { inside: Int?, word: Text = "", placed: Int? = none, is_struck: Bool, is_kept: Bool }
+
+// Passages and placements are each numbered as they come, so either may be first.
+type Draft {
+  text: Text = "",
+  items: List<Item> = [],
+  is_striking: Bool = false,
+  is_keeping: Bool = false,
+  open: List<Int> = [],
+  opened: Int = 0,
+  placed: Int = 0,
+}
+
+fn Draft.add(edit self, stroke: Stroke) {
+  item = Item { inside: @open.last(), is_struck: @is_striking, is_kept: @is_keeping }
+  match stroke {
+    :word => {
+      word = "w{@items.size}"
+      @text += " {word} "
+      @items.push(Item { ..item, word })
+    }
+    :strike => {
+      @text += "~~"
+      @is_striking = not @is_striking
+    }
+    :keep => {
+      @text += if @is_keeping { "]]" } else { "[[" }
+      @is_keeping = not @is_keeping
+    }
+    :open => {
+      @text += "\{{@opened}:"
+      @open.push(@opened)
+      @opened += 1
+    }
+    :close => if @open.pop() is not none { @text += "}" }
+    :place => {
+      @text += "\{{@placed}}"
+      @items.push(Item { ..item, placed: @placed })
+      @placed += 1
+    }
+  }
+}
+
+// Closes every mark, and gives every passage a place and every place a passage.
+fn Draft.finish(edit self) {
+  if @is_striking { @add(:strike) }
+  if @is_keeping { @add(:keep) }
+  while @opened < @placed { @add(:open) }
+  while not @open.is_empty() { @add(:close) }
+  while @placed < @opened { @add(:place) }
+}
+
+fn Draft.items_in_order(self, passage: Int?) -> List<Item> {
+  @items.filter(item => item.inside == passage).flat_map(item => {
+    var items: List<Item> = [item]
+    if item.placed is not none { items += @items_in_order(item.placed) }
+    items
+  })
+}
+
+test "any mix of marks plays what a plain version does" (strokes: List<Stroke>) {
+  var draft = Draft {}
+  for stroke in strokes { draft.add(stroke) }
+  draft.finish()
+
+  items = draft.items_in_order(none)
+  if items.size < draft.items.size {
+    expect refusal(draft.text).ends_with("is placed inside a passage that contains itself")
+    return
+  }
+
+  played = items.filter(item => {
+    is_picked = item.is_kept or item.inside is not none or not strokes.has(:keep)
+    item.placed is none and is_picked and not item.is_struck
+  })
+
+  expect edited(draft.text) == played.map(item => item.word).join(" ")
+}
