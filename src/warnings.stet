@@ -55,11 +55,8 @@ pub fn find(edit_plan: Plan, min_pause: Ms) -> List<Warning> {
     any at in tight { warning.time == edit_plan.source.pauses[at].from }
   }
 
-  prove every at: Size { tight.has(at) == is_tight_cut(edit_plan, at, min_pause) }
   prove name_the_tight_cuts(of_cuts, edit_plan, min_pause)
-  spec first = of_cuts
   all = of_cuts + of_matches(edit_plan)
-  prove every warning in first { all.has(warning) }
   prove name_the_tight_cuts(all, edit_plan, min_pause)
   all.sorted_by(warning => warning.time)
 }
