@@ -31,7 +31,7 @@ Options is cli.Cli {
   duration as "--duration SECONDS"
 }
 
-data Failure { exit_code: u8, message: Text }
+data Failure { exit_code: u8, message: Text } where exit_code != 0
 
 fn mistake_in(file: cli.File, problem: Str) -> Failure {
   Failure { exit_code: 1, message: "{file}: {problem}" }
@@ -98,7 +98,8 @@ fn run(options: Options) -> Text {
 }
 
 fn main() -> u8 {
-  claim if result == 0 and run called {
+  // Unless the command line was refused or asked for help, success means that the edit was printed.
+  claim if result == 0 and cli.read never failed {
     any run(_) returned printed { io.printed() == printed.bytes }
   }
 
