@@ -63,18 +63,45 @@ It exits with 0 for an edit, even one with warnings, 1 for a mistake in a file, 
 or a file that can't be read, and 3 if its output was lost.
 
 ## What's proved and what's tested
-Proved, for every edit that's planned:
+The proofs start from the words and marks as they were read, and end at the list of pieces and
+warnings that both the text and the JSON are made from.
+
+Proved, for every edit that's printed:
 - No cut falls inside a timed word.
-- A piece has all the sound of the words that were chosen for it, and its padding has none of any
-  other word's.
-- The pieces play just the chosen words, in the chosen order, with no cut between neighbors.
-- The running length is the sum of the pieces, in whole milliseconds.
-- Every cut between two words in a pause shorter than `--min-pause` is found, and no other.
+- A piece has all the sound of its own words, and its padding has none of any other word's.
+- Padding is never more than `--padding`, and never passes the recording's end. It's exactly
+  `--padding` wherever the pause is at least twice that.
+- Neighbors that need no cut are one piece.
+- The running length is the sum of the pieces, and each "plays at" time is the sum of those before
+  it, in whole milliseconds.
+- Every cut between two words in a pause shorter than `--min-pause` has a warning at that time, and
+  nothing else is called too tight.
 - If the marks remove nothing, every timed word is heard, however the transcript is spelled.
-- Sound that's aligned with a word that you kept is never marked for cutting.
+- The alignment puts each timed and each written word in exactly one match, in order.
+
+Proved, given which words the alignment matched (`src/rules.stet` has the exact terms):
+- No piece has any of a struck word's sound. That's sound whose written words are alike to it and
+  are all struck or outside the kept passages, or sound with nothing that plays in or beside its
+  text.
+- Every kept word is heard whole and once. That's sound with a kept word written in its place,
+  however it's spelled, or sound that was just deleted from text that plays.
+- Sound with a kept word in its place plays in the order that the marks ask for. If one match has
+  words of several passages, it goes with the first that plays.
+
+It's also proved that planning refuses an edit only if some words overlap, and that the command
+prints all of its report before it exits with 0, unless it was asked for help.
 
 Only tested:
-- The alignment, and so that the chosen words are the ones that you marked, and that a correction
-  beside a strikeout removes nothing. The tests try every way to correct and strike any three of 14
-  easily confused phrases, and a four-hour interview. NOTES.md has the cases that are ambiguous.
-- Reading the files and the marks, the script, the wording of warnings, and printing.
+- That the alignment matches the right words, and so that a correction beside a mark removes
+  nothing. The tests try every way to correct, strike, keep and move any three of 14 easily confused
+  phrases, and every way to correct and strike any four with a rewording among them. They also try
+  retyped words, marks between rewordings, and a four-hour interview. It can be wrong where a
+  correction also looks like its neighbor, or a phrase is repeated. NOTES.md has those cases.
+- What happens to unlike words at the edge of a strikeout, and where deleted words play.
+- Reading the files, and working out from the marks which text plays and in what order. The marks
+  are compared with a plain version.
+- Writing the list as text or JSON, and just which overlaps are refused. Those are compared with a
+  plain version too.
+- The script, the wording of warnings, and the warnings that aren't about tight cuts.
+
+Indexes and sums that aren't proved safe are checked as the program runs, and it stops if one fails.

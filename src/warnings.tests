@@ -66,3 +66,13 @@ test "tight cuts at the same instant are in the order of the recording" {
     `Too tight to cut cleanly: 0 ms between "ei" and "siis".`,
   ]
 }
+
+// These can lose a kept word, as NOTES.md says. Until that's settled, they mustn't do it quietly.
+test "a correction that also looks like the speech beside it is warned of" {
+  (speech, text) = each(
+    ("et emmä", "~~et~~ että en minä"),
+    ("emmä mä", "en minä ~~mä~~ minä"),
+    ("emmä mä emmä", "en minä ~~mä~~ en minä"),
+  )
+  expect not messages(speech, text).is_empty()
+}
