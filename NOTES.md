@@ -5,7 +5,7 @@
 - **Is a word that was deleted from the transcript struck?** No, since a deletion can't be told from a correction that made two words one. It stays, with a warning.
 - **What if a word is struck and a similar one is typed beside it,** as in `~~Helsinkissä~~ Helsingissä`? That's taken as a spelling correction, so the sound stays, with a warning. A pseudonym that resembles the struck name is taken the same way. An unlike word, as in `~~kaksi~~ 2`, isn't a spelling: the strikeout is followed, with a warning that the new word has no sound.
 - **Which of two equal words is struck, if both neighbors were changed to unlike words?** The text can't always say, as with `25 ~~kakskyt viis~~ 25 25` for "kakskyt viis" said four times. One of them is cut, and the neighbors get warnings.
-- **What if a correction also looks like the speech beside it?** It may be matched to that speech, and a struck neighbor then takes its sound. For "et emmä", `~~et~~ että en minä` cuts "et", since "että" is as like "emmä" as it is "et". That breaks rule 6. The cases that we know all get a warning at that place. Should a strikeout beside such a doubt be refused, or left uncut?
+- **What if a correction also looks like the speech beside it?** It may be matched to that speech, and a struck neighbor then takes its sound. For "et emmä", `~~et~~ että en minä` cuts "et", since "että" is as like "emmä" as it is "et". That breaks rule 6. The losses that we know of all get a warning. The reverse can happen without one: for "et mä emmä", `[[että]] ~~mä~~ en minä` plays "mä", since "että" is taken for "et mä". Should a strikeout beside such a doubt be refused, or left uncut?
 - **What if a cut is needed where timed words overlap?** Any cut there would break a rule below, so the edit is refused and the message names the words.
 
 ## Rules that must always hold
