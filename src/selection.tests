@@ -95,3 +95,11 @@ test "a retyped word keeps its sound beside another one, or beside a rewording" 
   expect heard("vuonna ysi kasi", "~~vuonna~~ Vuonna 98") == "vuonna ysi kasi"
   expect heard("mä oon kakskyt viis", "~~mä oon~~ minä olen 25") == "mä oon kakskyt viis"
 }
+
+test "a whole paragraph that's struck and retyped with corrections keeps its sound" {
+  words = List.filled_by(150, at => "{(at + 100).pow(5)}")
+  speech = words.join(" ")
+  retyped = List.filled_by(150, at => if at % 4 == 0 { "{words[at]}x" } else { words[at] })
+  text = each("~~{speech}~~ {retyped.join(" ")}", "{retyped.join(" ")} ~~{speech}~~")
+  expect order_of(speech, text).size == 150
+}
