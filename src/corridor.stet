@@ -4,23 +4,30 @@ import diff
 import ./likeness { Span }
 import ./transcript { Transcript }
 
-// How far the corridor strays from a straight line between two distant landmarks, in words.
+// How far the corridor strays from a straight line between two distant landmarks, in words of
+// either side.
 const max_drift = 100
+
+// The search finds a retyping of up to this many words by itself. A longer one needs landmarks.
+const short_retyping = max_drift / 2
+
+// A timed word and a written word that are the same.
+data Landmark { row: Size, column: Size }
 
 // Returns the columns to search in each row, from the row before the first timed word to the one
 // after the last. They pass each landmark by `reach` words, and overlap those of the row before.
 pub fn columns(timed: [[Char]], written: [[Char]], marked: Transcript, reach: Size) -> List<Span> {
-  corners = landmarks(timed, written, marked) + [(timed.size, written.size)]
   var lowest = List<Int>(), highest = List<Int>(), previous = 0
-  for (row, column) in corners {
-    count = row + 1 - lowest.size
-    for done in 1..=count {
-      straight = previous + (column - previous) * done / count
-      lowest.push(max(previous, straight - max_drift))
-      highest.push(min(column, straight + max_drift))
+  for corner in corners(timed, written, marked) {
+    (height, width) = (corner.row + 1 - lowest.size, corner.column - previous)
+    drift = max_drift * max(width, height) / height
+    for done in 1..=height {
+      straight = previous + width * done / height
+      lowest.push(max(previous, straight - drift))
+      highest.push(min(corner.column, straight + drift))
     }
 
-    previous = column
+    previous = corner.column
   }
 
   List.filled_by(timed.size + 1, row => Span {
@@ -29,20 +36,110 @@ pub fn columns(timed: [[Char]], written: [[Char]], marked: Transcript, reach: Si
   })
 }
 
-// Finds the words that occur just once on each side, and in the same order. A diff also pairs up
-// common words, but those may be from different sentences.
-fn landmarks(timed: [[Char]], written: [[Char]], marked: Transcript) -> List<(Size, Size)> {
-  var uses_of = Map<List<Char>, Int>(), stretch_sizes = List.filled(marked.stretches.size, 0)
-  for key in timed { uses_of.increment(key) }
-  for key in written { uses_of.increment(key) }
-  for word in marked.words { stretch_sizes[word.stretch] += 1 }
+// Returns the landmarks in order, and then the grid's last corner. A strikeout that was retyped is
+// more like the speech than its retyping is, so its words mustn't be the ones to steer by.
+fn corners(timed: [[Char]], written: [[Char]], marked: Transcript) -> List<Landmark> {
+  var kept = List<Size>()
+  for column, word in marked.words {
+    if word.role is :speech and marked.plays(word) { kept.push(column) }
+  }
 
+  end = Landmark { row: timed.size, column: written.size }
+  usual = only_rare(same_words(timed, written), timed, written)
+    .filter(landmark => not is_beside_kept_text(landmark.column, kept))
+
+  var retyped = List<Landmark>(), from = Landmark { row: 0, column: 0 }
+  for to in usual + [end] {
+    for landmark in retyped_between(from, to, timed, written, kept) {
+      if retyped.last() is some(last) and last.row >= landmark.row { continue }
+      retyped.push(landmark)
+    }
+
+    from = to
+  }
+
+  // A retyping may begin before its first landmark, and go on after its last.
+  clear = usual.filter(landmark => {
+    margin = if marked.plays(marked.words[landmark.column]) { 0 } else { short_retyping }
+    is_clear_of(retyped, landmark, margin)
+  })
+
+  (retyped + clear).sorted_by(landmark => landmark.row) + [end]
+}
+
+fn same_words(timed: [[Char]], written: [[Char]]) -> List<Landmark> {
   diff.items(timed, written).filter_map(change => {
     :same(row, column) = change else return none
-    word = marked.words[column]
-
-    // A short strikeout may have been retyped, and the search has to reach the new words too.
-    may_be_retyped = not marked.plays(word) and stretch_sizes[word.stretch] <= max_drift
-    if uses_of.get(timed[row]) == 2 and not may_be_retyped { (row, column) } else { none }
+    Landmark { row, column }
   })
+}
+
+// Keeps the words that occur just once on each side. Common ones may be from different sentences.
+fn only_rare(pairs: [Landmark], timed: [[Char]], written: [[Char]]) -> List<Landmark> {
+  var uses_of = Map<List<Char>, Int>()
+  for key in timed { uses_of.increment(key) }
+  for key in written { uses_of.increment(key) }
+  pairs.filter(pair => uses_of.get(timed[pair.row]) == 2)
+}
+
+// Whether a word isn't one of the `kept` columns, but is near enough for one to be its retyping.
+fn is_beside_kept_text(column: Size, kept: [Size]) -> Bool {
+  is_kept = kept.get(kept.partition_point(at => at < column)) == column
+  not is_kept and not within(kept, column - short_retyping, column + short_retyping + 1).is_empty()
+}
+
+fn within(sorted: [Size], from: Int, to: Int) -> [Size] {
+  sorted[sorted.partition_point(at => at < from)..sorted.partition_point(at => at < to)]
+}
+
+// If the kept text between two landmarks is long, and its sound isn't between them, looks for it in
+// the speech on either side.
+fn retyped_between(
+  from: Landmark,
+  to: Landmark,
+  timed: [[Char]],
+  written: [[Char]],
+  kept: [Size],
+) -> List<Landmark> {
+  passage = within(kept, from.column, to.column)
+  if passage.size < short_retyping { return [] }
+
+  // A second take has sound of its own, though the first may be more like it.
+  typed = passage.map(column => written[column])
+  has_room = to.column - from.column < to.row - from.row + short_retyping
+  if has_room and find_passage(timed[from.row..to.row], typed) is not none { return [] }
+
+  first_row = max(from.row - 2 * passage.size, 0)
+  speech = timed[first_row..min(to.row + 2 * passage.size, timed.size)]
+  pairs = find_passage(speech, typed) else return []
+  only_rare(pairs, speech, typed)
+    .map(pair => Landmark { row: first_row + pair.row, column: passage[pair.column] })
+}
+
+// Returns the same words that follow other same words, unless they're under a fifth of the passage.
+// Text of her own, such as narration, may share a name or a phrase with the speech too.
+fn find_passage(speech: [[Char]], typed: [[Char]]) -> List<Landmark>? {
+  pairs = same_words(speech, typed)
+  var in_phrases = List<Landmark>()
+  for at in 1..pairs.size {
+    (earlier, pair) = (pairs[at - 1], pairs[at])
+    if pair.row == earlier.row + 1 and pair.column == earlier.column + 1 { in_phrases.push(pair) }
+  }
+
+  if in_phrases.size >= typed.size / 5 { in_phrases } else { none }
+}
+
+// Whether a landmark is in order with those of the retyped passages, and over `margin` rows away.
+fn is_clear_of(retyped: [Landmark], landmark: Landmark, margin: Size) -> Bool {
+  next = retyped.partition_point(other => other.row < landmark.row)
+  if retyped.get(next - 1) is some(earlier) and not is_before(earlier, landmark, margin) {
+    return false
+  }
+
+  later = retyped.get(next) else return true
+  is_before(landmark, later, margin)
+}
+
+fn is_before(earlier: Landmark, later: Landmark, margin: Size) -> Bool {
+  earlier.row + margin < later.row and earlier.column < later.column
 }

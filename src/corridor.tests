@@ -13,7 +13,7 @@ type Treatment =
   | end_retyped  // A long strikeout, of which she retypes just the end.
   | start_retyped
   | retaken   // It's said twice, and she strikes the first take.
-  | narrated  // She strikes it, and writes text of her own that nobody said.
+  | narrated  // She strikes it, and writes unlike text of her own that shares a name.
   | deleted
 
 // What was said, the marked copy, and the timed words that its marks ask for.
@@ -77,8 +77,9 @@ fn Interview.add(edit self, treatment: Treatment, size: Size) {
       @strike(words + others)
     }
     :narrated => {
+      numbers = List.filled_by(100, at => "{at}")
       @strike(words)
-      @write(others)
+      @write(numbers + words[size / 2..size / 2 + 2] + numbers)
     }
     :deleted => {}
   }
