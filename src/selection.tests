@@ -103,3 +103,11 @@ test "a whole paragraph that's struck and retyped with corrections keeps its sou
   text = each("~~{speech}~~ {retyped.join(" ")}", "{retyped.join(" ")} ~~{speech}~~")
   expect order_of(speech, text).size == 150
 }
+
+test "a retyped strikeout doesn't take the sound of the word before it" {
+  expect heard("linja auto mut ei", "linja-auto ~~mut~~ mutta ei") == "linja auto mut ei"
+}
+
+test "a short word keeps its sound if it's retyped with most of its letters changed" {
+  expect heard("oo kakskyt viis", "~~oo~~ ole 25") == "oo kakskyt viis"
+}
