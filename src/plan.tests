@@ -164,23 +164,27 @@ test "no rewording removes sound from any four phrases, unless a repeat is cut i
   for loss in losses { expect loss.heard().size == 6 and loss.is_warned_of() }
 }
 
-// Every way to write a phrase that keeps it: as it was said, corrected, or struck and retyped.
-fn ways_to_keep(phrase: Phrase) -> List<Text> {
-  (said, corrected) = (phrase.said, phrase.corrected)
-  if phrase is :yonder | :number { return ["{said}", "{corrected}"] }
+// Every way to write a phrase that keeps it: as it was said, corrected, or struck and retyped. A
+// number isn't a spelling, so it can't be retyped.
+fn ways_to_keep(said: Str, corrected: Str) -> List<Text> {
+  if corrected.to_int() is not none { return ["{said}", "{corrected}"] }
   ["{said}", "{corrected}", "~~{said}~~ {corrected}", "{corrected} ~~{said}~~"]
 }
 
-test "retyping removes no sound from any three phrases that don't resemble each other" {
-  phrases: List<Phrase> = [:i, :am, :that, :filler, :like, :cottage, :number]
+test "retyping removes no sound from any three different phrases" {
+  set_time_limit(120s)
+  usual: List<Phrase> = [:i, :am, :that, :yonder, :filler, :like, :cottage, :number]
+  var phrases: List<(Str, Str)> = [("linja auto", "linja-auto"), ("mut", "mutta"), ("oo", "ole")]
+  for phrase in usual { phrases.push((phrase.said, phrase.corrected)) }
   three = [each(phrases), each(phrases), each(phrases)]
-  if Set.of(three).size < 3 { return }
+  if Set.of(three.map(phrase => "{phrase.0}")).size < 3 { return }
 
-  speech = three.map(phrase => phrase.said).join(" ")
+  speech = three.map(phrase => phrase.0).join(" ")
   everything: List<Size> = List.filled_by(speech.words().count(), at => at)
-  for first in ways_to_keep(three[0]) {
-    for second in ways_to_keep(three[1]) {
-      for third in ways_to_keep(three[2]) {
+  ways = three.map(((said, corrected)) => ways_to_keep(said, corrected))
+  for first in ways[0] {
+    for second in ways[1] {
+      for third in ways[2] {
         interview = Interview { speech, text: "{first} {second} {third}", wanted: everything }
         expect (interview.text, interview.heard()) == (interview.text, everything)
       }
