@@ -3,7 +3,7 @@
 import ./corridor
 import ./likeness { Span, Spellings }
 import ./recording { TimedWord }
-import ./retyping
+import ./retyping { Resemblance }
 import ./transcript { Transcript, WrittenWord }
 
 // Unmatched words are all that's left between two other matches, and either side may be empty.
@@ -46,8 +46,13 @@ const cost_of_replaced_word = cost_of_added_word + cost_of_missing_word
 const cost_of_faint_likeness = 12
 
 // A word that may be a retyped strikeout costs this much more to leave unmatched. Otherwise it
-// could join a rewording beside it, as in "~~tota~~ tuota 25", and its sound would be cut.
-const cost_of_ignored_correction = 10
+// could join a rewording beside it, as in "~~tota~~ tuota 25", and its sound would be cut. A faint
+// match costs more than others, so it takes more to outweigh one.
+table cost_of_ignoring(correction: Resemblance) -> Int {
+  :unlike => 0
+  :alike  => 10
+  :faint  => 15
+}
 
 // A run of such words also costs something to begin. Written words with no sound cost the most, so
 // a correction stays opposite what was said, even if it now looks more like a struck neighbor. But
@@ -106,7 +111,7 @@ type Search {
   timed: Spellings,
   written: Spellings,
   marked: read Transcript,
-  is_retyped: List<Bool>,
+  corrections: List<Resemblance>,
   rows: List<Row>,
 }
 
@@ -125,8 +130,8 @@ fn Search.new(timed_words: [TimedWord], marked: Transcript, reach: Size) -> Sear
     run_before: :matching,
   }
 
-  is_retyped = retyping.find(written, marked)
-  Search { timed, written, marked, is_retyped, rows }
+  corrections = retyping.find(written, marked)
+  Search { timed, written, marked, corrections, rows }
 }
 
 fn Search.cell(self, row: Size, column: Size) -> edit Cell? {
@@ -169,6 +174,7 @@ fn Search.try_step(edit self, row: Size, column: Size, step: Step) {
 
 // Returns none if these words can't make this kind of step.
 fn Search.cost(self, kind: StepKind, timed: Span, written: Span) -> Int? {
+  if @splits_compound(timed, written) { return none }
   words = @marked.words[written.from..written.to]
   is_speech = words.all(word => word.role is :speech)
   match kind {
@@ -189,11 +195,23 @@ fn Search.cost(self, kind: StepKind, timed: Span, written: Span) -> Int? {
       if words.is_empty() { return cost_of_missing_word }
       if not is_speech { return none }
       usual = if timed.count() == 1 { cost_of_replaced_word } else { cost_of_added_word }
-      usual + if @is_retyped[written.from] { cost_of_ignored_correction } else { 0 }
+      usual + cost_of_ignoring(@corrections[written.from])
     }
     :struck => if is_speech and not @marked.plays(words[0]) { 0 } else { none }
     :silent => if is_speech { none } else { 0 }
   }
+}
+
+// Whether it takes one more timed word to spell a written word exactly. Then these don't stand for
+// it alone, as "linja" doesn't for "linja-auto" when "auto" follows.
+fn Search.splits_compound(self, timed: Span, written: Span) -> Bool {
+  Span { from, to } = timed
+  if written.count() != 1 or not (0 < timed.count() < max_compound) { return false }
+
+  compound = @written.joined(written.from, written.to)
+  @timed.joined(from, to) != compound
+    and ((from > 0 and @timed.joined(from - 1, to) == compound)
+      or (to < @timed.count() and @timed.joined(from, to + 1) == compound))
 }
 
 // Walks back from the last cell, and joins the steps between two alike matches into one match.

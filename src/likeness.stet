@@ -47,7 +47,9 @@ pub fn Spellings.count(self) -> Size { @starts.size - 1 }
 
 pub fn Spellings.keys(self) -> List<[Char]> { List.filled_by(@count(), at => @joined(at, at + 1)) }
 
-fn Spellings.joined(self, from: Size, to: Size) -> [Char] { @letters[@starts[from]..@starts[to]] }
+pub fn Spellings.joined(self, from: Size, to: Size) -> [Char] {
+  @letters[@starts[from]..@starts[to]]
+}
 
 // 0 is the same spelling, and 5 means that half of the letters differ.
 pub type Difference = Int where 0 <= it <= 5

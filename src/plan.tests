@@ -171,6 +171,16 @@ fn ways_to_keep(said: Str, corrected: Str) -> List<Text> {
   ["{said}", "{corrected}", "~~{said}~~ {corrected}", "{corrected} ~~{said}~~"]
 }
 
+// The first one's correction looks as much like the second as like what was said. It may then take
+// the wrong sound, which NOTES.md puts to the owner, but it mustn't do that quietly.
+const lookalikes: List<(Text, Text)> = [
+  ("toi", "auto"),
+  ("toi", "mut"),
+  ("toi", "oo"),
+  ("toi", "tota"),
+  ("oo", "oon"),
+]
+
 test "retyping removes no sound from any three different phrases" {
   set_time_limit(120s)
   usual: List<Phrase> = [:i, :am, :that, :yonder, :filler, :like, :cottage, :number]
@@ -181,11 +191,14 @@ test "retyping removes no sound from any three different phrases" {
 
   speech = three.map(phrase => phrase.0).join(" ")
   everything: List<Size> = List.filled_by(speech.words().count(), at => at)
+  is_in_doubt =
+    lookalikes.any(((one, other)) => speech.words().has(one) and speech.words().has(other))
   ways = three.map(((said, corrected)) => ways_to_keep(said, corrected))
   for first in ways[0] {
     for second in ways[1] {
       for third in ways[2] {
         interview = Interview { speech, text: "{first} {second} {third}", wanted: everything }
+        if is_in_doubt and interview.is_warned_of() { continue }
         expect (interview.text, interview.heard()) == (interview.text, everything)
       }
     }

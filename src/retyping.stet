@@ -3,23 +3,33 @@ import ./align { max_compound }
 import ./likeness { Span, Spellings }
 import ./transcript { Transcript }
 
-// Says of each written word whether it plays, and is alike to what it would have replaced.
-pub fn find(written: Spellings, marked: Transcript) -> List<Bool> {
-  var is_retyped = List.filled(marked.words.size, false), from: Size = 0
+pub type Resemblance = unlike | faint | alike
+
+// Says of each written word that plays how much it resembles struck words that it could replace.
+pub fn find(written: Spellings, marked: Transcript) -> List<Resemblance> {
+  var found = List.filled(marked.words.size, Resemblance.unlike), from: Size = 0
   for run in marked.words.chunks_by(word => marked.plays(word)) {
     strikeout = Span { from, to: from + run.size }
     from = strikeout.to
     if marked.plays(run[0]) { continue }
 
     for (struck, typed) in possible_corrections(strikeout, marked.words.size) {
-      plays = marked.words[typed.from..typed.to].all(word => marked.plays(word))
-      if plays and likeness.difference(written, struck, written, typed) is not none {
-        for at in typed.from..typed.to { is_retyped[at] = true }
+      if not marked.words[typed.from..typed.to].all(word => marked.plays(word)) { continue }
+
+      if likeness.difference(written, struck, written, typed) is not none {
+        for at in typed.from..typed.to { found[at] = :alike }
+      } else if found[typed.from] is :unlike and is_faint(written, struck, typed) {
+        found[typed.from] = :faint
       }
     }
   }
 
-  is_retyped
+  found
+}
+
+fn is_faint(written: Spellings, struck: Span, typed: Span) -> Bool {
+  is_one_for_one = struck.count() == 1 and typed.count() == 1
+  is_one_for_one and likeness.is_faintly_alike(written, struck, written, typed)
 }
 
 // Pairs parts of a strikeout with the words that could stand for them. It may be retyped word for
