@@ -76,3 +76,7 @@ test "a correction that also looks like the speech beside it is warned of" {
   )
   expect not messages(speech, text).is_empty()
 }
+
+test "a struck word that a correction beside it swallows is warned of" {
+  expect not messages("et mä emmä", "[[että]] ~~mä~~ en minä").is_empty()
+}
