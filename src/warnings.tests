@@ -80,3 +80,55 @@ test "a correction that also looks like the speech beside it is warned of" {
 test "a struck word that a correction beside it swallows is warned of" {
   expect not messages("et mä emmä", "[[että]] ~~mä~~ en minä").is_empty()
 }
+
+// A phrase as it was said and as it's written, which is either kept or struck.
+data Phrase { said: Text, written: Text, is_kept: Bool }
+
+fn phrases() -> List<Phrase> {
+  corrections = [
+    ("mä", "minä"),
+    ("et", "että"),
+    ("tääl", "täällä"),
+    ("emmä", "en minä"),
+    ("sillai", "sillä lailla"),
+  ]
+
+  var all = List<Phrase>()
+  for (said, corrected) in corrections {
+    for written in [said, corrected] {
+      for is_kept in [true, false] { all.push(Phrase { said, written, is_kept }) }
+    }
+  }
+
+  all
+}
+
+// Neighbors that are struck share one strikeout.
+fn marked_copy(said: [Phrase]) -> Text {
+  said
+    .chunks_by(phrase => phrase.is_kept)
+    .map(run => {
+      text = run.map(phrase => phrase.written).join(" ")
+      if run[0].is_kept { text } else { "~~{text}~~" }
+    })
+    .join(" ")
+}
+
+test "with no warning, just the kept words of any four phrases are heard" {
+  set_time_limit(300s)
+  all = phrases()
+  (first, second) = (each(all), each(all))
+  for third in all {
+    for fourth in all {
+      four = [first, second, third, fourth]
+      text = marked_copy(four)
+      edit_plan = plan_of(four.map(phrase => phrase.said).join(" "), text)
+      if not find(edit_plan, min_pause: 0).is_empty() { continue }
+
+      for at, phrase in four {
+        is_heard = edit_plan.pieces.any(piece => piece.from <= at < piece.to)
+        expect (text, at, is_heard) == (text, at, phrase.is_kept)
+      }
+    }
+  }
+}
