@@ -7,6 +7,9 @@ import ./selection
 import ./times { Ms }
 import ./transcript { Transcript, WrittenWord }
 
+// How far inside a strikeout a difference still casts doubt on its edge, in written words.
+const near_words = 8
+
 pub type Kind = tight_cut | not_in_transcript | not_in_recording | mark_not_followed | reworded
 
 // `time` is in the recording, and `line` is in the transcript.
@@ -96,11 +99,8 @@ fn doubts(edit_plan: Plan, at: Size) -> List<(Kind, Text)> {
 
   marked = edit_plan.marked
   found = edit_plan.matches[at]
-
-  // A difference doesn't matter if everything around it is cut out.
-  if not selection.stretches_around(marked, found).any(stretch => stretch.plays()) { return [] }
-
   words = selection.spoken_words(marked, found)
+  if not could_be_heard(marked, found, words.size) { return [] }
   if found.timed.count() == 0 { return without_sound(marked, words) }
 
   said = quote(edit_plan.said(found))
@@ -126,6 +126,17 @@ fn doubts(edit_plan: Plan, at: Size) -> List<(Kind, Text)> {
   if found.fit is not :unmatched { return [] }
   outcome = if plays { "stays" } else { "is cut" }
   [(:reworded, "{quote_words(words)} is taken to mean {said}, which {outcome}.")]
+}
+
+// A difference doesn't matter if everything around it is cut out. But if struck words are short of
+// sound near kept ones, those may have taken it and pushed the matches in between out of line.
+fn could_be_heard(marked: Transcript, found: Match, written_count: Size) -> Bool {
+  if selection.stretches_around(marked, found).any(stretch => stretch.plays()) { return true }
+  if found.fit is not :unmatched or found.timed.count() >= written_count { return false }
+
+  from = max(found.written.from - near_words, 0)
+  to = min(found.written.to + near_words, marked.words.size)
+  marked.words[from..to].any(word => word.role is :speech and marked.plays(word))
 }
 
 fn without_sound(marked: Transcript, words: [WrittenWord]) -> List<(Kind, Text)> {
