@@ -137,3 +137,8 @@ test "any mix of marks plays what a plain version does" (strokes: List<Stroke>) 
 
   expect edited(draft.text) == played.map(item => item.word).join(" ")
 }
+
+test "a strikeout that ends inside a note doesn't run on" {
+  expect refusal("~~no [nauraa~~] hyvä asia [~~yskii] tota~~ joo")
+    == "1: a note can't hold a mark, so put the mark outside its brackets"
+}
