@@ -30,3 +30,24 @@ test "a broken mark is refused" {
 test "any text is either split or refused" (text: Text) {
   _ = tokenize(text) catch mistake { expect 1 <= mistake.line <= text.lines().size }
 }
+
+table Stroke  | written: Str {
+  word        | "joo"
+  space       | " "
+  tildes      | "~~"
+  open_note   | "["
+  close_note  | "]"
+  open_label  | "\{A:"
+  close_label | "}"
+  placement   | "\{A}"
+}
+
+test "no mark is read as part of a word or a note" {
+  strokes = List.filled_by(5, _ => each(Stroke.all).written)
+  tokens = tokenize(strokes.join("")) catch _ { return }
+  for token in tokens {
+    if token.mark is :word(text) | :note(text) {
+      expect not ["~~", "\{", "}"].any(sign => text.contains(sign))
+    }
+  }
+}
