@@ -58,6 +58,10 @@ fn first_note(text: Str, line: Int) -> (Mark, Int) {
     fail Mistake { line, message: "a note has no closing ] on its line" }
   }
 
+  if inside.contains("~~") or inside.has('{') or inside.has('}') {
+    fail Mistake { line, message: "a note can't hold a mark, so put the mark outside its brackets" }
+  }
+
   (:note("[{inside}]"), inside.size + 2)
 }
 
