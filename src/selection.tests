@@ -111,3 +111,7 @@ test "a retyped strikeout doesn't take the sound of the word before it" {
 test "a short word keeps its sound if it's retyped with most of its letters changed" {
   expect heard("oo kakskyt viis", "~~oo~~ ole 25") == "oo kakskyt viis"
 }
+
+test "a speaker's name after a lone CR doesn't take a struck word's sound" {
+  expect heard("miksi no joo", "Toimittaja: Miksi?\rAino: ~~No~~ joo") == "miksi joo"
+}
