@@ -51,3 +51,15 @@ test "no mark is read as part of a word or a note" {
     }
   }
 }
+
+test "every kind of line break gives the same tokens as LF" (strokes: List<Stroke?>) {
+  line_break = each("\r\n", "\r", "\u{b}", "\u{c}", "\u{85}", "\u{2028}", "\u{2029}")
+  text = strokes.map(stroke => stroke?.written else "\n").join("")
+  other = text.replace("\n", line_break)
+  tokens = tokenize(text) catch mistake {
+    expect tokenize(other) fails Mistake(same) and same == mistake
+    return
+  }
+
+  expect tokenize(other) == tokens
+}
