@@ -18,7 +18,7 @@ pub data Token { mark: Mark, line: Int, follows_space: Bool, precedes_space: Boo
 
 pub fn tokenize(text: Str) -> List<Token> {
   var tokens = List<Token>()
-  for index, line_text in text.lines() {
+  for index, line_text in with_plain_line_breaks(text).lines() {
     var rest = line_text
     loop {
       (space, unread) = unicode.split_prefix_where(rest, c => c.is_space())
@@ -32,6 +32,16 @@ pub fn tokenize(text: Str) -> List<Token> {
   }
 
   tokens
+}
+
+// Word processors end lines and pages in all of these ways.
+fn with_plain_line_breaks(text: Str) -> Text {
+  var plain = text.replace("\r\n", "\n")
+  for line_break in ["\r", "\u{b}", "\u{c}", "\u{85}", "\u{2028}", "\u{2029}"] {
+    plain = plain.replace(line_break, "\n")
+  }
+
+  plain
 }
 
 // Returns the mark that the text begins with, and its size in bytes.

@@ -28,7 +28,8 @@ test "a broken mark is refused" {
 }
 
 test "any text is either split or refused" (text: Text) {
-  _ = tokenize(text) catch mistake { expect 1 <= mistake.line <= text.lines().size }
+  line_count = with_plain_line_breaks(text).lines().size
+  _ = tokenize(text) catch mistake { expect 1 <= mistake.line <= line_count }
 }
 
 table Stroke  | written: Str {
