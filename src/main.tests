@@ -246,3 +246,13 @@ test "the text and the JSON have a plain version's times and tight cuts" (
       )
   })
 }
+
+test "striking a word that takes no time doesn't make a cut" with scenarios {
+  with_tool(() => {
+    write_file("words", "start,end,word\n0,1,no\n1,1,tota\n1,2,joo\n")
+    write_file("copy", "no ~~tota~~ joo")
+    list = json.decode<CutList>(run_command("words copy --json").stdout)
+    expect list.pieces.map(piece => (piece.source_in_ms, piece.source_out_ms)) == [(0, 2000)]
+    expect list.warnings.map(warning => warning.kind) == [:tight_cut, :tight_cut]
+  })
+}
