@@ -29,6 +29,11 @@ pub fn CutList.new(edit_plan: Plan, min_pause: Ms) -> CutList {
       and listed.length_ms == piece.end - piece.start
   }
 
+  // No piece begins in the recording where the one before it ends.
+  claim every k in 1..result.pieces.size {
+    result.pieces[k - 1].source_out_ms != result.pieces[k].source_in_ms
+  }
+
   claim every at, listed in result.pieces {
     listed.plays_at_ms == result.pieces[..at].sum(earlier => earlier.length_ms)
   }
