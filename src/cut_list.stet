@@ -1,6 +1,6 @@
 // All that's printed about a plan. The text and the JSON are both made from this and nothing else.
 import json { Json }
-import ./cuts
+import ./cuts { Piece }
 import ./plan { Plan }
 import ./script { Paragraph }
 import ./times { Ms }
@@ -20,13 +20,24 @@ pub data CutList is Json {
   warnings: List<Warning>,
 }
 
+// The milliseconds of the recording that play, in the order that they're heard.
+spec fn planned_sound(pieces: [Piece]) -> [Int] {
+  last = pieces.last() else return []
+  planned_sound(pieces[..pieces.size - 1]) + range_list(last.start, last.end)
+}
+
+spec fn listed_sound(pieces: [ListedPiece]) -> [Int] {
+  last = pieces.last() else return []
+  listed_sound(pieces[..pieces.size - 1]) + range_list(last.source_in_ms, last.source_out_ms)
+}
+
 pub fn CutList.new(edit_plan: Plan, min_pause: Ms) -> CutList {
-  claim result.pieces.size == edit_plan.pieces.size
-  claim every at, listed in result.pieces {
-    piece = edit_plan.pieces[at]
-    listed.source_in_ms == piece.start
-      and listed.source_out_ms == piece.end
-      and listed.length_ms == piece.end - piece.start
+  // The list plays just what the plan does, and is only cut where the plan is.
+  claim listed_sound(result.pieces) == planned_sound(edit_plan.pieces)
+  claim every listed in result.pieces {
+    (any piece in edit_plan.pieces { listed.source_in_ms == piece.start })
+      and (any piece in edit_plan.pieces { listed.source_out_ms == piece.end })
+      and listed.length_ms == listed.source_out_ms - listed.source_in_ms
   }
 
   // No piece begins in the recording where the one before it ends.
@@ -42,17 +53,29 @@ pub fn CutList.new(edit_plan: Plan, min_pause: Ms) -> CutList {
   claim warnings.name_the_tight_cuts(result.warnings, edit_plan, min_pause)
 
   scripts = script.of_pieces(edit_plan)
-  play_times = cuts.play_times(edit_plan.pieces)
-  pieces = List.filled_by(edit_plan.pieces.size, at => {
-    piece = edit_plan.pieces[at]
-    ListedPiece {
-      source_in_ms: piece.start,
-      source_out_ms: piece.end,
-      length_ms: piece.length(),
-      plays_at_ms: play_times[at],
-      script: scripts[at],
+  var pieces = List<ListedPiece>(), elapsed: Ms = 0
+  for at, piece in edit_plan.pieces {
+    invariant elapsed == edit_plan.pieces[..at].sum(done => done.end - done.start)
+    invariant elapsed == pieces.sum(listed => listed.length_ms)
+    invariant listed_sound(pieces) == planned_sound(edit_plan.pieces[..at])
+
+    // The plan's pieces touch if the words between them take no time.
+    if edit pieces.last() is some(last) and last.source_out_ms == piece.start {
+      last.source_out_ms = piece.end
+      last.length_ms += piece.length()
+      last.script += scripts[at]
+    } else {
+      pieces.push(ListedPiece {
+        source_in_ms: piece.start,
+        source_out_ms: piece.end,
+        length_ms: piece.length(),
+        plays_at_ms: elapsed,
+        script: scripts[at],
+      })
     }
-  })
+
+    elapsed += piece.length()
+  }
 
   CutList {
     pieces,

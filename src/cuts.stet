@@ -150,22 +150,6 @@ pub fn running_length(pieces: [Piece]) -> Ms {
   pieces.sum(piece => piece.length())
 }
 
-// Returns the time in the edit at which each piece begins.
-pub fn play_times(pieces: [Piece]) -> List<Ms> {
-  claim result.size == pieces.size
-  claim every k in 0..pieces.size {
-    result[k] == pieces[..k].sum(piece => piece.end - piece.start)
-  }
-
-  var starts = List<Ms>(), elapsed: Ms = 0
-  for piece in pieces {
-    starts.push(elapsed)
-    elapsed += piece.length()
-  }
-
-  starts
-}
-
 // Returns the pauses between two words that hold a cut and are shorter than `min_pause`.
 pub fn tight_pauses(source: Recording, pieces: [Piece], min_pause: Ms) -> Set<Size> {
   require every piece in pieces { piece.to <= source.words.size }

@@ -198,6 +198,23 @@ fn Model.source_times(self, from: Int, to: Int, padding: Ms) -> (Ms, Ms) {
   (@starts[from] - min(before, padding), @end_before(to) + min(after, padding))
 }
 
+// Returns the start, the end and the paragraphs of each piece.
+fn Model.pieces(self, padding: Ms) -> List<(Ms, Ms, List<Text>)> {
+  var pieces = List<(Ms, Ms, List<Text>)>()
+  for (from, to) in @runs() {
+    (start, end) = @source_times(from, to, padding)
+    text = unlike_words[from..to].join(" ")
+    if edit pieces.last() is some(last) and last.1 == start {
+      last.1 = end
+      last.2.push(text)
+    } else {
+      pieces.push((start, end, [text]))
+    }
+  }
+
+  pieces
+}
+
 test "the text and the JSON have a plain version's times and tight cuts" (
   speech: Speech,
   padding: u8,
@@ -220,17 +237,17 @@ test "the text and the JSON have a plain version's times and tight cuts" (
 
     list = json.decode<CutList>(as_json.stdout)
     lines = as_text.stdout.lines()
-    expect list.pieces.size == runs.size and lines[runs.size + 1] == ""
+    pieces = model.pieces(padding)
+    expect list.pieces.size == pieces.size and lines[pieces.size + 1] == ""
     var elapsed: Ms = 0
-    for at, (from, to) in runs {
-      (start, end) = model.source_times(from, to, padding)
+    for at, (start, end, script) in pieces {
       listed = list.pieces[at]
       wanted = [start, end, end - start, elapsed]
       expect [listed.source_in_ms, listed.source_out_ms, listed.length_ms, listed.plays_at_ms]
         == wanted
       expect lines[at + 1].words().list().join(" ")
         == "{at + 1} {wanted.map(time => clock(time)).join(" ")}"
-      expect listed.script.map(paragraph => paragraph.text) == [unlike_words[from..to].join(" ")]
+      expect listed.script.map(paragraph => paragraph.text) == script
       elapsed += end - start
     }
 
