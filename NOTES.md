@@ -3,9 +3,14 @@
 ## Open questions
 - **What is a kept passage?** It could be whatever isn't struck, or a passage picked out by a mark. Both work: a transcript with no keep marks plays whole, and one with keep marks plays only its kept and moved passages.
 - **Is a word that was deleted from the transcript struck?** No, since a deletion can't be told from a correction that made two words one. It stays, with a warning.
-- **What if a word is struck and a similar one is typed beside it,** as in `~~Helsinkissä~~ Helsingissä`? That's taken as a spelling correction, so the sound stays, with a warning. A pseudonym that resembles the struck name is taken the same way. An unlike word, as in `~~kaksi~~ 2`, isn't a spelling: the strikeout is followed, with a warning that the new word has no sound.
+- **What if a word is struck and a similar one is typed beside it,** as in `~~Helsinkissä~~ Helsingissä`? That's taken as a spelling correction, so the sound stays, with a warning. A pseudonym that resembles the struck name is taken the same way. So is one word for another with up to two thirds of its letters changed, as in `~~oo~~ ole`. An unlike word, as in `~~kaksi~~ 2` or `~~emmä~~ en minä`, isn't a spelling: the strikeout is followed, with a warning that the new word has no sound.
 - **Which of two equal words is struck, if both neighbors were changed to unlike words?** The text can't always say, as with `25 ~~kakskyt viis~~ 25 25` for "kakskyt viis" said four times. One of them is cut, and the neighbors get warnings.
-- **What if a correction also looks like the speech beside it?** It may be matched to that speech, and a struck neighbor then takes its sound. For "et emmä", `~~et~~ että en minä` cuts "et", since "että" is as like "emmä" as it is "et". That breaks rule 6. The losses that we know of all get a warning. The reverse can happen without one: for "et mä emmä", `[[että]] ~~mä~~ en minä` plays "mä", since "että" is taken for "et mä". Should a strikeout beside such a doubt be refused, or left uncut?
+- **What if a correction also looks like the speech beside it?** It may be matched to that speech, and a struck neighbor then takes its sound. For "et emmä", `~~et~~ että en minä` cuts "et", since "että" is as like "emmä" as it is "et". That breaks rule 6. The reverse can happen too: for "et mä emmä", `[[että]] ~~mä~~ en minä` plays "mä", since "että" is taken for "et mä". The cases that we know of all get a warning. Should a strikeout beside such a doubt be refused, or left uncut?
+- **Is a passage that's struck and mostly rewritten a correction?** A retyping of over 50 words is only recognized if about half of its words are unchanged. Otherwise the strikeout may be followed, with a warning that the new text has no sound.
+- **Should narration have a mark of its own?** Text that she writes beside a strikeout is taken for a retyping wherever it resembles the struck words, so some of those can stay, with a warning. In a `[note]` it doesn't do that.
+- **Is a row of the word list that's empty, or only punctuation, a word?** It's taken as one. So if a list times "." by itself, each period that's written against its word gets a warning and shows twice in the script, and an empty row leaves no pause to cut in. The alternative is to read such rows as silence.
+- **May a timestamp come before a speaker's name?** Not today. In `[00:12] Aino: ~~No~~ joo`, "Aino:" counts as speech, and is taken for a retyping of "No", which stays with a warning.
+- **Should a lone `~` be refused?** It's read as punctuation, so `~tota~` strikes nothing and gets no warning, though the script shows it.
 - **What if a cut is needed where timed words overlap?** Any cut there would break a rule below, so the edit is refused and the message names the words.
 
 ## Rules that must always hold
@@ -22,6 +27,8 @@
 - A rewording may have any number of words on either side. A word between two rewordings is still matched, so its mark is followed.
 - Unlike words at the edge of a strikeout are cut only if they stand one for one, and no corrected word that stays is beside them. So `~~25~~` doesn't cut "kakskyt viis". Either way there's a warning.
 - Timed words that the transcript lacks are cut, with no warning, if one strikeout encloses them or they're away from every kept passage. At the edge of a moved passage, they stay behind.
+- Struck words that have no sound get a warning if they're within eight words of text that plays.
+- Striking a word that takes no time, and touches both of its neighbors, makes no cut. It gets tight-cut warnings, and the script begins a new line there.
 - A timed word that's only partly struck or moved stays whole, and goes with its first part that plays.
 - A speaker's name, a note or loose punctuation counts as speech only where the word list has it, spelled the same.
 - Each labeled passage must be placed exactly once, and not inside itself. Labels ignore case. A passage plays even if its place is inside a strikeout.
@@ -29,4 +36,5 @@
 - Padding takes at most half of a pause between words, so no silence plays twice. Pauses inside a piece keep their length.
 - Times are rounded to the nearest millisecond as they're read, and words are sorted by their start.
 - The script has the producer's spelling, but follows the word list where her copy lacks or strikes some of what's heard. It leaves out written words that have no sound.
+- A line of the transcript ends at LF, CR, CR LF, a vertical tab, a page break or one of Unicode's line breaks.
 - Files must be in UTF-8. Any other encoding is refused.

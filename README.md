@@ -40,7 +40,7 @@ Leave the text in the order that it was spoken, and add marks. They may span lin
 | `[[words]]` | Keep this passage. Once you use this mark, only kept and moved passages play. |
 | `{A: words}` | Move this passage. Its label is any one word. |
 | `{A}` | Play passage A here. |
-| `[huokaa]` | A note, on one line. |
+| `[huokaa]` | A note, on one line, with no marks inside it. |
 | `Aino:` | A speaker's name, at the start of a line. |
 
 Change case, punctuation and spelling freely, and join or split compounds. Where a mark doesn't fit
@@ -71,11 +71,11 @@ Proved, for every edit that's printed:
 - A piece has all the sound of its own words, and its padding has none of any other word's.
 - Padding is never more than `--padding`, and never passes the recording's end. It's exactly
   `--padding` wherever the pause is at least twice that.
-- Neighbors that need no cut are one piece.
+- Neighbors that need no cut are one piece, so none begins where the one before it ends.
 - The running length is the sum of the pieces, and each "plays at" time is the sum of those before
   it, in whole milliseconds.
-- Every cut between two words in a pause shorter than `--min-pause` has a warning at that time, and
-  nothing else is called too tight.
+- Wherever the edit parts two words in a pause shorter than `--min-pause`, there's a warning at that
+  time, and nothing else is called too tight.
 - If the marks remove nothing, every timed word is heard, however the transcript is spelled.
 - The alignment puts each timed and each written word in exactly one match, in order.
 
@@ -95,8 +95,11 @@ Only tested:
 - That the alignment matches the right words, and so that a correction beside a mark removes
   nothing. The tests try every way to correct, strike, keep and move any three of 14 easily confused
   phrases, and every way to correct and strike any four with a rewording among them. They also try
-  retyped words, marks between rewordings, and a four-hour interview. It can be wrong where a
-  correction also looks like its neighbor, or a phrase is repeated. NOTES.md has those cases.
+  retyped words, retyped passages and second takes of up to 1,000 words, marks between rewordings,
+  and a four-hour interview. It can be wrong where a correction also looks like its neighbor, a
+  phrase is repeated, or a passage is mostly rewritten. NOTES.md has those cases.
+- That there's a warning when the alignment is wrong. The tests try every way to correct and strike
+  any four of five phrases.
 - What happens to unlike words at the edge of a strikeout, and where deleted words play.
 - Reading the files, and working out from the marks which text plays and in what order. The marks
   are compared with a plain version.
