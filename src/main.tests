@@ -273,3 +273,37 @@ test "striking a word that takes no time doesn't make a cut" with scenarios {
     expect list.warnings.map(warning => warning.kind) == [:tight_cut, :tight_cut]
   })
 }
+
+// Word n starts n half seconds in, counting from 0, and lasts 300 ms.
+fn table_of(speech: Str) -> Text {
+  var table = "start,end,word\n"
+  for at, word in speech.words().list() { table += "{500 * at}e-3,{500 * at + 300}e-3,{word}\n" }
+  table
+}
+
+fn expect_edit(words: Str, text: Str, result: CommandResult) {
+  with_tool(() => {
+    write_file("words", words)
+    write_file("copy", text)
+    expect run_command("words copy") == result
+  })
+}
+
+test "a retyped word keeps its sound, though it looks like the next word too" with scenarios {
+  stdout = """
+    Piece  Source in    Source out   Length       Plays at
+        1  0:00:00.000  0:00:01.800  0:00:01.800  0:00:00.000
+
+    Script
+        1  Sanoin että en minä tiedä
+
+    Running length 0:00:01.800 (1800 ms)
+
+    Warnings
+      0:00:00.500  line 1  Nothing is cut for "et", which was retyped or has no timed word.
+      0:00:01.000  line 1  "en minä" is taken to mean "emmä", which stays.
+
+    """
+  text = "Sanoin ~~et~~ että en minä tiedä\n"
+  expect_edit(table_of("sanoin et emmä tiedä"), text, CommandResult { stdout })
+}
