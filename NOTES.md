@@ -5,7 +5,6 @@
 - **Is a word that was deleted from the transcript struck?** No, since a deletion can't be told from a correction that made two words one. It stays, with a warning.
 - **What if a word is struck and a similar one is typed beside it,** as in `~~Helsinkissä~~ Helsingissä`? That's taken as a spelling correction, so the sound stays, with a warning. A pseudonym that resembles the struck name is taken the same way. So is one word for another with up to two thirds of its letters changed, as in `~~oo~~ ole`. An unlike word, as in `~~kaksi~~ 2` or `~~emmä~~ en minä`, isn't a spelling: the strikeout is followed, with a warning that the new word has no sound.
 - **Which of two equal words is struck, if both neighbors were changed to unlike words?** The text can't always say, as with `25 ~~kakskyt viis~~ 25 25` for "kakskyt viis" said four times. One of them is cut, and the neighbors get warnings.
-- **What if a correction also looks like the speech beside it?** It may be matched to that speech, and a struck neighbor then takes its sound. For "et emmä", `~~et~~ että en minä` cuts "et", since "että" is as like "emmä" as it is "et". That breaks rule 6. The reverse can happen too: for "et mä emmä", `[[että]] ~~mä~~ en minä` plays "mä", since "että" is taken for "et mä". The cases that we know of all get a warning. Should a strikeout beside such a doubt be refused, or left uncut?
 - **Is a passage that's struck and mostly rewritten a correction?** A retyping of over 50 words is only recognized if about half of its words are unchanged. Otherwise the strikeout may be followed, with a warning that the new text has no sound.
 - **Should narration have a mark of its own?** Text that she writes beside a strikeout is taken for a retyping wherever it resembles the struck words, so some of those can stay, with a warning. In a `[note]` it doesn't do that.
 - **Is a row of the word list that's empty, or only punctuation, a word?** It's taken as one. So if a list times "." by itself, each period that's written against its word gets a warning and shows twice in the script, and an empty row leaves no pause to cut in. The alternative is to read such rows as silence.
@@ -19,11 +18,13 @@
 3. Every word that I kept is heard whole, once, and in the order that I asked for.
 4. Neighboring pieces that need no cut are one piece.
 5. The running length is the sum of the pieces, in whole milliseconds.
-6. Correcting a spelling never removes any sound.
+6. Correcting a spelling never removes any sound, within the limit that README.md gives.
 7. I'm warned of every cut where speech is too tight.
 
 ## Other rules
 - Two words are alike if at most half of their letters differ, ignoring case and punctuation. A compound may stand for up to four words, if at most a third differ.
+- In README.md's rule for retyping, any word of a strikeout may be the correction. Notes and punctuation may come between the strikeout and the like word, but not a speaker's name or another strikeout. A joined or split compound is differently spelled, and a change of case or punctuation isn't.
+- A correction deep in a strikeout is still cut, like any word deleted there, and gets no warning. A strikeout that's only partly respelled is left alone if those words cut nothing. Struck words that spell one timed word are a correction together.
 - A rewording may have any number of words on either side. A word between two rewordings is still matched, so its mark is followed.
 - Unlike words at the edge of a strikeout are cut only if they stand one for one, and no corrected word that stays is beside them. So `~~25~~` doesn't cut "kakskyt viis". Either way there's a warning.
 - Timed words that the transcript lacks are cut, with no warning, if one strikeout encloses them or they're away from every kept passage. At the edge of a moved passage, they stay behind.

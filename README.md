@@ -46,6 +46,21 @@ Leave the text in the order that it was spoken, and add marks. They may span lin
 Change case, punctuation and spelling freely, and join or split compounds. Where a mark doesn't fit
 the timed words, the sound stays and you get a warning. To cut it, strike it as the warning spells it.
 
+### Correcting by retyping
+You can also strike a word and type it again, as in `~~et~~ että`. That can look just like striking
+a repeat, so one rule decides. If a like but differently spelled word is directly beside the
+strikeout, the two kept words on each side are looked at. If the cut would leave any of them with no
+sound, or only "taken to mean" something, the struck word is a correction. The edit is then as if
+you had deleted it, with the warning "Nothing is cut for".
+
+That's the limit. A retyped word can still be cut, with a warning, if:
+- over half of its letters were changed, as in `~~toi~~ tuo`
+- the new spelling isn't directly beside the strikeout, as in `~~sanoin et~~ sanoin että`
+- the two kept words on each side all find like sound, as can happen in a run of similar words.
+
+Typing over the word, with no strikeout, avoids all three. And if the rule keeps a repeat that you
+meant to cut, as in `~~mä~~ minä 25`, spell the word beside it the same: `~~mä~~ mä 25`.
+
 ## The timed words
 A table needs a first line that names the columns `start`, `end` and `word`, separated by commas,
 semicolons or tabs. JSON needs objects with those three names, in an array, in `words`, or in each
@@ -77,9 +92,11 @@ Proved, for every edit that's printed:
 - Wherever the edit parts two words in a pause shorter than `--min-pause`, there's a warning at that
   time, and nothing else is called too tight.
 - If the marks remove nothing, every timed word is heard, however the transcript is spelled.
-- The alignment puts each timed and each written word in exactly one match, in order.
+- The alignment puts each timed and each written word in exactly one match, in order. It leaves out
+  just the words that are taken as corrections, and it's checked on every run that those are struck.
 
-Proved, given which words the alignment matched (`src/rules.stet` has the exact terms):
+Proved, given which words were taken as corrections and which the alignment matched
+(`src/rules.stet` has the exact terms):
 - No piece has any of a struck word's sound. That's sound whose written words are alike to it and
   are all struck or outside the kept passages, or sound with nothing that plays in or beside its
   text.
@@ -96,8 +113,10 @@ Only tested:
   nothing. The tests try every way to correct, strike, keep and move any three of 14 easily confused
   phrases, and every way to correct and strike any four with a rewording among them. They also try
   retyped words, retyped passages and second takes of up to 1,000 words, marks between rewordings,
-  and a four-hour interview. It can be wrong where a correction also looks like its neighbor, a
-  phrase is repeated, or a passage is mostly rewritten. NOTES.md has those cases.
+  and a four-hour interview. It can be wrong past the limit on retyping, or where a phrase is
+  repeated or a passage is mostly rewritten. NOTES.md has those cases.
+- Which struck words are corrections. The tests try every way to correct and retype any three of
+  nine phrases.
 - That there's a warning when the alignment is wrong. The tests try every way to correct and strike
   any four of five phrases.
 - What happens to unlike words at the edge of a strikeout, and where deleted words play.

@@ -1,5 +1,6 @@
 import random
 import ./align
+import ./corrections
 import ./samples { timed_words }
 import ./selection
 import ./transcript
@@ -22,6 +23,7 @@ type Interview {
   speech: List<Text> = [],
   text: Text = "",
   wanted: List<Size> = [],
+  is_narrated: Bool = false,
 }
 
 // As in speech, a few words are common and most are rare.
@@ -77,6 +79,7 @@ fn Interview.add(edit self, treatment: Treatment, size: Size) {
       @strike(words + others)
     }
     :narrated => {
+      @is_narrated = true
       numbers = List.filled_by(100, at => "{at}")
       @strike(words)
       @write(numbers + words[size / 2..size / 2 + 2] + numbers)
@@ -95,8 +98,14 @@ test "passages of any length get the edit that their marks ask for" {
   }
 
   marked = transcript.parse(interview.text)
-  matches = align.align(timed_words(interview.speech.join(" ")), marked)
+  timed = timed_words(interview.speech.join(" "))
+  matches = align.align(timed, marked)
   heard = Set.of(selection.running_order(marked, matches))
   lost = interview.wanted.count(word => not heard.has(word))
   expect (lost, heard.size) == (0, interview.wanted.size)
+
+  // Narration has no sound, so a struck word that's like its neighbor can pass for a correction.
+  reading = corrections.read_against(timed, marked)
+  in_the_end = Set.of(selection.running_order(reading.marked, reading.matches))
+  expect in_the_end == heard or (interview.is_narrated and in_the_end.has_all(heard))
 }

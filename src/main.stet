@@ -78,7 +78,7 @@ fn run(options: Options) -> Text {
     min_pause == options.min_pause
       and planned.padding == options.padding
       and (any read_recording(_, _) returned recorded { identical(planned.source, recorded) })
-      and (any read_transcript(_) returned written { identical(planned.marked, written) })
+      and (any read_transcript(_) returned written { identical(planned.written, written) })
   }
 
   claim if succeeds {

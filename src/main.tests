@@ -307,3 +307,22 @@ test "a retyped word keeps its sound, though it looks like the next word too" wi
   text = "Sanoin ~~et~~ että en minä tiedä\n"
   expect_edit(table_of("sanoin et emmä tiedä"), text, CommandResult { stdout })
 }
+
+test "a struck repeat is cut if the words around it are sure of their sound" with scenarios {
+  stdout = """
+    Piece  Source in    Source out   Length       Plays at
+        1  0:00:00.000  0:00:00.400  0:00:00.400  0:00:00.000
+        2  0:00:00.900  0:00:02.800  0:00:01.900  0:00:00.400
+
+    Script
+        1  No
+        2  minä lähdin ~20 metriä.
+
+    Running length 0:00:02.300 (2300 ms)
+
+    No warnings
+
+    """
+  text = "No ~~mä~~ minä lähdin [~5 s] ~20 metriä.\n"
+  expect_edit(table_of("no mä mä lähin 20 metriä"), text, CommandResult { stdout })
+}

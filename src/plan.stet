@@ -1,5 +1,6 @@
 // The whole edit: from a recording and a marked transcript to the pieces that play.
 import ./align { Match }
+import ./corrections { Reading }
 import ./cuts { Piece }
 import ./recording { Recording }
 import ./rules
@@ -9,12 +10,16 @@ import ./transcript { Transcript }
 
 pub type Plan {
   pub readonly source: Recording,
-  pub readonly marked: Transcript,
+  pub readonly written: Transcript,   // The producer's copy.
+  pub readonly corrected: Set<Size>,  // Where it has struck words that are corrections.
+  pub readonly marked: Transcript,    // Her copy without those, which is what the edit follows.
   pub readonly padding: Ms,
   pub readonly matches: List<Match>,
   pub readonly pieces: List<Piece>,
   pub readonly running_length: Ms,
 }
+  // Only struck words are left out as corrections, and every mark stays as it is.
+  claim @written.lacks_only(@corrected, @marked)
   claim align.cover(@matches, @source.words.size, @marked.words.size)
   // No cut falls inside a timed word.
   claim every piece in @pieces { cuts.cuts_no_word(piece, @source.words) }
@@ -49,9 +54,9 @@ pub type Plan {
   claim every k in 1..@pieces.size { @pieces[k - 1].to != @pieces[k].from }
   claim @running_length == @pieces.sum(piece => piece.end - piece.start)
 
-pub fn Plan.new(take source: Recording, take marked: Transcript, padding: Ms) -> Plan {
+pub fn Plan.new(take source: Recording, take written: Transcript, padding: Ms) -> Plan {
   // Unless a mark removes something, every timed word is heard, whatever the written words are.
-  claim if succeeds and result.marked.removes_nothing() {
+  claim if succeeds and result.written.removes_nothing() {
     every word in result.source.words {
       any piece in result.pieces { piece.start <= word.start and word.end <= piece.end }
     }
@@ -59,7 +64,7 @@ pub fn Plan.new(take source: Recording, take marked: Transcript, padding: Ms) ->
 
   claim if succeeds {
     identical(result.source, old source)
-      and identical(result.marked, old marked)
+      and identical(result.written, old written)
       and result.padding == padding
   }
 
@@ -68,7 +73,7 @@ pub fn Plan.new(take source: Recording, take marked: Transcript, padding: Ms) ->
     any pause in (old source).pauses { pause.to < pause.from }
   }
 
-  matches = align.align(source.words, marked)
+  Reading { corrected, marked, matches } = corrections.read_against(source.words, written)
   order = selection.running_order(marked, matches)
   pieces = cuts.place(source, order, padding)
   prove every found in matches {
@@ -78,7 +83,7 @@ pub fn Plan.new(take source: Recording, take marked: Transcript, padding: Ms) ->
   }
 
   running_length = cuts.running_length(pieces)
-  Plan { source, marked, padding, matches, pieces, running_length }
+  Plan { source, written, corrected, marked, padding, matches, pieces, running_length }
 }
 
 // Whether the sound of the match at this position is in the edit.

@@ -1,3 +1,4 @@
+import ./likeness { Span, Spellings }
 import ./samples { plan_of }
 import ./warnings
 
@@ -142,6 +143,21 @@ const ambiguous_texts: List<Text> = [
   "~~25~~ kakskyt viis ~~kakskyt viis~~ ~~25~~",
 ]
 
+// A struck word that's taken as a correction leaves its sound for the like word beside it. Then
+// that sound may play in the place of the word's own, with a warning.
+fn Interview.is_read_another_way(self) -> Bool {
+  heard = @heard()
+  said = Spellings(@speech.words().map(word => "{word}"))
+  has_stand_ins = @wanted.all(
+    word => heard.has(word) or heard.any(other => {
+      spans = [word, other].map(at => Span { from: at, to: at + 1 })
+      not @wanted.has(other) and likeness.difference(said, spans[0], said, spans[1]) is not none
+    })
+  )
+
+  has_stand_ins and not plan_of(@speech, @text).corrected.is_empty() and @is_warned_of()
+}
+
 test "no rewording removes sound from any four phrases, unless a repeat is cut in its place" {
   set_time_limit(300s)
   choices = choices_with([:plain, :struck])
@@ -155,7 +171,8 @@ test "no rewording removes sound from any four phrases, unless a repeat is cut i
 
         interview = Interview(four)
         heard = interview.heard()
-        if interview.wanted.any(word => not heard.has(word)) { losses.push(interview) }
+        if interview.wanted.all(word => heard.has(word)) { continue }
+        if not interview.is_read_another_way() { losses.push(interview) }
       }
     }
   }
@@ -171,8 +188,8 @@ fn ways_to_keep(said: Str, corrected: Str) -> List<Text> {
   ["{said}", "{corrected}", "~~{said}~~ {corrected}", "{corrected} ~~{said}~~"]
 }
 
-// The first one's correction looks as much like the second as like what was said. It may then take
-// the wrong sound, which NOTES.md puts to the owner, but it mustn't do that quietly.
+// The first one's correction is only faintly like it, and looks as much like the second. That's
+// past README.md's limit, so it may take the wrong sound, but it mustn't do that quietly.
 const lookalikes: List<(Text, Text)> = [
   ("toi", "auto"),
   ("toi", "mut"),

@@ -9,7 +9,7 @@ pub fn spoken_words(marked: Transcript, found: Match) -> List<WrittenWord> {
   marked.words[found.written.from..found.written.to].filter(word => is_spoken(word, found))
 }
 
-fn is_spoken(word: WrittenWord, found: Match) -> Bool {
+pub fn is_spoken(word: WrittenWord, found: Match) -> Bool {
   word.role is :speech or found.fit is not :unmatched
 }
 

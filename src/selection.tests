@@ -1,8 +1,9 @@
+import ./corrections
 import ./samples { timed_words }
 
 fn order_of(speech: Str, text: Str) -> List<Size> {
-  marked = transcript.parse(text)
-  running_order(marked, align.align(timed_words(speech), marked))
+  reading = corrections.read_against(timed_words(speech), transcript.parse(text))
+  running_order(reading.marked, reading.matches)
 }
 
 fn heard(speech: Str, text: Str) -> Text {

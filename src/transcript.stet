@@ -5,8 +5,10 @@ import ./likeness
 import ./marks { Mistake, Token }
 
 // The text between one mark and the next, which may have no words. `slot` is its place in the
-// running order, or none if it's struck or lies outside the kept passages.
-pub data Stretch { slot: Size?, is_moved: Bool }
+// running order, or none if it's struck or lies outside the kept passages. The stretches of one
+// strikeout have the same number in `strikeout`.
+pub data Stretch { slot: Size?, is_moved: Bool, strikeout: Size? }
+  where slot is none or strikeout is none
 
 pub fn Stretch.plays(self) -> Bool { @slot is not none }
 
@@ -24,6 +26,37 @@ pub data Transcript { words: List<WrittenWord>, stretches: List<Stretch> }
 
 pub fn Transcript.plays(self, word: WrittenWord) -> Bool { @stretches[word.stretch].plays() }
 
+pub fn Transcript.strikeout_of(self, word: WrittenWord) -> Size? {
+  @stretches[word.stretch].strikeout
+}
+
+// Whether `rest` has the same marks and the same unstruck words in the same order, and has every
+// struck word that isn't at one of the `deleted` positions.
+pub spec fn Transcript.lacks_only(self, deleted: Set<Size>, rest: Transcript) -> Bool {
+  rest.stretches == @stretches
+    and unstruck(rest.words, @stretches) == unstruck(@words, @stretches)
+    and every at, word in @words { deleted.has(at) or rest.words.has(word) }
+}
+
+spec fn unstruck(words: [WrittenWord], stretches: [Stretch]) -> [WrittenWord] {
+  words.filter(word => stretches.get(word.stretch)?.strikeout is none)
+}
+
+// The same copy with the struck words at these positions deleted.
+pub fn Transcript.without(self, deleted: Set<Size>) -> Transcript {
+  require every at, word in @words { not deleted.has(at) or @strikeout_of(word) is not none }
+  claim @lacks_only(deleted, result)
+
+  var words = List<WrittenWord>()
+  for at, word in @words {
+    invariant unstruck(words, @stretches) == unstruck(@words[..at], @stretches)
+
+    if not deleted.has(at) { words.push(word) }
+  }
+
+  Transcript { words, stretches: @stretches }
+}
+
 pub spec fn Transcript.removes_nothing(self) -> Bool {
   every stretch in @stretches { stretch.slot is not none }
 }
@@ -34,7 +67,12 @@ pub fn parse(text: Str) -> Transcript {
   for token in marks.tokenize(text) { reader.add(token) }
   reader.check_closed()
 
-  var stretches = reader.stretches.map(marked => Stretch { slot: none, is_moved: marked.is_moved })
+  var stretches = reader.stretches.map(marked => Stretch {
+    slot: none,
+    is_moved: marked.is_moved,
+    strikeout: marked.strikeout,
+  })
+
   has_keeps = reader.stretches.any(marked => marked.is_kept)
   for slot, stretch in reader.running_order() {
     if reader.stretches[stretch].plays(has_keeps) { stretches[stretch].slot = slot }
@@ -44,10 +82,10 @@ pub fn parse(text: Str) -> Transcript {
 }
 
 // The marks that are open around a stretch.
-data Marked { is_struck: Bool, is_kept: Bool, is_moved: Bool }
+data Marked { strikeout: Size?, is_kept: Bool, is_moved: Bool }
 
 fn Marked.plays(self, has_keeps: Bool) -> Bool {
-  not @is_struck and (@is_kept or @is_moved or not has_keeps)
+  @strikeout is none and (@is_kept or @is_moved or not has_keeps)
 }
 
 data Label { name: Text, line: Int }
@@ -70,6 +108,7 @@ type Reader {
   placements: Map<Text, Label> = Map(),
   open_passages: List<Label> = [],
   strike_line: Int? = none,  // Where the open strikeout began.
+  closed_strikeouts: Size = 0,
   keep_line: Int? = none,
 }
 
@@ -133,6 +172,7 @@ fn Reader.toggle_strike(edit self, token: Token) {
   looks_like_opening = token.follows_space and not token.precedes_space
   if token.line > opened and looks_like_opening { fail unclosed_strike(opened) }
   @strike_line = none
+  @closed_strikeouts += 1
 }
 
 fn Reader.open_passage(edit self, label: Label) {
@@ -150,7 +190,7 @@ fn Reader.place_passage(edit self, label: Label) {
 fn Reader.begin_stretch(edit self) {
   @add_part(:stretch(@stretches.size))
   @stretches.push(Marked {
-    is_struck: @strike_line is not none,
+    strikeout: if @strike_line is none { none } else { @closed_strikeouts },
     is_kept: @keep_line is not none,
     is_moved: not @open_passages.is_empty(),
   })

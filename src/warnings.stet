@@ -67,15 +67,40 @@ pub fn find(edit_plan: Plan, min_pause: Ms) -> List<Warning> {
 fn of_matches(edit_plan: Plan) -> List<Warning> {
   claim every warning in result { warning.kind is not :tight_cut }
 
+  corrections = corrections_by_match(edit_plan)
   var all = List<Warning>()
-  for at, found in edit_plan.matches {
-    time = edit_plan.source.pauses[found.timed.from].to
+  for at in 0..=edit_plan.matches.size {
+    first_word = edit_plan.matches.get(at)?.timed.from else edit_plan.source.words.size
+    time = edit_plan.source.pauses[first_word].to
+    if corrections.get(at) is some(words) {
+      message = nothing_is_cut(words)
+      all.push(Warning { kind: :mark_not_followed, time, line: words[0].line, message })
+    }
+
+    found = edit_plan.matches.get(at) else break
     for (kind, message) in doubts(edit_plan, at) {
       all.push(Warning { kind, time, line: line_of(edit_plan.marked, found), message })
     }
   }
 
   all
+}
+
+// Lists each correction under the match that it was written in or before, which is one past the
+// last at the end of the copy. It leaves out those that have nothing but removed text around them.
+fn corrections_by_match(edit_plan: Plan) -> Map<Size, List<WrittenWord>> {
+  matches = edit_plan.matches
+  var by_match = Map<Size, List<WrittenWord>>()
+  for earlier, position in edit_plan.corrected.keys().sorted() {
+    gap = position - earlier
+    at = matches.partition_point(found => found.written.from < gap and found.written.to <= gap)
+    nearest = matches[min(at, matches.size - 1)]
+    if selection.stretches_around(edit_plan.marked, nearest).any(stretch => stretch.plays()) {
+      by_match.get_or_insert(at, []).push(edit_plan.written.words[position])
+    }
+  }
+
+  by_match
 }
 
 fn tight_cut(edit_plan: Plan, at: Size) -> Warning {
@@ -114,7 +139,7 @@ fn doubts(edit_plan: Plan, at: Size) -> List<(Kind, Text)> {
   }
 
   plays = edit_plan.plays(at)
-  if plays and words.any(word => not marked.plays(word) or word.stretch != words[0].stretch) {
+  if plays and (words.any(word => not marked.plays(word)) or has_mark_among(edit_plan, words)) {
     return [
       (
         :mark_not_followed,
@@ -126,6 +151,15 @@ fn doubts(edit_plan: Plan, at: Size) -> List<(Kind, Text)> {
   if found.fit is not :unmatched { return [] }
   outcome = if plays { "stays" } else { "is cut" }
   [(:reworded, "{quote_words(words)} is taken to mean {said}, which {outcome}.")]
+}
+
+// The two marks of a correction's strikeout don't count, since it's as if it had been deleted.
+fn has_mark_among(edit_plan: Plan, words: [WrittenWord]) -> Bool {
+  (first, last) = (words[0].stretch, words[words.size - 1].stretch)
+  if first == last { return false }
+
+  corrected = Set.of(edit_plan.corrected.map(at => edit_plan.written.words[at].stretch))
+  last - first > 2 * corrected.count(stretch => first < stretch < last)
 }
 
 // A difference doesn't matter if everything around it is cut out. But if struck words are short of
@@ -144,12 +178,13 @@ fn without_sound(marked: Transcript, words: [WrittenWord]) -> List<(Kind, Text)>
     if marked.plays(run[0]) {
       (Kind.not_in_recording, "{quote_words(run)} isn't among the timed words.")
     } else {
-      (
-        Kind.mark_not_followed,
-        "Nothing is cut for {quote_words(run)}, which was retyped or has no timed word.",
-      )
+      (Kind.mark_not_followed, nothing_is_cut(run))
     }
   })
+}
+
+fn nothing_is_cut(words: [WrittenWord]) -> Text {
+  "Nothing is cut for {quote_words(words)}, which was retyped or has no timed word."
 }
 
 // Sound that has no written word goes by the line of the word before it.

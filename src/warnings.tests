@@ -67,7 +67,6 @@ test "tight cuts at the same instant are in the order of the recording" {
   ]
 }
 
-// These can lose a kept word, as NOTES.md says. Until that's settled, they mustn't do it quietly.
 test "a correction that also looks like the speech beside it is warned of" {
   (speech, text) = each(
     ("et emmä", "~~et~~ että en minä"),

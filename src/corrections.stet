@@ -1,0 +1,147 @@
+// Decides which struck words are spelling corrections, where the alignment alone can't tell. In
+// "~~et~~ että en minä", it gives "emmä" to "että", so cutting "et" would leave "en minä" no sound.
+import ./align { Fit, Match, max_compound }
+import ./likeness { Span, Spellings }
+import ./recording { TimedWord }
+import ./selection
+import ./transcript { Transcript }
+
+// How many kept words on each side of a strikeout have to be sure of their sound.
+const neighbors_checked = 2
+
+// `corrected` has the positions in the producer's copy of the struck words that are corrections.
+// `marked` is her copy without them, and is what the matches refer to.
+pub data Reading { corrected: Set<Size>, marked: Transcript, matches: List<Match> }
+
+pub fn read_against(timed: [TimedWord], written: Transcript) -> Reading {
+  claim align.cover(result.matches, timed.size, result.marked.words.size)
+  claim written.lacks_only(result.corrected, result.marked)
+
+  var corrected = Set<Size>(), remaining: List<Size> = List.filled_by(written.words.size, at => at)
+
+  // Deleting a word can pass its sound on to another struck word, which then has its turn.
+  loop {
+    marked = written.without(corrected)
+    matches = align.align(timed, marked)
+    found = find(marked, matches)
+    if found.is_empty() { return Reading { corrected, marked, matches } }
+
+    for at in found { corrected.add(remaining[at]) }
+    remaining.retain(at => not corrected.has(at))
+  }
+}
+
+// What the matches make of a written word. One that plays is in doubt if it has no sound, or is
+// only taken to mean some.
+type Outcome = heard | in_doubt | cut | no_effect
+
+fn outcomes_of(marked: Transcript, matches: [Match]) -> List<Outcome> {
+  var outcomes = List<Outcome>()
+  for at, found in matches {
+    is_cut = found.timed.count() > 0 and selection.slot_of(marked, matches, at) is none
+    for word in marked.words[found.written.from..found.written.to] {
+      outcomes.push(
+        outcome_of(selection.is_spoken(word, found), marked.plays(word), found.fit, is_cut)
+      )
+    }
+  }
+
+  outcomes
+}
+
+table outcome_of(is_spoken: Bool, plays: Bool, fit: Fit, is_cut: Bool) -> Outcome {
+  true | true  | :unmatched | _    => :in_doubt
+  true | true  | _          | _    => :heard
+  true | false | _          | true => :cut
+  _    | _     | _          | _    => :no_effect
+}
+
+// Returns the positions of the struck words that these matches show to be corrections.
+fn find(marked: Transcript, matches: [Match]) -> List<Size> {
+  spellings = Spellings(marked.words.map(word => word.text))
+  outcomes = outcomes_of(marked, matches)
+  var kept = List<Size>()
+  for at, outcome in outcomes {
+    if outcome is :heard | :in_doubt { kept.push(at) }
+  }
+
+  var found = List<Size>(), from: Size = 0
+  for run in marked.words.chunks_by(word => marked.strikeout_of(word)) {
+    strikeout = Span { from, to: from + run.size }
+    from = strikeout.to
+    if marked.strikeout_of(run[0]) is none { continue }
+
+    next = kept.partition_point(at => at < strikeout.from)
+    neighbors =
+      kept[..next].last_items(neighbors_checked) + kept[next..].first_items(neighbors_checked)
+    if neighbors.all(at => outcomes[at] is :heard) { continue }
+
+    // A retyped phrase that cuts nothing is left whole, since a remnant of it could take the sound.
+    respelled = respelled_words(marked, spellings, strikeout)
+    is_whole = respelled.size == run.count(word => word.role is :speech)
+    if is_whole or respelled.any(at => outcomes[at] is :cut) {
+      for at in respelled {
+        sharing = sharing_sound(matches, at)
+        for word in max(sharing.from, strikeout.from)..min(sharing.to, strikeout.to) {
+          found.push(word)
+        }
+      }
+    }
+  }
+
+  found
+}
+
+// The words that spell one timed word together, as "niin kuin" does "niinku", stay or go together.
+fn sharing_sound(matches: [Match], at: Size) -> Span {
+  found = matches[matches.partition_point(earlier => earlier.written.to <= at)]
+  if found.fit is :unmatched { Span { from: at, to: at + 1 } } else { found.written }
+}
+
+// Returns the words of a strikeout that have a like but differently spelled one beside it.
+fn respelled_words(marked: Transcript, spellings: Spellings, strikeout: Span) -> List<Size> {
+  typed = typed_beside(marked, strikeout)
+  var respelled = Set<Size>()
+  for from in strikeout.from..strikeout.to {
+    for to in from + 1..=min(from + max_compound, strikeout.to) {
+      if marked.words[to - 1].role is not :speech { break }
+      if typed.any(span => is_respelling(spellings, Span { from, to }, span)) {
+        for at in from..to { respelled.add(at) }
+      }
+    }
+  }
+
+  respelled.keys()
+}
+
+// The word on each side of a strikeout, past any notes and punctuation, and the compounds that it
+// could be the near end of.
+fn typed_beside(marked: Transcript, strikeout: Span) -> List<Span> {
+  words = marked.words
+  var spans = List<Span>()
+  if words[..strikeout.from].find_last_where(word => word.role is :speech | :speaker)
+      is some(last) {
+    for count in 1..=min(Int(max_compound), last + 1) {
+      spans.push(Span { from: last + 1 - count, to: last + 1 })
+    }
+  }
+
+  if words[strikeout.to..].find_where(word => word.role is :speech | :speaker) is some(skipped) {
+    from = strikeout.to + skipped
+    for to in from + 1..=min(from + max_compound, words.size) { spans.push(Span { from, to }) }
+  }
+
+  spans.filter(span => {
+    typed = words[span.from..span.to]
+    marked.strikeout_of(typed[0]) is none
+      and typed.all(word => word.role is :speech and word.stretch == typed[0].stretch)
+  })
+}
+
+// Joining or splitting a compound changes its spelling, but case and punctuation don't. Several
+// struck words have to make the typed one exactly, or a filler could pass for the end of it.
+fn is_respelling(spellings: Spellings, struck: Span, typed: Span) -> Bool {
+  difference = likeness.difference(spellings, struck, spellings, typed) else return false
+  if struck.count() > 1 { return typed.count() == 1 and difference == 0 }
+  typed.count() > 1 or difference > 0
+}
