@@ -326,3 +326,32 @@ test "a struck repeat is cut if the words around it are sure of their sound" wit
   text = "No ~~mä~~ minä lähdin [~5 s] ~20 metriä.\n"
   expect_edit(table_of("no mä mä lähin 20 metriä"), text, CommandResult { stdout })
 }
+
+test "a timestamp beside a speaker's name keeps no struck word in" with scenarios {
+  text = """
+    [00:00] Aino: ~~No~~ joo.
+    00:01 Toimittaja: Miksi muutit?
+    Aino [0:00:02.0]: ~~Tota~~ meri veti.
+    Toimittaja (00:03): ~~Niinku~~ selvä.
+
+    """
+  stdout = """
+    Piece  Source in    Source out   Length       Plays at
+        1  0:00:00.400  0:00:01.900  0:00:01.500  0:00:00.000
+        2  0:00:02.400  0:00:03.400  0:00:01.000  0:00:01.500
+        3  0:00:03.900  0:00:04.300  0:00:00.400  0:00:02.500
+
+    Script
+        1  Aino: joo.
+           Toimittaja: Miksi muutit?
+        2  Aino: meri veti.
+        3  Toimittaja: selvä.
+
+    Running length 0:00:02.900 (2900 ms)
+
+    No warnings
+
+    """
+  words = table_of("no joo miksi muutit tota meri veti niinku selvä")
+  expect_edit(words, text, CommandResult { stdout })
+}
