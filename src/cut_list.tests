@@ -1,0 +1,61 @@
+import ./samples { plan_of }
+
+table Name | written: Str {
+  one_word | "Aino"
+  numbered | "Puhuja 2"
+}
+
+// Some of these are hard to align, so that anything extra in the copy could tip the result.
+table Utterance | said: Str      | written: Str {
+  plain         | "miksi muutit" | "Miksi muutit?"
+  struck        | "no joo"       | "~~No~~, joo."
+  retyped       | "et emmä"      | "~~et~~ että en minä"
+  reworded      | "kakskyt viis" | "~~25~~"
+  deleted       | "se ei ole"    | "– ei"
+  added         | ""             | "Niin ~~kai~~"
+  number        | "0012"         | ""
+}
+
+table Time   | written: Str {
+  short      | "00:12"
+  long       | "1:02:03.5"
+  with_comma | "00:00:12,345"
+}
+
+type Brackets = bare | round | square
+type Position = before | after | touching_before | touching_after | on_both_sides
+
+data Turn { name: Name, utterance: Utterance, time: Time, brackets: Brackets, position: Position }
+
+fn Turn.stamped_name(self) -> Text {
+  (name, time) = (@name.written, @time.written)
+  stamp = match @brackets {
+    :bare => "{time}"
+    :round => "({time})"
+    :square => "[{time}]"
+  }
+
+  least_space = if @brackets is :bare { " " } else { "" }
+  match @position {
+    :before => "{stamp} {name}"
+    :after => "{name} {stamp}"
+    :touching_before => "{stamp}{least_space}{name}"
+    :touching_after => "{name}{least_space}{stamp}"
+    :on_both_sides => "{stamp} {name} {stamp}"
+  }
+}
+
+test "timestamps beside speakers' names change nothing in the edit" (turns: List<Turn>) {
+  speech = turns.map(turn => turn.utterance.said).join(" ")
+  plain = turns.map(turn => "{turn.name.written}: {turn.utterance.written}").join("\n")
+  stamped = turns.map(turn => "{turn.stamped_name()}: {turn.utterance.written}").join("\n")
+  expect CutList(plan_of(speech, stamped), 501) == CutList(plan_of(speech, plain), 501)
+}
+
+test "notes beside a speaker's name leave it a name" {
+  before = each("", "[nauraa] ", "[nauraa]", "00:12 [nauraa] [puhelimessa] ")
+  after = each("", " [nauraa]", "[nauraa]", " [nauraa] ", " [nauraa] (00:12)")
+  name = each(Name.all).written
+  expect CutList(plan_of("no joo", "{before}{name}{after}: ~~No~~ joo"), 80)
+    == CutList(plan_of("no joo", "{name}: ~~No~~ joo"), 80)
+}
