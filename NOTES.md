@@ -8,7 +8,6 @@
 - **Is a passage that's struck and mostly rewritten a correction?** A retyping of over 50 words is only recognized if about half of its words are unchanged. Otherwise the strikeout may be followed, with a warning that the new text has no sound.
 - **Should narration have a mark of its own?** Text that she writes beside a strikeout is taken for a retyping wherever it resembles the struck words, so some of those can stay, with a warning. In a `[note]` it doesn't do that.
 - **Is a row of the word list that's empty, or only punctuation, a word?** It's taken as one. So if a list times "." by itself, each period that's written against its word gets a warning and shows twice in the script, and an empty row leaves no pause to cut in. The alternative is to read such rows as silence.
-- **May a timestamp come before a speaker's name?** Not today. In `[00:12] Aino: ~~No~~ joo`, "Aino:" counts as speech, and is taken for a retyping of "No", which stays with a warning.
 - **Should a lone `~` be refused?** It's read as punctuation, so `~tota~` strikes nothing and gets no warning, though the script shows it.
 - **What if a cut is needed where timed words overlap?** Any cut there would break a rule below, so the edit is refused and the message names the words.
 
@@ -32,6 +31,7 @@
 - Striking a word that takes no time, and touches both of its neighbors, makes no cut. It gets tight-cut warnings, and the script begins a new line there.
 - A timed word that's only partly struck or moved stays whole, and goes with its first part that plays.
 - A speaker's name, a note or loose punctuation counts as speech only where the word list has it, spelled the same.
+- A speaker's name is the capitalized words and numbers that begin a line, up to a colon. A timestamp beside it never counts as speech, and may have a decimal comma. Anywhere else, a time is an ordinary word or note.
 - Each labeled passage must be placed exactly once, and not inside itself. Labels ignore case. A passage plays even if its place is inside a strikeout.
 - A `~~` directly before a word can't close a strikeout from an earlier line. It's reported as a strikeout left open.
 - Padding takes at most half of a pause between words, so no silence plays twice. Pauses inside a piece keep their length.

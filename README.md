@@ -43,6 +43,10 @@ Leave the text in the order that it was spoken, and add marks. They may span lin
 | `[huokaa]` | A note, on one line, with no marks inside it. |
 | `Aino:` | A speaker's name, at the start of a line. |
 
+A note or a timestamp may stand before a name, or between the name and its colon, as in
+`[00:12] Aino:` or `Aino (1:02:03.5):`. A timestamp is digits with colons, bare or in round or square
+brackets, and changes nothing in the edit.
+
 Change case, punctuation and spelling freely, and join or split compounds. Where a mark doesn't fit
 the timed words, the sound stays and you get a warning. To cut it, strike it as the warning spells it.
 
@@ -55,7 +59,7 @@ you had deleted it, with the warning "Nothing is cut for".
 
 That's the limit. A retyped word can still be cut, with a warning, if:
 - over half of its letters were changed, as in `~~toi~~ tuo`
-- the new spelling isn't directly beside the strikeout, as in `~~sanoin et~~ sanoin että`
+- another word comes between the strikeout and the new spelling, as in `minä olen ~~mä oon~~`
 - the two kept words on each side all find like sound, as can happen in a run of similar words.
 
 Typing over the word, with no strikeout, avoids all three. And if the rule keeps a repeat that you
@@ -122,6 +126,7 @@ Only tested:
 - What happens to unlike words at the edge of a strikeout, and where deleted words play.
 - Reading the files, and working out from the marks which text plays and in what order. The marks
   are compared with a plain version.
+- That timestamps beside names change nothing, on generated interviews.
 - Writing the list as text or JSON, and just which overlaps are refused. Those are compared with a
   plain version too.
 - The script, the wording of warnings, and the warnings that aren't about tight cuts.

@@ -23,7 +23,7 @@ pub fn of_pieces(edit_plan: Plan) -> List<List<Paragraph>> {
 data Fragment { text: Text, line: Int, speaker: Text? }
 
 fn paragraphs(fragments: [Fragment]) -> List<Paragraph> {
-  fragments.chunks_by(fragment => fragment.line).map(run => Paragraph {
+  fragments.chunks_by(fragment => (fragment.line, fragment.speaker)).map(run => Paragraph {
     speaker: run[0].speaker,
     text: run.map(fragment => fragment.text).join(" "),
   })

@@ -34,3 +34,8 @@ test "a passage keeps its speaker when it moves or the name is struck" {
   expect script_of("miksi sanoin ei", "Aino: Miksi?\nSanoin: ei.")
     == "<Aino> Miksi? / <Aino> Sanoin: ei."
 }
+
+test "a note that's heard before a name doesn't give the line to the speaker before" {
+  expect script_of("miksi naurua siksi", "Eero: Miksi?\n[naurua] Aino: Siksi.")
+    == "<Eero> Miksi? / <Eero> [naurua] / <Aino> Siksi."
+}

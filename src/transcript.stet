@@ -3,6 +3,7 @@
 import unicode
 import ./likeness
 import ./marks { Mistake, Token }
+import ./speakers
 
 // The text between one mark and the next, which may have no words. `slot` is its place in the
 // running order, or none if it's struck or lies outside the kept passages. The stretches of one
@@ -149,17 +150,11 @@ fn Reader.add_word(edit self, text: Str, role: Role, token: Token) {
   if text.ends_with(":") { @mark_speaker(line) }
 }
 
-// A speaker's name is the capitalized words that begin a line, up to a colon.
 fn Reader.mark_speaker(edit self, line: Int) {
   first = @words.partition_point(word => word.line < line)
-  if @words[first..].all(word => word.role is :speech and is_capitalized(word.text)) {
-    for edit word in @words[first..] { word.role = :speaker }
-  }
-}
-
-// A number counts too, as in "Puhuja 2:".
-fn is_capitalized(word: Str) -> Bool {
-  word.chars.first() is some(c) and (unicode.is_upper(c) or c.is_digit())
+  heading = speakers.read_heading(@words[first..]) else return
+  @words.truncate(first)
+  @words.append(heading)
 }
 
 fn Reader.toggle_strike(edit self, token: Token) {

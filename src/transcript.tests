@@ -33,6 +33,18 @@ test "speakers, notes and loose punctuation are told from speech" {
     == [:speaker, :speaker, :speech, :punctuation, :note, :speech, :speech, :speech]
 }
 
+fn name_in(text: Str) -> Text {
+  parse(text).words.filter(word => word.role is :speaker).map(word => word.text).join(" ")
+}
+
+test "a time is only a timestamp beside a speaker's name" {
+  expect edited("[00:12] Aino (00:13): 12:30 [00:14]") == "Aino: 12:30 [00:14]"
+  expect edited("12:30 lähdin: joo") == "12:30 lähdin: joo"
+  expect name_in("00:12: Aino: joo") == "Aino:"
+  expect name_in("00:12: joo") == "00:12:"
+  expect name_in(each("[00:12]: joo", "(12) Aino:", "Aino (1:x):", "Aino :", "No [hm] Aino:")) == ""
+}
+
 fn refusal(text: Str) -> Text {
   _ = parse(text) catch e { return "{e.line}: {e.message}" }
   "accepted"
