@@ -355,3 +355,11 @@ test "a timestamp beside a speaker's name keeps no struck word in" with scenario
   words = table_of("no joo miksi muutit tota meri veti niinku selvä")
   expect_edit(words, text, CommandResult { stdout })
 }
+
+test "a word between single tildes is refused, and not played" with scenarios {
+  expect_edit(
+    table_of("miksi muutit se oli tota hyvä"),
+    "Toimittaja: Miksi muutit?\nAino: Se oli ~tota~ hyvä.\n",
+    refused(1, "copy: line 2: a lone ~ strikes nothing, so write ~~ on each side of the words"),
+  )
+}
