@@ -64,3 +64,19 @@ test "every kind of line break gives the same tokens as LF" (strokes: List<Strok
 
   expect tokenize(other) == tokens
 }
+
+// Each tilde outside the notes has to be half of a ~~, or come directly before a digit.
+fn has_lone_tilde(strokes: [Str]) -> Bool {
+  rest = strokes.join("").replace("[~]", " ").replace("~~", " ").replace("~5", " ")
+  rest.has('~')
+}
+
+test "a tilde strikes, is in a note or is before a digit, and is refused anywhere else" {
+  strokes: List<Str> = List.filled_by(5, _ => each("~", "joo", "5", " ", "[~]"))
+  text = "no\n{strokes.join("")}\nniin"
+  if has_lone_tilde(strokes) {
+    expect tokenize(text) fails Mistake { line: 2, .. }
+  } else {
+    expect tokenize(text) succeeds
+  }
+}
