@@ -8,7 +8,6 @@
 - **Is a passage that's struck and mostly rewritten a correction?** A retyping of over 50 words is only recognized if about half of its words are unchanged. Otherwise the strikeout may be followed, with a warning that the new text has no sound.
 - **Should narration have a mark of its own?** Text that she writes beside a strikeout is taken for a retyping wherever it resembles the struck words, so some of those can stay, with a warning. In a `[note]` it doesn't do that.
 - **Is a row of the word list that's empty, or only punctuation, a word?** It's taken as one. So if a list times "." by itself, each period that's written against its word gets a warning and shows twice in the script, and an empty row leaves no pause to cut in. The alternative is to read such rows as silence.
-- **Should a lone `~` be refused?** It's read as punctuation, so `~tota~` strikes nothing and gets no warning, though the script shows it.
 - **What if a cut is needed where timed words overlap?** Any cut there would break a rule below, so the edit is refused and the message names the words.
 
 ## Rules that must always hold

@@ -57,7 +57,7 @@ fn first_mark(text: Str, line: Int) -> (Mark, Int) {
     }
     ['{', ..] => first_label(text, line)
     ['}', ..] => (:close_passage, 1)
-    else => first_word(text)
+    else => first_word(text, line)
   }
 }
 
@@ -88,10 +88,18 @@ fn first_label(text: Str, line: Int) -> (Mark, Int) {
   fail Mistake { line, message: `a { needs a label of one word, as in {A: the passage} or {A}` }
 }
 
-fn first_word(text: Str) -> (Mark, Int) {
+fn first_word(text: Str, line: Int) -> (Mark, Int) {
   for (at, c) in unicode.char_indices(text) {
     if c.is_space() or c is '[' | ']' | '{' | '}' or text[at..].starts_with("~~") {
       return (:word(text[..at]), at)
+    }
+
+    // Chat programs strike text as ~tota~, but ~20 is a rough number.
+    if c == '~' and not (text[at + 1..].chars.first() is some(next) and unicode.is_digit(next)) {
+      fail Mistake {
+        line,
+        message: "a lone ~ strikes nothing, so write ~~ on each side of the words",
+      }
     }
   }
 
