@@ -363,3 +363,34 @@ test "a word between single tildes is refused, and not played" with scenarios {
     refused(1, "copy: line 2: a lone ~ strikes nothing, so write ~~ on each side of the words"),
   )
 }
+
+test "rows for spaces and periods leave the pauses to cut in" with scenarios {
+  words = """
+    start,end,word
+    0.000,0.300,se
+    0.300,0.500,
+    0.500,0.800,oli
+    0.800,0.800,.
+    0.800,1.000,
+    1.000,1.300,tota
+    1.300,1.500,
+    1.500,1.800,hyvä
+    1.800,1.900,.
+
+    """
+  stdout = """
+    Piece  Source in    Source out   Length       Plays at
+        1  0:00:00.000  0:00:00.900  0:00:00.900  0:00:00.000
+        2  0:00:01.400  0:00:01.800  0:00:00.400  0:00:00.900
+
+    Script
+        1  Se oli.
+        2  hyvä.
+
+    Running length 0:00:01.300 (1300 ms)
+
+    No warnings
+
+    """
+  expect_edit(words, "Se oli. ~~Tota~~ hyvä.\n", CommandResult { stdout })
+}
