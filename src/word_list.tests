@@ -39,3 +39,76 @@ test "a mistake is reported with its place" {
     == "word 1: the word ends before it starts"
   expect refusal(`{"words": [{"word": "25"}]}`).contains("words[0].start")
 }
+
+table Entry | text: Str  | is_word: Bool {
+  word      | "joo,"     | true
+  number    | "5."       | true
+  percent   | "%"        | true
+  euro      | "€"        | true
+  degree    | "°"        | true
+  equals    | "="        | true
+  hash      | "#"        | true
+  empty     | ""         | false
+  blank     | " \u{a0}"  | false
+  invisible | "\u{200b}" | false
+  period    | " ."       | false
+  comma     | ","        | false
+  semicolon | ";"        | false
+  quote     | "\""       | false
+  several   | "…?” –"    | false
+  tilde     | "~"        | false
+}
+
+type Format = commas | semicolons | tabs | array | segments
+
+// What isn't a word often has no proper times either.
+data Row { entry: Entry, start: u8, length: u8, has_times: Bool }
+
+fn Row.cells(self, no_time: Str) -> (Text, Text, Text) {
+  if not @entry.is_word and not @has_times { return (no_time, no_time, @entry.text) }
+  ("{@start}", "{Int(@start) + @length}", @entry.text)
+}
+
+fn written_as(format: Format, rows: [Row]) -> Text {
+  objects = rows.map(row => {
+    (start, end, word) = row.cells(no_time: "null")
+    "\{\"start\": {start}, \"end\": {end}, \"word\": {json.encode(word)}}"
+  })
+
+  match format {
+    :commas => as_table(rows, ",")
+    :semicolons => as_table(rows, ";")
+    :tabs => as_table(rows, "\t")
+    :array => "[{objects.join(",")}]"
+    :segments => "\{\"segments\": [{objects.map(one => "\{\"words\": [{one}]}").join(",")}]}"
+  }
+}
+
+fn as_table(rows: [Row], separator: Str) -> Text {
+  var text = ["start", "end", "word"].join(separator)
+  for row in rows {
+    (start, end, word) = row.cells(no_time: "")
+    needs_quotes = separator != "\t" and (word.contains(separator) or word.has('"'))
+    cell = if needs_quotes { "\"{word.replace("\"", "\"\"")}\"" } else { word }
+    text += "\n{start}{separator}{end}{separator}{cell}"
+  }
+
+  text
+}
+
+test "a list gives just its words, whatever other entries it has" (
+  format: Format,
+  rows: List<Row>,
+) {
+  words = rows.filter(row => row.entry.is_word).map(row => TimedWord {
+    text: row.entry.text,
+    start: 1000 * Int(row.start),
+    end: 1000 * (Int(row.start) + row.length),
+  })
+
+  if words.is_empty() {
+    expect refusal(written_as(format, rows)) == "there are no timed words"
+  } else {
+    expect parse(written_as(format, rows)) == words
+  }
+}
