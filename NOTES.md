@@ -7,7 +7,6 @@
 - **Which of two equal words is struck, if both neighbors were changed to unlike words?** The text can't always say, as with `25 ~~kakskyt viis~~ 25 25` for "kakskyt viis" said four times. One of them is cut, and the neighbors get warnings.
 - **Is a passage that's struck and mostly rewritten a correction?** A retyping of over 50 words is only recognized if about half of its words are unchanged. Otherwise the strikeout may be followed, with a warning that the new text has no sound.
 - **Should narration have a mark of its own?** Text that she writes beside a strikeout is taken for a retyping wherever it resembles the struck words, so some of those can stay, with a warning. In a `[note]` it doesn't do that.
-- **Is a row of the word list that's empty, or only punctuation, a word?** It's taken as one. So if a list times "." by itself, each period that's written against its word gets a warning and shows twice in the script, and an empty row leaves no pause to cut in. The alternative is to read such rows as silence.
 - **What if a cut is needed where timed words overlap?** Any cut there would break a rule below, so the edit is refused and the message names the words.
 
 ## Rules that must always hold
@@ -34,6 +33,7 @@
 - Each labeled passage must be placed exactly once, and not inside itself. Labels ignore case. A passage plays even if its place is inside a strikeout.
 - A `~~` directly before a word can't close a strikeout from an earlier line. It's reported as a strikeout left open.
 - Padding takes at most half of a pause between words, so no silence plays twice. Pauses inside a piece keep their length.
+- The times of an entry that's silence aren't checked. Symbols such as =, ° and ♪ are words in the word list, and so are # and ‰. A `~` isn't.
 - Times are rounded to the nearest millisecond as they're read, and words are sorted by their start.
 - The script has the producer's spelling, but follows the word list where her copy lacks or strikes some of what's heard. It leaves out written words that have no sound.
 - A line of the transcript ends at LF, CR, CR LF, a vertical tab, a page break or one of Unicode's line breaks.

@@ -72,6 +72,9 @@ A table needs a first line that names the columns `start`, `end` and `word`, sep
 semicolons or tabs. JSON needs objects with those three names, in an array, in `words`, or in each
 of `segments` as Whisper writes them. Times are in seconds, and a table may use decimal commas.
 
+An entry whose word is empty, blank or only punctuation is silence, just as if it weren't listed.
+Signs that are read aloud, such as %, are words.
+
 ## Options
 | Option | Meaning |
 |-|-|
@@ -128,7 +131,8 @@ Only tested:
 - What happens to unlike words at the edge of a strikeout, and where deleted words play.
 - Reading the files, and working out from the marks which text plays and in what order. The marks
   are compared with a plain version.
-- That timestamps beside names change nothing, on generated interviews.
+- That timestamps beside names, and entries that aren't words, change nothing. Both are tried on
+  generated files.
 - Writing the list as text or JSON, and just which overlaps are refused. Those are compared with a
   plain version too.
 - The script, the wording of warnings, and the warnings that aren't about tight cuts.

@@ -17,10 +17,18 @@ fn is_sounded(c: Char) -> Bool {
 
 pub fn is_punctuation(word: Str) -> Bool { not word.chars.any(is_sounded) }
 
+// Whether an entry of the word list stands for no sound. A sign such as = or ° is often only
+// punctuation in a transcript, but if it has a time of its own, it was read aloud.
+pub fn is_silence(entry: Str) -> Bool { not entry.chars.any(c => is_sounded(c) or is_sign(c)) }
+
+fn is_sign(c: Char) -> Bool {
+  c is '#' | '‰' or (c != '~' and unicode.category(c) is :math_symbol | :other_symbol)
+}
+
 pub fn ends_in_punctuation(word: Str) -> Bool { word.chars.last() is some(c) and not is_sounded(c) }
 
-// A word without its case and punctuation. Punctuation that stands alone is its own key, since some
-// word lists give it a time.
+// A word without its case and punctuation. A sign such as = that stands alone is its own key, since
+// the word list may give it a time.
 fn key(word: Str) -> Text {
   var sounded = ""
   for c in unicode.name_key(word).chars {

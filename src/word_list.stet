@@ -1,7 +1,9 @@
-// Reads a list of timed words, as a table or as a speech recognizer's JSON.
+// Reads a list of timed words, as a table or as a speech recognizer's JSON. Entries for spaces
+// and punctuation are silence, and are skipped before their times are read.
 import csv
 import json
 import unicode
+import ./likeness
 import ./recording { TimedWord }
 import ./times { Ms }
 
@@ -35,6 +37,7 @@ fn parse_table(text: Str) -> List<TimedWord> {
   var words = List<TimedWord>()
   while reader.next() {
     row = reader.row
+    if likeness.is_silence(row[word]) { continue }
     words.push(timed_word(row[word], row[start], row[end], place: "line {reader.line}"))
   }
 
@@ -48,13 +51,16 @@ fn find_column(headings: [Text], name: Str) -> Size {
 
 fn parse_json(text: Str) -> List<TimedWord> {
   document = json.parse(text)
-  var words = List<TimedWord>()
+  var words = List<TimedWord>(), entries = 0
   for list in json_word_lists(document.root()) {
     for entry in list.items() {
+      entries += 1
+      word = entry.at("word").text()
+      if likeness.is_silence(word) { continue }
+
       start = entry.at("start").float()
       end = entry.at("end").float()
-      place = "word {words.size + 1}"
-      words.push(timed_word(entry.at("word").text(), "{start}", "{end}", place))
+      words.push(timed_word(word, "{start}", "{end}", place: "word {entries}"))
     }
   }
 

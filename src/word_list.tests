@@ -37,6 +37,7 @@ test "a mistake is reported with its place" {
     == "line 2: the word runs over several lines"
   expect refusal(`[{"word": "joo", "start": 2, "end": 1}]`)
     == "word 1: the word ends before it starts"
+  expect refusal(`[{"word": "."}, {"word": "joo", "start": 2, "end": 1}]`).starts_with("word 2:")
   expect refusal(`{"words": [{"word": "25"}]}`).contains("words[0].start")
 }
 
