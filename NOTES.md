@@ -17,6 +17,8 @@
 5. The running length is the sum of the pieces, in whole milliseconds.
 6. Correcting a spelling never removes any sound, within the limit that README.md gives.
 7. I'm warned of every cut where speech is too tight.
+8. Adding timestamps to speakers' names, or entries that aren't words to the word list, changes nothing in the edit.
+9. No punctuation in the script is shown under another speaker than the one on whose line I wrote it.
 
 ## Other rules
 - Two words are alike if at most half of their letters differ, ignoring case and punctuation. A compound may stand for up to four words, if at most a third differ.
@@ -36,5 +38,7 @@
 - The times of an entry that's silence aren't checked. Symbols such as =, ° and ♪ are words in the word list, and so are # and ‰. A `~` isn't.
 - Times are rounded to the nearest millisecond as they're read, and words are sorted by their start.
 - The script has the producer's spelling, but follows the word list where her copy lacks or strikes some of what's heard. It leaves out written words that have no sound.
+- Punctuation never leaves its line or its passage. If it stands apart and isn't struck, it goes with the nearest heard word before it there, or failing that with the next. If it's written against a struck word's end, it goes with the nearest heard word before it there, unless that has its own, and is otherwise dropped. So is punctuation with no heard word there at all.
+- Punctuation stands apart if there's a space between it and the word or `{A}` before it. The text outside all kept and moved passages counts as one passage, so the period in `{A: meri}.` stays behind.
 - A line of the transcript ends at LF, CR, CR LF, a vertical tab, a page break or one of Unicode's line breaks.
 - Files must be in UTF-8. Any other encoding is refused.

@@ -135,6 +135,7 @@ Only tested:
   generated files.
 - Writing the list as text or JSON, and just which overlaps are refused. Those are compared with a
   plain version too.
-- The script, the wording of warnings, and the warnings that aren't about tight cuts.
+- The script, the wording of warnings, and the warnings that aren't about tight cuts. Where
+  punctuation goes is compared with a plain version.
 
 Indexes and sums that aren't proved safe are checked as the program runs, and it stops if one fails.

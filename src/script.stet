@@ -10,7 +10,7 @@ pub data Paragraph { speaker: Text?, text: Text }
 // Returns the paragraphs of each piece. A new one begins with each line of the transcript.
 pub fn of_pieces(edit_plan: Plan) -> List<List<Paragraph>> {
   var writer = Writer {
-    by_word: List.filled(edit_plan.source.words.size + 1, []),
+    by_word: List.filled(edit_plan.source.words.size, []),
     line: edit_plan.marked.words.first()?.line else 1,
   }
 
@@ -29,10 +29,14 @@ fn paragraphs(fragments: [Fragment]) -> List<Paragraph> {
   })
 }
 
+// Punctuation only goes with a word that has the same place.
+data Place { line: Int, speaker: Text?, passage: Size }
+
 // Goes through the transcript in its own order, so a passage keeps its speaker wherever it moves.
 type Writer {
   by_word: List<List<Fragment>>,  // A match's text goes with its first timed word.
-  last_heard: Size? = none,       // The latest timed word that plays and has text.
+  last_heard: Map<Place, (Size, Size)> = Map(),  // Where each place's latest text is in `by_word`.
+  leading: Map<Place, Text> = Map(),  // Punctuation that's waiting for a word to go before.
   speaker: Text? = none,
   speaker_line: Int? = none,
   line: Int,
@@ -41,22 +45,46 @@ type Writer {
 fn Writer.add_match(edit self, edit_plan: Plan, at: Size) {
   marked = edit_plan.marked
   found = edit_plan.matches[at]
-  first = found.timed.from
+  words = marked.words[found.written.from..found.written.to]
   is_heard = found.timed.count() > 0 and edit_plan.plays(at)
-  is_as_written = is_heard and writes_what_is_heard(marked, found)
+  if not is_heard or writes_what_is_heard(marked, found) {
+    return @add_words(marked, found, words, shows_speech: is_heard)
+  }
 
-  for word in marked.words[found.written.from..found.written.to] {
+  // What was said takes the place of the words that stand for it, ahead of their punctuation.
+  end = words.find_last_where(word => selection.is_spoken(word, found)).map(last => last + 1)
+    else words.size
+  @add_words(marked, found, words[..end], shows_speech: false)
+  @add_speech(found.timed.from, edit_plan.said(found), passage_of(edit_plan, at))
+  @add_words(marked, found, words[end..], shows_speech: false)
+}
+
+fn Writer.add_words(
+  edit self,
+  marked: Transcript,
+  found: Match,
+  words: [WrittenWord],
+  shows_speech: Bool,
+) {
+  for word in words {
     role: transcript.Role = if found.fit is :unmatched { word.role } else { :speech }
+    passage = marked.stretches[word.stretch].passage
     @line = word.line
     match role {
-      :speech => if is_as_written { @add_speech(first, word.text) }
-      :punctuation => if marked.plays(word) { @add_punctuation(first, word) }
+      :speech => if shows_speech { @add_speech(found.timed.from, word.text, passage) }
+      :punctuation => if marked.plays(word) { @add_punctuation(word, passage) }
       :speaker => @name_speaker(word)
       :note => {}
     }
   }
+}
 
-  if is_heard and not is_as_written { @add_speech(first, edit_plan.said(found)) }
+// The passage that a match's sound plays in.
+fn passage_of(edit_plan: Plan, at: Size) -> Size {
+  slot = selection.slot_of(edit_plan.marked, edit_plan.matches, at)
+  around = selection.stretches_around(edit_plan.marked, edit_plan.matches[at])
+  around.first_where(stretch => stretch.slot == slot)?.passage
+    else panic("sound takes the slot of a stretch in or beside its text")
 }
 
 // The script follows the recording where the copy leaves out or strikes some of what's heard.
@@ -76,19 +104,28 @@ fn Writer.name_speaker(edit self, word: WrittenWord) {
   @speaker_line = word.line
 }
 
-fn Writer.add(edit self, timed_word: Size, text: Str) {
+fn Writer.place(self, passage: Size) -> Place { Place { line: @line, speaker: @speaker, passage } }
+
+fn Writer.add_speech(edit self, timed_word: Size, speech: Str, passage: Size) {
+  place = @place(passage)
+  text = (@leading.swap_remove(place) else "") + speech
+  @last_heard[place] = (timed_word, @by_word[timed_word].size)
   @by_word[timed_word].push(Fragment { text, line: @line, speaker: @speaker })
 }
 
-fn Writer.add_speech(edit self, timed_word: Size, text: Str) {
-  @add(timed_word, text)
-  @last_heard = timed_word
-}
+// The period in "joo ~~tota~~." goes with "joo", unless that has punctuation of its own. With no
+// word before it, only punctuation that stands apart waits for the next.
+fn Writer.add_punctuation(edit self, word: WrittenWord, passage: Size) {
+  place = @place(passage)
+  (timed_word, at) = @last_heard.get(place) else {
+    if word.follows_space { @leading.get_or_insert(place, "") += "{word.text} " }
+    return
+  }
 
-// The period in "joo ~~tota~~." goes with "joo", unless that has punctuation of its own.
-fn Writer.add_punctuation(edit self, timed_word: Size, word: WrittenWord) {
-  if word.follows_space { return @add(timed_word, word.text) }
-  heard = @last_heard else return
-  edit fragment = @by_word[heard].last() else panic("the word that was last heard has text")
-  if not likeness.ends_in_punctuation(fragment.text) { fragment.text += word.text }
+  edit text = @by_word[timed_word][at].text
+  if word.follows_space {
+    text += " {word.text}"
+  } else if not likeness.ends_in_punctuation(text) {
+    text += word.text
+  }
 }

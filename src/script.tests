@@ -27,6 +27,19 @@ test "punctuation outside a mark stays with the word before it" {
   expect script_of("no joo tota se", "~~No~~, joo, ~~tota~~, se") == "joo, | se"
 }
 
+test "punctuation stays on its side of a passage's mark" {
+  expect script_of("joo meri se", `{A} Joo {A: meri}. Se`) == "meri | Joo. | Se"
+  expect script_of("joo meri se", `{A} Joo {A:– meri} – se`) == "– meri | Joo – | se"
+  expect script_of("joo tota se", "[[Joo]] tota [[– se]]") == "Joo | – se"
+  expect script_of("joo tota se", `{A} {A: [[Joo]] ~~tota~~.} [[Se]]`) == "Joo. | Se"
+  expect script_of("joo se meri", `Joo {A}. Se {A: meri}`) == "Joo. | meri | Se"
+}
+
+test "punctuation follows a struck word that stays" {
+  expect script_of("noin kakskyt viis joo", "Eero: Noin ~~25~~?\nAino: Joo")
+    == "<Eero> Noin kakskyt viis? / <Aino> Joo"
+}
+
 test "a passage keeps its speaker when it moves or the name is struck" {
   text = "\{A}\nPuhuja 1: Miksi?\n~~Aino: No~~ siksi. \{A: Lähdin.}"
   expect script_of("miksi no siksi lähdin", text)

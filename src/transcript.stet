@@ -7,8 +7,9 @@ import ./speakers
 
 // The text between one mark and the next, which may have no words. `slot` is its place in the
 // running order, or none if it's struck or lies outside the kept passages. The stretches of one
-// strikeout have the same number in `strikeout`.
-pub data Stretch { slot: Size?, is_moved: Bool, strikeout: Size? }
+// strikeout have the same number in `strikeout`. So have those of one moved or kept passage in
+// `passage`, which is 0 outside them all.
+pub data Stretch { slot: Size?, is_moved: Bool, strikeout: Size?, passage: Size }
   where slot is none or strikeout is none
 
 pub fn Stretch.plays(self) -> Bool { @slot is not none }
@@ -72,6 +73,7 @@ pub fn parse(text: Str) -> Transcript {
     slot: none,
     is_moved: marked.is_moved,
     strikeout: marked.strikeout,
+    passage: marked.passage,
   })
 
   has_keeps = reader.stretches.any(marked => marked.is_kept)
@@ -83,7 +85,7 @@ pub fn parse(text: Str) -> Transcript {
 }
 
 // The marks that are open around a stretch.
-data Marked { strikeout: Size?, is_kept: Bool, is_moved: Bool }
+data Marked { strikeout: Size?, is_kept: Bool, is_moved: Bool, passage: Size }
 
 fn Marked.plays(self, has_keeps: Bool) -> Bool {
   @strikeout is none and (@is_kept or @is_moved or not has_keeps)
@@ -99,7 +101,7 @@ fn Label.mistake(self, problem: Str) -> Mistake {
 
 type Part = stretch(Size) | placed(Label)
 
-data Passage { label: Label, parts: List<Part> = [] }
+data Passage { label: Label, first_stretch: Size, parts: List<Part> = [] }
 
 type Reader {
   words: List<WrittenWord> = [],
@@ -111,21 +113,25 @@ type Reader {
   strike_line: Int? = none,  // Where the open strikeout began.
   closed_strikeouts: Size = 0,
   keep_line: Int? = none,
+  first_kept_stretch: Size = 0,
+  has_space: Bool = false,  // Whether there's been a space since the last word or placement.
 }
 
 fn Reader.add(edit self, token: Token) {
   line = token.line
+  if token.follows_space { @has_space = true }
   match token.mark {
     :word(text) => return @add_word(
       text,
       if likeness.is_punctuation(text) { :punctuation } else { :speech },
-      token,
+      line,
     )
-    :note(text) => return @add_word(text, :note, token)
+    :note(text) => return @add_word(text, :note, line)
     :strike => @toggle_strike(token)
     :open_keep => {
       if @keep_line is some(opened) { fail unclosed_keep(opened) }
       @keep_line = line
+      @first_kept_stretch = @stretches.size
     }
     :close_keep => {
       if @keep_line is none {
@@ -144,8 +150,8 @@ fn Reader.add(edit self, token: Token) {
   @begin_stretch()
 }
 
-fn Reader.add_word(edit self, text: Str, role: Role, token: Token) {
-  Token { follows_space, line, .. } = token
+fn Reader.add_word(edit self, text: Str, role: Role, line: Int) {
+  follows_space = replace(edit @has_space, false)
   @words.push(WrittenWord { text, role, follows_space, line, stretch: @stretches.size - 1 })
   if text.ends_with(":") { @mark_speaker(line) }
 }
@@ -172,7 +178,7 @@ fn Reader.toggle_strike(edit self, token: Token) {
 
 fn Reader.open_passage(edit self, label: Label) {
   if @passages.has(label.key()) { fail label.mistake("is labeled twice") }
-  @passages[label.key()] = Passage { label }
+  @passages[label.key()] = Passage { label, first_stretch: @stretches.size }
   @open_passages.push(label)
 }
 
@@ -180,6 +186,7 @@ fn Reader.place_passage(edit self, label: Label) {
   if @placements.has(label.key()) { fail label.mistake("is placed twice") }
   @placements[label.key()] = label
   @add_part(:placed(label))
+  @has_space = false
 }
 
 fn Reader.begin_stretch(edit self) {
@@ -188,7 +195,19 @@ fn Reader.begin_stretch(edit self) {
     strikeout: if @strike_line is none { none } else { @closed_strikeouts },
     is_kept: @keep_line is not none,
     is_moved: not @open_passages.is_empty(),
+    passage: @current_passage(),
   })
+}
+
+// A passage is numbered by its first stretch. All of a moved one plays, so a keep doesn't divide
+// it.
+fn Reader.current_passage(self) -> Size {
+  if @open_passages.last() is some(label) {
+    passage = @passages.get(label.key()) else panic("a passage is stored when it's opened")
+    return passage.first_stretch
+  }
+
+  if @keep_line is none { 0 } else { @first_kept_stretch }
 }
 
 fn Reader.add_part(edit self, part: Part) {
