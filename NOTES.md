@@ -7,7 +7,6 @@
 - **Which of two equal words is struck, if both neighbors were changed to unlike words?** The text can't always say, as with `25 ~~kakskyt viis~~ 25 25` for "kakskyt viis" said four times. One of them is cut, and the neighbors get warnings.
 - **Is a passage that's struck and mostly rewritten a correction?** A retyping of over 50 words is only recognized if about half of its words are unchanged. Otherwise the strikeout may be followed, with a warning that the new text has no sound.
 - **Should narration have a mark of its own?** Text that she writes beside a strikeout is taken for a retyping wherever it resembles the struck words, so some of those can stay, with a warning. In a `[note]` it doesn't do that.
-- **What if a cut is needed where timed words overlap?** Any cut there would break a rule below, so the edit is refused and the message names the words.
 
 ## Rules that must always hold
 1. No cut falls inside a timed word.
@@ -34,6 +33,7 @@
 - A speaker's name is the capitalized words and numbers that begin a line, up to a colon. A timestamp beside it never counts as speech, and may have a decimal comma. Anywhere else, a time is an ordinary word or note.
 - Each labeled passage must be placed exactly once, and not inside itself. Labels ignore case. A passage plays even if its place is inside a strikeout.
 - A `~~` directly before a word can't close a strikeout from an earlier line. It's reported as a strikeout left open.
+- A cut where timed words overlap refuses the edit. Every such place is named in one run, one to a line, in the order of the recording.
 - Padding takes at most half of a pause between words, so no silence plays twice. Pauses inside a piece keep their length.
 - The times of an entry that's silence aren't checked. Symbols such as =, ° and ♪ are words in the word list, and so are # and ‰. A `~` isn't.
 - Times are rounded to the nearest millisecond as they're read, and words are sorted by their start.

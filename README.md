@@ -114,8 +114,8 @@ Proved, given which words were taken as corrections and which the alignment matc
 - Sound with a kept word in its place plays in the order that the marks ask for. If one match has
   words of several passages, it goes with the first that plays.
 
-It's also proved that planning refuses an edit only if some words overlap, and that the command
-prints all of its report before it exits with 0, unless it was asked for help.
+It's also proved that placing the cuts fails just when one of them falls where words overlap, and
+that the command prints all of its report before it exits with 0, unless it was asked for help.
 
 Only tested:
 - That the alignment matches the right words, and so that a correction beside a mark removes
@@ -133,8 +133,8 @@ Only tested:
   are compared with a plain version.
 - That timestamps beside names, and entries that aren't words, change nothing. Both are tried on
   generated files.
-- Writing the list as text or JSON, and just which overlaps are refused. Those are compared with a
-  plain version too.
+- Writing the list as text or JSON, and naming every overlap that's refused. Those are compared with
+  a plain version too.
 - The script, the wording of warnings, and the warnings that aren't about tight cuts. Where
   punctuation goes is compared with a plain version.
 

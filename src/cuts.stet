@@ -8,8 +8,8 @@ pub data Piece { from: Size, to: Size, start: Ms, end: Ms } where from < to and 
 
 pub fn Piece.length(self) -> Ms { @end - @start }
 
-// The edit needs a cut in this pause, but the words on its two sides overlap.
-pub data NoRoomToCut { pause: Size }
+// The edit needs a cut in each of these pauses, but the words on its two sides overlap.
+pub data NoRoomToCut { pauses: List<Size> }
 
 // The timed words that the pieces play, in the order that they're heard.
 pub spec fn words_played(pieces: [Piece]) -> [Int] {
@@ -89,9 +89,10 @@ pub fn place(source: Recording, order: [Size], padding: Ms) -> List<Piece> {
     every k in 1..result.size { result[k - 1].to != result[k].from }
   }
 
-  claim if fails {
-    any pause in source.pauses { pause.to < pause.from }
-  }
+  claim fails == any at, pause in source.pauses { pause.to < pause.from and is_parted(order, at) }
+
+  blocked = blocked_pauses(source, order)
+  if not blocked.is_empty() { fail NoRoomToCut { pauses: blocked } }
 
   var pieces = List<Piece>(), done = 0
   while done < order.size {
@@ -103,6 +104,48 @@ pub fn place(source: Recording, order: [Size], padding: Ms) -> List<Piece> {
   }
 
   pieces
+}
+
+// Whether the word after this pause plays without the one before it just before, or the reverse.
+spec fn is_parted(order: [Int], pause: Int) -> Bool {
+  any at, word in order {
+    (word == pause and (at == 0 or order[at - 1] != word - 1))
+      or (word + 1 == pause and (at + 1 == order.size or order[at + 1] != word + 1))
+  }
+}
+
+// Lists the pauses that need a cut and have no room for one, in the order of the recording.
+fn blocked_pauses(source: Recording, order: [Size]) -> List<Size> {
+  claim every at, pause in source.pauses {
+    result.has(at) == (pause.to < pause.from and is_parted(order, at))
+  }
+
+  claim every at in result { at < source.pauses.size }
+  claim every k in 1..result.size { result[k - 1] < result[k] }
+
+  var parted = Set<Int>()
+  for at, word in order {
+    invariant every pause in parted { is_parted(order, pause) }
+    invariant every i in 0..at {
+      (parted.has(order[i]) or (i > 0 and order[i - 1] == order[i] - 1))
+        and (parted.has(order[i] + 1) or (i + 1 < order.size and order[i + 1] == order[i] + 1))
+    }
+
+    if order.get(at - 1) != word - 1 { parted.add(word) }
+    if order.get(at + 1) != word + 1 { parted.add(word + 1) }
+  }
+
+  var blocked = List<Size>()
+  for at, pause in source.pauses {
+    invariant every k in blocked { k < at and parted.has(k) and source.pauses[k].length() < 0 }
+    invariant every k in 0..at {
+      if parted.has(k) and source.pauses[k].length() < 0 { blocked.has(k) }
+    }
+
+    if pause.length() < 0 and parted.has(at) { blocked.push(at) }
+  }
+
+  blocked
 }
 
 // Counts the words from position `at` of the order that also follow each other in the recording.
@@ -119,16 +162,14 @@ fn count_consecutive(order: [Size], at: Size) -> Int {
 
 fn cut_around(source: Recording, from: Size, to: Size, padding: Ms) -> Piece {
   require from < to <= source.words.size
-  claim if succeeds { result.from == from and result.to == to }
-  claim if succeeds { holds_just_its_words(result, source.words) }
-  claim if succeeds { keeps_to_padding(result, source, padding) }
-  claim if succeeds { has_its_padding(result, source, padding) }
-  claim fails == (source.pauses[from].length() < 0 or source.pauses[to].length() < 0)
+  proved require source.pauses[from].length() >= 0 and source.pauses[to].length() >= 0
+  claim result.from == from and result.to == to
+  claim holds_just_its_words(result, source.words)
+  claim keeps_to_padding(result, source, padding)
+  claim has_its_padding(result, source, padding)
 
   before = source.pauses[from]
   after = source.pauses[to]
-  if before.length() < 0 { fail NoRoomToCut { pause: from } }
-  if after.length() < 0 { fail NoRoomToCut { pause: to } }
   Piece {
     from,
     to,

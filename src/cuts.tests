@@ -41,8 +41,9 @@ test "words that overlap are kept or struck together" {
   crosstalk = recording_of([(0, 900), (100, 200), (400, 500), (1000, 1100)])
   expect times_of(place(crosstalk, [0, 1, 2], 20)) == [(0, 920)]
   expect times_of(place(crosstalk, [3], 20)) == [(980, 1100)]
-  expect place(crosstalk, [0], 20) fails NoRoomToCut { pause: 1 }
-  expect place(crosstalk, [2, 3], 20) fails NoRoomToCut { pause: 2 }
+  expect place(crosstalk, [0], 20) fails NoRoomToCut { pauses: [1] }
+  expect place(crosstalk, [2, 3], 20) fails NoRoomToCut { pauses: [2] }
+  expect place(crosstalk, [2, 3, 1, 0], 20) fails NoRoomToCut { pauses: [1, 2] }
 }
 
 data Spoken { pause: u8, length: u8, rank: u8? }

@@ -31,13 +31,16 @@ Options is cli.Cli {
   duration as "--duration SECONDS"
 }
 
-data Failure { exit_code: u8, message: Text } where exit_code != 0
+// Each message is printed on a line of its own.
+data Failure { exit_code: u8, messages: List<Text> } where exit_code != 0
 
-fn mistake_in(file: cli.File, problem: Str) -> Failure {
-  Failure { exit_code: 1, message: "{file}: {problem}" }
+fn mistakes_in(file: cli.File, problems: [Text]) -> Failure {
+  Failure { exit_code: 1, messages: problems.map(problem => "{file}: {problem}") }
 }
 
-fn cant_start(message: Str) -> Failure { Failure { exit_code: 2, message } }
+fn mistake_in(file: cli.File, problem: Str) -> Failure { mistakes_in(file, [problem]) }
+
+fn cant_start(message: Str) -> Failure { Failure { exit_code: 2, messages: [message] } }
 
 // Word processors and spreadsheets begin their UTF-8 with a byte-order mark.
 fn read_text(file: cli.File) -> Text {
@@ -90,7 +93,7 @@ fn run(options: Options) -> Text {
   source = read_recording(options.words, parse_duration(options.duration))
   marked = read_transcript(options.transcript)
   edit_plan = Plan(source, marked, options.padding) catch e {
-    fail mistake_in(options.transcript, describe_overlap(source, e.pause))
+    fail mistakes_in(options.transcript, e.pauses.map(pause => describe_overlap(source, pause)))
   }
 
   list = CutList(edit_plan, options.min_pause)
@@ -105,7 +108,8 @@ fn main() -> u8 {
 
   options = cli.read<Options>("radio-edit") catch e { return cli.report(e) }
   output = run(options) catch e {
-    return io.report(e.exit_code, "radio-edit: {system.unquoted_line(e.message)}")
+    for message in e.messages { Log.line("radio-edit: {system.unquoted_line(message)}") }
+    return e.exit_code
   }
 
   io.with_stdout(print => print(output)) catch e {

@@ -230,8 +230,16 @@ test "the text and the JSON have a plain version's times and tight cuts" (
     model.write_files()
     command = "words copy --padding {padding} --min-pause {min_pause}"
     (as_text, as_json) = (run_command(command), run_command("{command} --json"))
-    if cut_before.any(at => model.pause_before(at) < 0) {
+    blocked = cut_before.filter(at => model.pause_before(at) < 0)
+    if not blocked.is_empty() {
       expect as_text.exit_code == 1 and as_text.stdout == "" and as_json == as_text
+      errors = as_text.stderr.lines()
+      expect errors.size == blocked.size
+      for line, at in blocked {
+        expect errors[line].contains("can't cut at {clock(model.starts[at])}")
+        expect errors[line].contains("overlaps \"{unlike_words[at]}\"")
+      }
+
       return
     }
 
@@ -431,4 +439,24 @@ test "a question mark doesn't move with the answer" with scenarios {
     """
   text = "\{A}\nToimittaja: Miksi muutit ?\nAino: \{A: – No meri veti.}\n"
   expect_edit(table_of("miksi muutit no meri veti"), text, CommandResult { stdout })
+}
+
+test "every overlap at a cut is named in one run" with scenarios {
+  words = """
+    start,end,word
+    0.000,0.300,se
+    0.500,1.010,oli
+    1.000,1.300,tota
+    1.500,1.820,hyvä
+    1.800,2.100,niinku
+    2.300,2.600,vene
+
+    """
+  stderr = """
+    radio-edit: copy: can't cut at 0:00:01.000, where "oli" overlaps "tota": keep, strike or move them together
+    radio-edit: copy: can't cut at 0:00:01.800, where "hyvä" overlaps "niinku": keep, strike or move them together
+
+    """
+  text = "Se oli ~~tota~~ hyvä ~~niinku~~ vene.\n"
+  expect_edit(words, text, CommandResult { exit_code: 1, stderr })
 }
