@@ -1,12 +1,8 @@
 # Notes
 
 ## Open questions
-- **What is a kept passage?** It could be whatever isn't struck, or a passage picked out by a mark. Both work: a transcript with no keep marks plays whole, and one with keep marks plays only its kept and moved passages.
-- **Is a word that was deleted from the transcript struck?** No, since a deletion can't be told from a correction that made two words one. It stays, with a warning.
-- **What if a word is struck and a similar one is typed beside it,** as in `~~Helsinkissä~~ Helsingissä`? That's taken as a spelling correction, so the sound stays, with a warning. A pseudonym that resembles the struck name is taken the same way. So is one word for another with up to two thirds of its letters changed, as in `~~oo~~ ole`. An unlike word, as in `~~kaksi~~ 2` or `~~emmä~~ en minä`, isn't a spelling: the strikeout is followed, with a warning that the new word has no sound.
-- **Which of two equal words is struck, if both neighbors were changed to unlike words?** The text can't always say, as with `25 ~~kakskyt viis~~ 25 25` for "kakskyt viis" said four times. One of them is cut, and the neighbors get warnings.
-- **Is a passage that's struck and mostly rewritten a correction?** A retyping of over 50 words is only recognized if about half of its words are unchanged. Otherwise the strikeout may be followed, with a warning that the new text has no sound.
-- **Should narration have a mark of its own?** Text that she writes beside a strikeout is taken for a retyping wherever it resembles the struck words, so some of those can stay, with a warning. In a `[note]` it doesn't do that.
+- **Does "a like word" in the rule for retyping include a faintly alike one,** as in `~~toi~~ tuo`? It's taken as no: at most half of the letters may differ. Otherwise `~~No~~ joo 25` would keep "no". So a faint retyping can still lose its sound, with a warning.
+- **Should a word between two strikeouts change its sound when one of them is a correction?** For "mä mä mä" and a number, `~~mä~~ minä ~~minä~~ 25` is edited as if the first "mä" had been deleted, as the rule says. The first "mä" then plays in place of the second, with warnings. Likewise, a faint retyping nearby fares just as it would without the correction.
 
 ## Rules that must always hold
 1. No cut falls inside a timed word.
@@ -20,6 +16,13 @@
 9. No punctuation in the script is shown under another speaker than the one on whose line I wrote it.
 
 ## Other rules
+- A transcript with no keep marks plays whole. One with keep marks plays only its kept and moved passages.
+- A word that was deleted from the transcript isn't struck. It stays, with a warning.
+- A struck word with a similar one typed beside it, as in `~~Helsinkissä~~ Helsingissä`, is a spelling correction, so the sound stays, with a warning. A pseudonym that resembles the struck name is taken the same way. So is one word for another with up to two thirds of its letters changed, as in `~~oo~~ ole`. An unlike word, as in `~~kaksi~~ 2` or `~~emmä~~ en minä`, isn't a spelling: the strikeout is followed, with a warning that the new word has no sound.
+- If the text can't say which of several equal words is struck, as with `25 ~~kakskyt viis~~ 25 25` for "kakskyt viis" said four times, one of them is cut, and the neighbors get warnings.
+- A correction that also looks like a struck neighbor may keep that one in, with a warning. For "et mä emmä", `[[että]] ~~mä~~ en minä` plays "mä".
+- A retyping of over 50 words is only recognized if about half of its words are unchanged. Otherwise the strikeout may be followed, with a warning that the new text has no sound.
+- Narration has no mark of its own, and goes in a note. Outside one, it's taken for a retyping wherever it resembles struck words beside it, so some of those can stay, with a warning.
 - Two words are alike if at most half of their letters differ, ignoring case and punctuation. A compound may stand for up to four words, if at most a third differ.
 - In README.md's rule for retyping, any word of a strikeout may be the correction. Notes and punctuation may come between the strikeout and the like word, but not a speaker's name or another strikeout. A joined or split compound is differently spelled, and a change of case or punctuation isn't.
 - A correction deep in a strikeout is still cut, like any word deleted there, and gets no warning. A strikeout that's only partly respelled is left alone if those words cut nothing. Struck words that spell one timed word are a correction together.
@@ -37,7 +40,7 @@
 - Padding takes at most half of a pause between words, so no silence plays twice. Pauses inside a piece keep their length.
 - The times of an entry that's silence aren't checked. Symbols such as =, ° and ♪ are words in the word list, and so are # and ‰. A `~` isn't.
 - Times are rounded to the nearest millisecond as they're read, and words are sorted by their start.
-- The script has the producer's spelling, but follows the word list where her copy lacks or strikes some of what's heard. It leaves out written words that have no sound.
+- The script has the producer's spelling, but follows the word list where her copy lacks or strikes some of what's heard. It leaves out written words that have no sound. Speech from the word list goes on the line of the last written word that stands for it.
 - Punctuation never leaves its line or its passage. If it stands apart and isn't struck, it goes with the nearest heard word before it there, or failing that with the next. If it's written against a struck word's end, it goes with the nearest heard word before it there, unless that has its own, and is otherwise dropped. So is punctuation with no heard word there at all.
 - Punctuation stands apart if there's a space between it and the word or `{A}` before it. The text outside all kept and moved passages counts as one passage, so the period in `{A: meri}.` stays behind.
 - A line of the transcript ends at LF, CR, CR LF, a vertical tab, a page break or one of Unicode's line breaks.

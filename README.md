@@ -47,6 +47,9 @@ A note or a timestamp may stand before a name, or between the name and its colon
 `[00:12] Aino:` or `Aino (1:02:03.5):`. A timestamp is digits with colons, bare or in round or square
 brackets, and changes nothing in the edit.
 
+Put narration and other text of your own in a note. Typed beside a strikeout, it can pass for a
+correction and keep struck words in.
+
 A lone `~` is refused, unless it's inside a note or directly before a digit, as in `~20`.
 
 Change case, punctuation and spelling freely, and join or split compounds. Where a mark doesn't fit
