@@ -21,6 +21,11 @@ test "quotation marks in a tab-separated list are part of the words" {
   expect words.map(word => word.text) == ["\"Hei", "vaan\""]
 }
 
+test "a quotation mark with a row of its own doesn't hide the tabs" {
+  words = parse("\nstart\tend\tword\n0\t0\t\"\n0\t1\tjoo,\n1\t2\tniin,\n")
+  expect words.map(word => word.text) == ["joo,", "niin,"]
+}
+
 fn refusal(text: Str) -> Text {
   _ = parse(text) catch e { return e.message }
   "accepted"
