@@ -25,7 +25,7 @@ pub fn parse(text: Str) -> List<TimedWord> {
 
 fn parse_table(text: Str) -> List<TimedWord> {
   // Between tabs, quotation marks are the speaker's. Read as CSV's, they would swallow whole rows.
-  separator = csv.guess_separator(text)
+  separator = if has_tabbed_heading(text) { '\t' } else { csv.guess_separator(text) }
   leniency = csv.Leniency { quotes: if separator == '\t' { :off } else { :strict } }
   strict_text = csv.repair(text, separator, leniency)
 
@@ -42,6 +42,12 @@ fn parse_table(text: Str) -> List<TimedWord> {
   }
 
   words
+}
+
+// The guess reads the first rows as CSV, so a quotation mark among them can mislead it.
+fn has_tabbed_heading(text: Str) -> Bool {
+  (heading, _) = text.trim_start().cut('\n')
+  heading.split('\t').any(name => name.trim().equals_no_case_ascii("start"))
 }
 
 fn find_column(headings: [Text], name: Str) -> Size {
