@@ -67,8 +67,8 @@ That's the limit. A retyped word can still be cut, with a warning, if:
 - another word comes between the strikeout and the new spelling, as in `minä olen ~~mä oon~~`
 - the two kept words on each side all find like sound, as can happen in a run of similar words.
 
-Typing over the word, with no strikeout, avoids all three. And if the rule keeps a repeat that you
-meant to cut, as in `~~mä~~ minä 25`, spell the word beside it the same: `~~mä~~ mä 25`.
+If the rule keeps a repeat that you meant to cut, as in `~~mä~~ minä 25`, spell the word beside it
+the same: `~~mä~~ mä 25`.
 
 ## The timed words
 A table needs a first line that names the columns `start`, `end` and `word`, separated by commas,
