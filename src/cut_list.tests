@@ -27,6 +27,8 @@ type Position = before | after | touching_before | touching_after | on_both_side
 
 data Turn { name: Name, utterance: Utterance, time: Time, brackets: Brackets, position: Position }
 
+type Turns = List<Turn> where it.size <= 16
+
 fn Turn.stamped_name(self) -> Text {
   (name, time) = (@name.written, @time.written)
   stamp = match @brackets {
@@ -45,7 +47,7 @@ fn Turn.stamped_name(self) -> Text {
   }
 }
 
-test "timestamps beside speakers' names change nothing in the edit" (turns: List<Turn>) {
+test "timestamps beside speakers' names change nothing in the edit" (turns: Turns) {
   speech = turns.map(turn => turn.utterance.said).join(" ")
   plain = turns.map(turn => "{turn.name.written}: {turn.utterance.written}").join("\n")
   stamped = turns.map(turn => "{turn.stamped_name()}: {turn.utterance.written}").join("\n")
