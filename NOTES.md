@@ -1,8 +1,7 @@
 # Notes
 
 ## Open questions
-- **Does "a like word" in the rule for retyping include a faintly alike one,** as in `~~toi~~ tuo`? It's taken as no: at most half of the letters may differ. Otherwise `~~No~~ joo 25` would keep "no". So a faint retyping can still lose its sound, with a warning.
-- **Should a word between two strikeouts change its sound when one of them is a correction?** For "mä mä mä" and a number, `~~mä~~ minä ~~minä~~ 25` is edited as if the first "mä" had been deleted, as the rule says. The first "mä" then plays in place of the second, with warnings. Likewise, a faint retyping nearby fares just as it would without the correction.
+None.
 
 ## Rules that must always hold
 1. No cut falls inside a timed word.
@@ -14,6 +13,8 @@
 7. I'm warned of every cut where speech is too tight.
 8. Adding timestamps to speakers' names, or entries that aren't words to the word list, changes nothing in the edit.
 9. No punctuation in the script is shown under another speaker than the one on whose line I wrote it.
+10. The written file has every sample of every word that plays, exactly as recorded, once and in the order that I asked for. It has no sample of any other word.
+11. My input files are never changed, and `--out` never holds part of an edit.
 
 ## Other rules
 - A transcript with no keep marks plays whole. One with keep marks plays only its kept and moved passages.
@@ -25,6 +26,8 @@
 - Narration has no mark of its own, and goes in a note. Outside one, it's taken for a retyping wherever it resembles struck words beside it, so some of those can stay, with a warning.
 - Two words are alike if at most half of their letters differ, ignoring case and punctuation. A compound may stand for up to four words, if at most a third differ.
 - In README.md's rule for retyping, any word of a strikeout may be the correction. Notes and punctuation may come between the strikeout and the like word, but not a speaker's name or another strikeout. A joined or split compound is differently spelled, and a change of case or punctuation isn't.
+- In that rule, a faintly alike word, as in `~~toi~~ tuo`, isn't "a like word". So `~~No~~ joo 25` cuts "no", and a faint retyping can lose its sound, with a warning.
+- A correction counts as deleted even where that changes its neighbors' sound. For "mä mä mä" and a number, `~~mä~~ minä ~~minä~~ 25` plays the first "mä" in place of the second, with warnings. A faint retyping nearby fares just as it would without the correction.
 - A correction deep in a strikeout is still cut, like any word deleted there, and gets no warning. A strikeout that's only partly respelled is left alone if those words cut nothing. Struck words that spell one timed word are a correction together.
 - A rewording may have any number of words on either side. A word between two rewordings is still matched, so its mark is followed.
 - Unlike words at the edge of a strikeout are cut only if they stand one for one, and no corrected word that stays is beside them. So `~~25~~` doesn't cut "kakskyt viis". Either way there's a warning.
@@ -45,3 +48,13 @@
 - Punctuation stands apart if there's a space between it and the word or `{A}` before it. The text outside all kept and moved passages counts as one passage, so the period in `{A: meri}.` stays behind.
 - A line of the transcript ends at LF, CR, CR LF, a vertical tab, a page break or one of Unicode's line breaks.
 - Files must be in UTF-8. Any other encoding is refused.
+- A recording is cut short if it's smaller than its header or any of its chunks says, or if its sound ends partway through a sample. Whatever follows its chunks is ignored, and the last of them needs no pad byte.
+- A recording with two formats or two chunks of sound is refused, and so is an RF64 file. One that's a folder or a pipe can't be read.
+- The edit has an extensible header if the recording does, with the same speaker positions. If that header leaves a whole number's lowest bits unused, a fade rounds toward zero in the bits that are used.
+- A word's samples run from the one nearest its start up to, but not including, the one nearest its end.
+- `--fade` goes to the nearest number of samples by itself, so all full fades are equally long. Without `--out`, it does nothing.
+- Fades and markers go by the printed pieces. Where striking a word that takes no time makes no cut, there's neither, and its warnings make no label tight. A kept word that takes no time still ends the padding.
+- The first marker is tight if the cut into the first piece is, and the last is "end tight" if the cut out of the last piece is. A piece with no samples still has its marker, and an edit with no pieces has just "end", at 0.
+- If `--out` is a symbolic link, the file that it leads to is replaced. A folder or a pipe can't be written, and nor can an edit that passes the 4 GiB that a WAV holds.
+- The sound is written before the list is printed, so it stays if the list is then lost.
+- A run that's killed as it writes, even by Ctrl-C, may leave a hidden file beside `--out`. The next run that writes there removes it.
