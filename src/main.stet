@@ -11,6 +11,7 @@ import ./recording { Recording }
 import ./report
 import ./times { Ms, clock }
 import ./transcript { Transcript }
+import ./wav { Wav }
 import ./word_list
 
 // Turns the marks on a transcript into a list of cuts for its recording.
@@ -21,7 +22,8 @@ data Options {
   min_pause: Ms = 80,    // warn of a cut in a pause that's shorter than this
   duration: Text?,       // the recording's length, which lets the last word be padded
   json: Bool,            // print JSON, with times in milliseconds
-}
+  audio: cli.File?,      // the recording, as a WAV, whose length serves as --duration
+} where audio is none or duration is none, "--audio has its own length, so leave out --duration"
 
 Options is cli.Cli {
   words as "WORDS"
@@ -29,6 +31,7 @@ Options is cli.Cli {
   padding as "--padding MS"
   min_pause as "--min-pause MS"
   duration as "--duration SECONDS"
+  audio as "--audio FILE"
 }
 
 // Each message is printed on a line of its own.
@@ -55,11 +58,28 @@ fn parse_duration(given: Text?) -> Ms? {
   duration
 }
 
-fn read_recording(file: cli.File, duration: Ms?) -> Recording {
+// The recording's sound, and the name that it was given by.
+data Audio { file: cli.File, tape: Wav }
+
+fn open_audio(given: cli.File?) -> Audio? {
+  file = try given
+  tape = wav.open(file.path()) catch e {
+    match e {
+      wav.Problem(problem) => fail mistake_in(file, problem.message)
+      io.Error(error) => fail cant_start("{error.unquoted()}")
+    }
+  }
+
+  Audio { file, tape }
+}
+
+fn read_recording(file: cli.File, duration: Ms?, audio: Audio?) -> Recording {
   text = read_text(file)
   words = word_list.parse(text) catch e { fail mistake_in(file, e.message) }
-  Recording(words, duration) catch e {
-    fail mistake_in(file, "speech goes on until {clock(e.speech_end)}, which is past --duration")
+  Recording(words, audio?.tape.duration() else duration) catch e {
+    problem = "speech goes on until {clock(e.speech_end)}"
+    short = audio else fail mistake_in(file, "{problem}, which is past --duration")
+    fail mistake_in(short.file, "it ends at {clock(short.tape.duration())}, but {problem}")
   }
 }
 
@@ -80,7 +100,7 @@ fn run(options: Options) -> Text {
   claim before CutList.new(planned, min_pause) {
     min_pause == options.min_pause
       and planned.padding == options.padding
-      and (any read_recording(_, _) returned recorded { identical(planned.source, recorded) })
+      and (any read_recording(_, _, _) returned recorded { identical(planned.source, recorded) })
       and (any read_transcript(_) returned written { identical(planned.written, written) })
   }
 
@@ -90,7 +110,8 @@ fn run(options: Options) -> Text {
     }
   }
 
-  source = read_recording(options.words, parse_duration(options.duration))
+  audio = open_audio(options.audio)
+  source = read_recording(options.words, parse_duration(options.duration), audio)
   marked = read_transcript(options.transcript)
   edit_plan = Plan(source, marked, options.padding) catch e {
     fail mistakes_in(options.transcript, e.pauses.map(pause => describe_overlap(source, pause)))

@@ -2,6 +2,7 @@
 import json
 import tasks
 import server/scenarios { CommandResult, run_command, start_command, write_file }
+import ./wav_samples { chunk_of, letters, plain_header, wav_of }
 
 const word_table = """
   start,end,word
@@ -459,4 +460,52 @@ test "every overlap at a cut is named in one run" with scenarios {
     """
   text = "Se oli ~~tota~~ hyvä ~~niinku~~ vene.\n"
   expect_edit(words, text, CommandResult { exit_code: 1, stderr })
+}
+
+// A 16-bit mono recording. At 1,025 samples a second, few times fall right on a sample.
+fn tape_of(samples: Int) -> List<u8> {
+  wav_of([chunk_of("fmt ", plain_header(1, 16, 1, 1025)), chunk_of("data", letters(2 * samples))])
+}
+
+// The speech ends at 640 ms, which is 656 of `tape_of`'s samples.
+fn with_tape(tape: [u8], scene: fn()) {
+  with_tool(() => {
+    write_file("words", "start,end,word\n0.050,0.200,no\n0.400,0.640,joo\n")
+    write_file("copy", "~~No~~ joo.\n")
+    write_file("tape.wav", tape)
+    scene()
+  })
+}
+
+test "a recording's length, rounded down, serves as --duration" with scenarios {
+  (samples, seconds) = each((656, "0.640"), (657, "0.640"), (686, "0.669"), (2050, "2"))
+  with_tape(tape_of(samples), () => {
+    printed = run_command("words copy --audio tape.wav")
+    expect printed.exit_code == 0 and printed == run_command("words copy --duration {seconds}")
+  })
+}
+
+test "a recording that won't do is refused, with its name and the reason" with scenarios {
+  with_tape(tape_of(655), () => {
+    command = "words copy --audio"
+    expect run_command("{command} tape.wav")
+      == refused(1, "tape.wav: it ends at 0:00:00.639, but speech goes on until 0:00:00.640")
+
+    write_file("part.wav", tape_of(680)[..1384])
+    expect run_command("{command} part.wav") == refused(1, "part.wav: it's cut short")
+
+    write_file("tape.mp3", "ID3, and then an MP3")
+    expect run_command("{command} tape.mp3") == refused(1, "tape.mp3: it isn't a WAV file")
+    expect run_command("{command} lost.wav") == refused(2, "lost.wav: no such file or folder")
+
+    write_file("tapes/one.wav", tape_of(656))
+    expect run_command("{command} tapes") == refused(2, "tapes: it's a folder")
+  })
+}
+
+test "--audio doesn't go with --duration" with scenarios {
+  with_tape(tape_of(656), () => {
+    ran = run_command("words copy --audio tape.wav --duration 0.64")
+    expect ran.exit_code == 2 and ran.stdout == "" and ran.stderr.contains("leave out --duration")
+  })
 }

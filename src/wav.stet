@@ -37,7 +37,10 @@ data Chunk { offset: Size, size: Size }
 
 pub fn open(path: Path) -> Wav {
   file = io.open(path)
-  if file.stat().kind is not :file { fail file.error(:not_file) }
+  kind = file.stat().kind
+  if kind is not :file {
+    fail file.error(if kind is :folder { :is_folder } else { :not_file })
+  }
 
   (header, sound) = find_format_and_sound(file)
   format = parse_format(read_part(file, header.offset, min(header.size, extensible_format_size)))
