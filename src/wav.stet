@@ -126,3 +126,53 @@ fn parse_extension(header: [u8], bits: Int) -> Extension {
 fn tag_of(encoding: Encoding) -> u16 {
   if encoding.is_float { float_tag } else { whole_number_tag }
 }
+
+// What comes before and after the sound in a WAV file.
+pub data Wrapping { head: List<u8>, tail: List<u8> }
+
+// A WAV has only 32 bits for its size.
+pub data TooLarge {}
+
+pub fn Wrapping.new(format: Format, samples: Size) -> Wrapping {
+  sound_size = u32.of(samples * format.sample_size()) else fail TooLarge {}
+  header = encode_format(format)
+  var head = encode_chunk("fmt ", header)
+
+  // The standard asks for a count of the samples with every format but the plainest.
+  if header.size > plain_format_size { head += encode_chunk("fact", u32(samples).le_bytes()) }
+  head += concat(["data", sound_size.le_bytes()])
+
+  tail = pad_byte(sound_size)
+  size = u32.of(4 + head.size + sound_size + tail.size) else fail TooLarge {}
+  Wrapping { head: concat(["RIFF", size.le_bytes(), "WAVE", head]), tail }
+}
+
+fn encode_chunk(name: Str, body: [u8]) -> List<u8> {
+  concat([name, u32(body.size).le_bytes(), body, pad_byte(body.size)])
+}
+
+fn pad_byte(size: Size) -> List<u8> { List.filled(size % 2, u8(0)) }
+
+fn encode_format(format: Format) -> List<u8> {
+  bits = 8 * format.encoding.size
+  var header = List<u8>()
+  header.put_le16(if format.extension is none { tag_of(format.encoding) } else { extensible_tag })
+  header.put_le16(format.channels)
+  header.put_le32(u32(format.rate))
+  header.put_le32(u32(format.rate * format.sample_size()))
+  header.put_le16(u16(format.sample_size()))
+  header.put_le16(u16(bits))
+
+  // A longer header goes on with the size of its rest.
+  if format.extension is some(extension) {
+    header.put_le16(extensible_format_size - plain_format_size - 2)
+    header.put_le16(u16(bits - extension.unused_bits))
+    header.put_le32(extension.speakers)
+    header.put_le16(tag_of(format.encoding))
+    header.extend(guid_end)
+  } else if format.encoding.is_float {
+    header.put_le16(0)
+  }
+
+  header
+}

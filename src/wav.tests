@@ -119,3 +119,28 @@ test "a damaged file is refused, or has all the samples that it's said to" (
   tape = opened(changed(whole, offset % (whole.size - 1), number)) catch Problem(_) { return }
   expect tape.sound_offset + tape.samples * tape.format.sample_size() <= whole.size
 }
+
+test "sound is wrapped in the format that it was read in" {
+  (kind, channels, is_extensible) = (each(Kind.all), each(1, 2), each(false, true))
+  samples = each(0, 1, 4)
+  header = if is_extensible {
+    changed(extensible_header(kind.tag, kind.bits, channels, 44_100), 18, kind.bits - each(0, 4))
+  } else {
+    plain_header(kind.tag, kind.bits, channels, 44_100)
+      + little(0, if kind is :float32 { 2 } else { 0 })
+  }
+
+  var chunks: List<List<u8>> = [chunk_of("fmt ", header)]
+  if is_extensible or kind is :float32 { chunks.push(chunk_of("fact", little(samples, 4))) }
+  sound = letters(samples * channels * kind.bits / 8)
+  chunks.push(chunk_of("data", sound))
+
+  wrapping = Wrapping(opened(wav_of(chunks)).format, samples)
+  expect wrapping.head + sound + wrapping.tail == wav_of(chunks)
+}
+
+test "a WAV holds at most 4 GiB" {
+  mono = Format { encoding: :int16, rate: 48_000, channels: 1 }
+  expect Wrapping(mono, 2_147_483_629).head.le32(4) == 0xffff_fffe
+  expect Wrapping(mono, each(2_147_483_630, 1 << 31)) fails TooLarge {}
+}
