@@ -1,7 +1,7 @@
 // radio-edit WORDS TRANSCRIPT
 //
-// Exits with 0 if it printed an edit, even one with warnings, with 1 for a mistake in a file, and
-// with 2 for a wrong option or a file that can't be read.
+// Exits with 0 if it printed an edit, even one with warnings, with 1 for a mistake in a file, with
+// 2 for a wrong option or a file that can't be read, and with 3 for output that can't be written.
 import cli
 import io
 import system
@@ -9,6 +9,7 @@ import ./cut_list { CutList }
 import ./plan { Plan }
 import ./recording { Recording }
 import ./report
+import ./sound
 import ./times { Ms, clock }
 import ./transcript { Transcript }
 import ./wav { Wav }
@@ -23,7 +24,10 @@ data Options {
   duration: Text?,       // the recording's length, which lets the last word be padded
   json: Bool,            // print JSON, with times in milliseconds
   audio: cli.File?,      // the recording, as a WAV, whose length serves as --duration
-} where audio is none or duration is none, "--audio has its own length, so leave out --duration"
+  out: cli.File?,        // also write the edit's sound here, as a WAV
+}
+  where audio is none or duration is none, "--audio has its own length, so leave out --duration",
+    out is none or audio is not none, "--out needs --audio"
 
 Options is cli.Cli {
   words as "WORDS"
@@ -32,6 +36,7 @@ Options is cli.Cli {
   min_pause as "--min-pause MS"
   duration as "--duration SECONDS"
   audio as "--audio FILE"
+  out as "--out FILE"
 }
 
 // Each message is printed on a line of its own.
@@ -44,6 +49,8 @@ fn mistakes_in(file: cli.File, problems: [Text]) -> Failure {
 fn mistake_in(file: cli.File, problem: Str) -> Failure { mistakes_in(file, [problem]) }
 
 fn cant_start(message: Str) -> Failure { Failure { exit_code: 2, messages: [message] } }
+
+fn cant_write(message: Str) -> Failure { Failure { exit_code: 3, messages: [message] } }
 
 // Word processors and spreadsheets begin their UTF-8 with a byte-order mark.
 fn read_text(file: cli.File) -> Text {
@@ -66,7 +73,7 @@ fn open_audio(given: cli.File?) -> Audio? {
   tape = wav.open(file.path()) catch e {
     match e {
       wav.Problem(problem) => fail mistake_in(file, problem.message)
-      io.Error(error) => fail cant_start("{error.unquoted()}")
+      io.Error(error) => fail cant_start(error.unquoted())
     }
   }
 
@@ -95,6 +102,25 @@ fn describe_overlap(source: Recording, pause: Size) -> Text {
     + "keep, strike or move them together"
 }
 
+fn check_apart(out: cli.File, input: cli.File) {
+  // This comes first so that, if the comparison fails, it's the input that's at fault.
+  _ = io.stat(out.path()) catch e { fail cant_write(e.unquoted()) }
+  is_same = io.is_same_file(out.path(), input.path()) catch e { fail cant_start(e.unquoted()) }
+  if is_same {
+    fail cant_start("--out {out} would overwrite the input {input}")
+  }
+}
+
+fn write_sound(out: cli.File, tape: Wav, list: CutList) {
+  sound.write(out.path(), tape, list) catch e {
+    match e {
+      sound.Unreadable(input) => fail cant_start(input.error.unquoted())
+      wav.TooLarge(_) => fail cant_write("{out}: the edit is over the 4 GiB that a WAV holds")
+      io.Error(error) => fail cant_write(error.unquoted())
+    }
+  }
+}
+
 fn run(options: Options) -> Text {
   // The output is the list for the plan of these two files, with the options that were given.
   claim before CutList.new(planned, min_pause) {
@@ -110,6 +136,12 @@ fn run(options: Options) -> Text {
     }
   }
 
+  if options.out is some(out) and options.audio is some(recorded) {
+    check_apart(out, options.words)
+    check_apart(out, options.transcript)
+    check_apart(out, recorded)
+  }
+
   audio = open_audio(options.audio)
   source = read_recording(options.words, parse_duration(options.duration), audio)
   marked = read_transcript(options.transcript)
@@ -118,6 +150,7 @@ fn run(options: Options) -> Text {
   }
 
   list = CutList(edit_plan, options.min_pause)
+  if options.out is some(out) and audio is some(opened) { write_sound(out, opened.tape, list) }
   if options.json { list.as_json() } else { report.as_text(list) }
 }
 

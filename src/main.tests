@@ -1,8 +1,12 @@
 // These tests run the real main on a simulated machine.
+import file_details
 import json
 import tasks
-import server/scenarios { CommandResult, run_command, start_command, write_file }
-import ./wav_samples { chunk_of, letters, plain_header, wav_of }
+import server/scenarios {
+  CommandResult, check_all_or_nothing, check_concurrent, main_host, read_file_bytes, run_command,
+  start_command, write_file,
+}
+import ./wav_samples { chunk_of, chunks_in, letters, plain_header, wav_of }
 
 const word_table = """
   start,end,word
@@ -508,4 +512,140 @@ test "--audio doesn't go with --duration" with scenarios {
     ran = run_command("words copy --audio tape.wav --duration 0.64")
     expect ran.exit_code == 2 and ran.stdout == "" and ran.stderr.contains("leave out --duration")
   })
+}
+
+const write_edit = "words copy --audio tape.wav --out edit.wav"
+
+fn written_edit() -> Map<Text, List<u8>> {
+  chunks_in(read_file_bytes("edit.wav") else panic("no edit was written"))
+}
+
+fn all_files() -> Map<Text, List<u8>> { main_host().edit_disk(disk => copy disk.files) }
+
+// Runs a command that mustn't print a list, or make or change any file.
+fn expect_refusal(command: Str, exit_code: Int, message: Str) {
+  before = all_files()
+  ran = run_command(command)
+  expect ran.exit_code == exit_code and ran.stdout == "" and ran.stderr.contains(message)
+  expect all_files() == before
+}
+
+test "--out writes the pieces back to back, and the list is printed too" with scenarios {
+  words = """
+    start,end,word
+    0.200,0.500,se
+    0.700,1.000,oli
+    1.030,1.300,tota
+    1.600,2.000,hyvä
+    2.400,2.960,kesä
+
+    """
+  stdout = """
+    Piece  Source in    Source out   Length       Plays at
+        1  0:00:02.300  0:00:03.009  0:00:00.709  0:00:00.000
+        2  0:00:00.100  0:00:01.015  0:00:00.915  0:00:00.709
+        3  0:00:01.500  0:00:02.100  0:00:00.600  0:00:01.624
+
+    Script
+        1  Aino: Kesä.
+        2  Aino: Se oli
+        3  Aino: hyvä.
+
+    Running length 0:00:02.224 (2224 ms)
+
+    Warnings
+      0:00:01.000  line 1  Too tight to cut cleanly: 30 ms between "oli" and "tota".
+
+    """
+  played_whole = """
+    Piece  Source in    Source out   Length       Plays at
+        1  0:00:00.000  0:00:02.222  0:00:02.222  0:00:00.000
+
+    Script
+        1  Kesä
+
+    Running length 0:00:02.222 (2222 ms)
+
+    No warnings
+
+    """
+  with_tape(tape_of(3085), () => {
+    write_file("words", words)
+    write_file("copy", "Aino: \{A} Se oli ~~tota~~ hyvä. \{A: Kesä.}\n")
+    expect run_command(write_edit) == CommandResult { stdout }
+    expect written_edit()["data"].size == 2 * 2278
+
+    write_file("words", "start,end,word\n0.000,0.100,kesä\n")
+    write_file("copy", "Kesä\n")
+    expect run_command("words copy --audio edit.wav --padding 9000")
+      == CommandResult { stdout: played_whole }
+  })
+}
+
+test "a field recorder's file is cut to the sample" with scenarios {
+  (header, recorded) = (plain_header(1, 24, 2, 1025), letters(6 * 686))
+  tape = wav_of([
+    chunk_of("bext", "Haastattelu"),
+    chunk_of("fmt ", header),
+    chunk_of("data", recorded),
+    chunk_of("iXML", "<BWFXML/>"),
+  ])
+  expected = `{"pieces":[{"source_in_ms":300,"source_out_ms":669,"length_ms":369,"plays_at_ms":0,`
+    + `"script":[{"text":"joo."}]}],"running_length_ms":369,"warnings":[]}`
+  with_tape(tape, () => {
+    expect run_command("{write_edit} --json")
+      == CommandResult { stdout: json.pretty(expected) + "\n" }
+    expect written_edit()["fmt "] == header and written_edit()["data"] == recorded[6 * 308..]
+  })
+}
+
+test "an edit with no pieces has no samples" with scenarios {
+  with_tape(tape_of(656), () => {
+    write_file("copy", "~~No joo.~~")
+    expect run_command(write_edit).exit_code == 0
+    expect written_edit()["data"].is_empty()
+  })
+}
+
+test "--out can't be an input, by any path or link" with scenarios {
+  path: Path = each("words", "copy", "tape.wav")
+  input = path.display()
+  with_tape(tape_of(656), () => {
+    write_file("folder/other", "")
+    main_host().run_function(() => file_details.make_symlink(path, "link"))
+    for out in ["{input}", "./{input}", "folder/../{input}", "link"] {
+      expect_refusal("words copy --audio tape.wav --out {out}", 2, "overwrite the input {input}")
+    }
+  })
+}
+
+test "a run that's refused or can't write leaves every file as it was" with scenarios {
+  has_older_edit = each(false, true)
+  with_tape(tape_of(655), () => {
+    if has_older_edit { write_file("edit.wav", "older") }
+    expect_refusal(write_edit, 1, "tape.wav: it ends at")
+    write_file("tape.wav", tape_of(680)[..1384])
+    expect_refusal(write_edit, 1, "tape.wav: it's cut short")
+
+    write_file("tape.wav", tape_of(656))
+    write_file("folder/other", "")
+    expect_refusal("words copy --out edit.wav", 2, "--out needs --audio")
+    for out in ["missing/edit.wav", "words/edit.wav", "folder"] {
+      expect_refusal("words copy --audio tape.wav --out {out}", 3, "{out}: ")
+    }
+
+    main_host().edit_disk(disk => disk.free_bytes = 100)
+    expect_refusal(write_edit, 3, "edit.wav: ")
+  })
+}
+
+test "--out never holds part of an edit, whatever fails" with scenarios {
+  with_tape(tape_of(656), () => {
+    write_file("edit.wav", "older")
+    check_all_or_nothing(write_edit)
+  })
+}
+
+test "two runs that write one file don't mix their edits" with scenarios {
+  with_tape(tape_of(656), () => check_concurrent(write_edit, "{write_edit} --padding 0"))
 }

@@ -51,6 +51,14 @@ pub fn open(path: Path) -> Wav {
 // This rounds down, so that padding never asks for a sample past the end.
 pub fn Wav.duration(self) -> Ms { @samples * 1000 / @format.rate }
 
+// Returns the bytes of the samples in `from..to`.
+pub fn Wav.read(self, from: Size, to: Size) -> List<u8> {
+  require from <= to <= @samples
+
+  size = @format.sample_size()
+  @file.read_exact(@sound_offset + from * size, (to - from) * size) else fail @file.error(:changed)
+}
+
 fn read_part(file: io.File, offset: Size, size: Size) -> List<u8> {
   file.read_exact(offset, size) else fail Problem.cut_short
 }

@@ -1,4 +1,4 @@
-// Builds WAV files for tests, from the standard alone. It shares no code with wav.stet.
+// Builds and reads WAV files for tests, from the standard alone. It shares no code with wav.stet.
 import codec
 
 pub table Kind | tag: Int | bits: Int {
@@ -43,3 +43,16 @@ pub fn extensible_header(tag: Int, bits: Int, channels: Int, rate: Int) -> List<
 
 // The alphabet, over and over.
 pub fn letters(size: Int) -> List<u8> { List.filled_by(size, at => 'a' + u8(at % 26)) }
+
+// The contents of a WAV's chunks, by their names.
+pub fn chunks_in(file: [u8]) -> Map<Text, List<u8>> {
+  var chunks = Map<Text, List<u8>>(), at = 12
+  while at < file.size {
+    size = Int(file.load_le32(at + 4))
+    chunks[file[at..at + 4].utf8_lossy()] = file[at + 8..at + 8 + size]
+    at += 8 + size + size % 2
+  }
+
+  expect file == wav_of(chunks.map((name, body) => chunk_of(name, body)))
+  chunks
+}
