@@ -1,19 +1,41 @@
 // The pieces of a cut list, in samples of the recording.
 import ./cut_list { ListedPiece }
-import ./pcm { Rate }
+import ./pcm { Format, Rate }
 import ./times { Ms }
 
-// A piece plays the samples in `from..to`.
-pub data Clip { from: Size, to: Size } where from <= to
+// A piece plays the samples in `from..to`, and fades this many at each end.
+pub data Clip { from: Size, to: Size, fade_in: Size, fade_out: Size }
+  where from + fade_in <= to - fade_out
 
-pub fn Clip.new(piece: ListedPiece, rate: Rate) -> Clip {
+pub fn Clip.new(piece: ListedPiece, rate: Rate, fade: Ms) -> Clip {
+  from = nearest_sample(piece.source_in_ms, rate)
+  to = nearest_sample(piece.source_out_ms, rate)
+
+  // A longer fade would be shortened anyway, and counting its samples could overflow.
+  full_fade = nearest_sample(min(fade, piece.source_out_ms), rate)
   Clip {
-    from: nearest_sample(piece.source_in_ms, rate),
-    to: nearest_sample(piece.source_out_ms, rate),
+    from,
+    to,
+    fade_in: min(full_fade, nearest_sample(piece.speech_in_ms, rate) - from),
+    fade_out: min(full_fade, to - nearest_sample(piece.speech_out_ms, rate)),
   }
 }
 
 pub fn Clip.length(self) -> Size { @to - @from }
+
+// `block` has the recording's samples in `from..to`, which are some of the clip's.
+pub fn Clip.apply_fades(self, format: Format, edit block: [u8], from: Size, to: Size) {
+  size = format.sample_size()
+  for at in from..min(to, @from + @fade_in) {
+    offset = (at - from) * size
+    format.scale(edit block[offset..offset + size], at - @from, @fade_in)
+  }
+
+  for at in max(from, @to - @fade_out)..to {
+    offset = (at - from) * size
+    format.scale(edit block[offset..offset + size], @to - 1 - at, @fade_out)
+  }
+}
 
 fn nearest_sample(time: Ms, rate: Rate) -> Size {
   // It's at most half a sample away, and a half goes up.

@@ -1,4 +1,4 @@
-// All that's printed about a plan. The text and the JSON are both made from this and nothing else.
+// All that's put out about a plan. The text, the JSON and the sound go by this and nothing else.
 import json { Json }
 import ./cuts { Piece }
 import ./plan { Plan }
@@ -12,6 +12,13 @@ pub data ListedPiece {
   length_ms: Ms,
   plays_at_ms: Ms,
   script: List<Paragraph>,
+  speech_in_ms: Ms = 0,  // Where its words begin and end. The rest of it is padding.
+  speech_out_ms: Ms = 0,
+}
+
+pub ListedPiece is Json {
+  skip speech_in_ms
+  skip speech_out_ms
 }
 
 pub data CutList is Json {
@@ -59,11 +66,14 @@ pub fn CutList.new(edit_plan: Plan, min_pause: Ms) -> CutList {
     invariant elapsed == pieces.sum(listed => listed.length_ms)
     invariant listed_sound(pieces) == planned_sound(edit_plan.pieces[..at])
 
+    speech_out_ms = edit_plan.source.pauses[piece.to].from
+
     // The plan's pieces touch if the words between them take no time.
     if edit pieces.last() is some(last) and last.source_out_ms == piece.start {
       last.source_out_ms = piece.end
       last.length_ms += piece.length()
       last.script += scripts[at]
+      last.speech_out_ms = speech_out_ms
     } else {
       pieces.push(ListedPiece {
         source_in_ms: piece.start,
@@ -71,6 +81,8 @@ pub fn CutList.new(edit_plan: Plan, min_pause: Ms) -> CutList {
         length_ms: piece.length(),
         plays_at_ms: elapsed,
         script: scripts[at],
+        speech_in_ms: edit_plan.source.pauses[piece.from].to,
+        speech_out_ms,
       })
     }
 

@@ -25,6 +25,7 @@ data Options {
   json: Bool,            // print JSON, with times in milliseconds
   audio: cli.File?,      // the recording, as a WAV, whose length serves as --duration
   out: cli.File?,        // also write the edit's sound here, as a WAV
+  fade: Ms = 10,         // how long each piece of that sound fades in and out, within its padding
 }
   where audio is none or duration is none, "--audio has its own length, so leave out --duration",
     out is none or audio is not none, "--out needs --audio"
@@ -37,6 +38,7 @@ Options is cli.Cli {
   duration as "--duration SECONDS"
   audio as "--audio FILE"
   out as "--out FILE"
+  fade as "--fade MS"
 }
 
 // Each message is printed on a line of its own.
@@ -111,8 +113,8 @@ fn check_apart(out: cli.File, input: cli.File) {
   }
 }
 
-fn write_sound(out: cli.File, tape: Wav, list: CutList) {
-  sound.write(out.path(), tape, list) catch e {
+fn write_sound(out: cli.File, tape: Wav, list: CutList, fade: Ms) {
+  sound.write(out.path(), tape, list, fade) catch e {
     match e {
       sound.Unreadable(input) => fail cant_start(input.error.unquoted())
       wav.TooLarge(_) => fail cant_write("{out}: the edit is over the 4 GiB that a WAV holds")
@@ -150,7 +152,10 @@ fn run(options: Options) -> Text {
   }
 
   list = CutList(edit_plan, options.min_pause)
-  if options.out is some(out) and audio is some(opened) { write_sound(out, opened.tape, list) }
+  if options.out is some(out) and audio is some(opened) {
+    write_sound(out, opened.tape, list, options.fade)
+  }
+
   if options.json { list.as_json() } else { report.as_text(list) }
 }
 

@@ -6,7 +6,9 @@ import server/scenarios {
   CommandResult, check_all_or_nothing, check_concurrent, main_host, read_file_bytes, run_command,
   start_command, write_file,
 }
-import ./wav_samples { chunk_of, chunks_in, letters, plain_header, wav_of }
+import ./wav_samples {
+  Kind, chunk_of, chunks_in, extensible_header, letters, little, plain_header, wav_of,
+}
 
 const word_table = """
   start,end,word
@@ -593,7 +595,7 @@ test "a field recorder's file is cut to the sample" with scenarios {
   expected = `{"pieces":[{"source_in_ms":300,"source_out_ms":669,"length_ms":369,"plays_at_ms":0,`
     + `"script":[{"text":"joo."}]}],"running_length_ms":369,"warnings":[]}`
   with_tape(tape, () => {
-    expect run_command("{write_edit} --json")
+    expect run_command("{write_edit} --fade 0 --json")
       == CommandResult { stdout: json.pretty(expected) + "\n" }
     expect written_edit()["fmt "] == header and written_edit()["data"] == recorded[6 * 308..]
   })
@@ -648,4 +650,117 @@ test "--out never holds part of an edit, whatever fails" with scenarios {
 
 test "two runs that write one file don't mix their edits" with scenarios {
   with_tape(tape_of(656), () => check_concurrent(write_edit, "{write_edit} --padding 0"))
+}
+
+// Returns the samples of the edit, for a recording whose every millisecond is one sample of 100.
+fn faded_edit(words: Str, options: Str) -> List<Int> {
+  recorded = List.filled(99, 100).flat_map(value => little(value, 2))
+  write_file("tape.wav", wav_of([
+    chunk_of("fmt ", plain_header(1, 16, 1, 1000)),
+    chunk_of("data", recorded),
+  ]))
+  write_file("words", "start,end,word\n{words}")
+  write_file("copy", "no joo")
+  expect run_command("{write_edit} {options}").exit_code == 0
+  written_edit()["data"].chunks(2).map(bytes => Int(bytes.load_le16(0)))
+}
+
+test "a fade lasts 10 ms or as asked, and is shortened to the padding" with scenarios {
+  words = "0.003,0.004,no\n0.004,0.005,joo"
+  with_tool(() => {
+    expect faded_edit(words, "--padding 11")
+      == [0, 33, 66, 100, 100, 100, 90, 80, 70, 60, 50, 40, 30, 20, 10, 0]
+    expect faded_edit(words, "--padding 3 --fade 2") == [0, 50, 100, 100, 100, 100, 50, 0]
+    expect faded_edit(words, "--padding 4 --fade {Int.max_value()}")
+      == [0, 33, 66, 100, 100, 75, 50, 25, 0]
+    expect faded_edit(words, "--padding 0") == [100, 100]
+    expect faded_edit(words, "--padding 1 --fade 0") == [100, 100, 100, 100]
+    expect_refusal("{write_edit} --fade -1", 2, "--fade")
+  })
+}
+
+test "a word that outlasts the piece's last word isn't faded" with scenarios {
+  with_tool(() => {
+    expect faded_edit("0.002,0.006,no\n0.003,0.004,joo", "--padding 2")
+      == [0, 50, 100, 100, 100, 100, 50, 0]
+  })
+}
+
+// At the lowest rates, whole words fall between two samples.
+type LowRate = Int where 1 <= it <= 1500
+type FewChannels = Int where 1 <= it <= 3
+data Tape { kind: Kind, is_extensible: Bool, rate: LowRate, channels: FewChannels }
+
+fn Tape.nearest(self, time: Ms) -> Int {
+  time * @rate / 1000 + if time * @rate % 1000 >= 500 { 1 } else { 0 }
+}
+
+// The tape holds noise. This is one sample of it, times `k / n`.
+fn Tape.sample(self, at: Int, k: Int = 1, n: Int = 1) -> List<u8> {
+  List
+    .filled_by(@channels, channel => {
+      noise = Int(i32.wrap((3 * at + channel) * 2_654_435_761))
+      if @kind is :float32 {
+        return little(F32(F64(noise / 256) * F64(k) / F64(n << 22)).bits(), 4)
+      }
+
+      little((noise >> (32 - @kind.bits)) * k / n, @kind.bits / 8)
+    })
+    .flat_map(bytes => bytes)
+}
+
+fn Tape.file(self, samples: Int) -> List<u8> {
+  header = if @is_extensible {
+    extensible_header(@kind.tag, @kind.bits, @channels, @rate)
+  } else {
+    plain_header(@kind.tag, @kind.bits, @channels, @rate)
+  }
+
+  recorded = List.filled_by(samples, at => @sample(at)).flat_map(bytes => bytes)
+  wav_of([chunk_of("fmt ", header), chunk_of("data", recorded)])
+}
+
+// The positions of the words in a printed piece's script.
+fn words_in(piece: cut_list.ListedPiece) -> List<Int> {
+  text = piece.script.map(paragraph => paragraph.text).join(" ")
+  text.words().map(word => unlike_words.find(word) else panic("the model has no other words"))
+}
+
+fn Model.sound_of(self, piece: cut_list.ListedPiece, tape: Tape, fade: Ms) -> List<u8> {
+  (from, to) = (tape.nearest(piece.source_in_ms), tape.nearest(piece.source_out_ms))
+  var rise = tape.nearest(fade), fall = rise, bytes = List<u8>()
+  for word in words_in(piece) {
+    rise = min(rise, tape.nearest(@starts[word]) - from)
+    fall = min(fall, to - tape.nearest(@ends[word]))
+  }
+
+  for k in 0..rise { bytes += tape.sample(from + k, k, rise) }
+  for at in from + rise..to - fall { bytes += tape.sample(at) }
+  for k in reverse 0..fall { bytes += tape.sample(to - 1 - k, k, fall) }
+  bytes
+}
+
+test "the written file is a plain version's of the printed list" (
+  speech: Speech,
+  tape: Tape,
+  spare_samples: u8,
+  padding: u8,
+  fade: u8,
+) with scenarios {
+  model = Model(speech)
+  samples = (model.end_before(speech.size) * tape.rate).ceil_div(1000) + spare_samples
+  with_tape(tape.file(samples), () => {
+    model.write_files()
+    options = "--json --padding {padding}"
+    ran = run_command("{write_edit} {options} --fade {fade}")
+    expect ran == run_command("words copy {options} --duration {samples * 1000 / tape.rate}e-3")
+    if ran.exit_code != 0 {
+      expect ran.stderr.contains("overlaps") and read_file_bytes("edit.wav") is none
+      return
+    }
+
+    pieces = json.decode<CutList>(ran.stdout).pieces
+    sounds = pieces.map(piece => model.sound_of(piece, tape, fade))
+    expect written_edit()["data"] == sounds.flat_map(bytes => bytes)
+  })
 }

@@ -18,3 +18,33 @@ pub data Format { encoding: Encoding, rate: Rate, channels: u16, extension: Exte
   where channels > 0
 
 pub fn Format.sample_size(self) -> Int { @channels * @encoding.size }
+
+// Multiplies each channel of one sample by `part / whole`. Whole numbers round toward zero.
+pub fn Format.scale(self, edit sample: [u8], part: Size, whole: Size) {
+  require part < whole
+
+  size = @encoding.size
+  unused_bits = @extension?.unused_bits else 0
+  for channel in 0..Int(@channels) {
+    edit bytes = sample[channel * size..(channel + 1) * size]
+    stored = load_signed(bytes)
+    if @encoding.is_float {
+      value = F64(F32.from_bits(u32.wrap(stored)))
+      store(edit bytes, F32(value * F64(part) / F64(whole)).bits())
+    } else {
+      value = stored >> unused_bits
+      store(edit bytes, (value * part / whole) << unused_bits)
+    }
+  }
+}
+
+// Values are in two's complement, with the lowest byte first.
+fn load_signed(bytes: [u8]) -> Int {
+  var value = Int(i8.wrap(bytes[bytes.size - 1]))
+  for byte in reverse bytes[..bytes.size - 1] { value = 256 * value + byte }
+  value
+}
+
+fn store(edit bytes: [u8], value: Int) {
+  for at in 0..bytes.size { bytes[at] = u8.wrap(value >> (8 * at)) }
+}

@@ -2,6 +2,7 @@
 import io
 import ./clips { Clip }
 import ./cut_list { CutList }
+import ./times { Ms }
 import ./wav { Wav, Wrapping }
 
 // The most sound to hold in memory at once. A WAV's sample is always smaller.
@@ -11,8 +12,8 @@ const block_bytes = 1 << 20
 pub data Unreadable { error: io.Error }
 
 // An older file at `path` is replaced only once the new one is complete.
-pub fn write(path: Path, tape: Wav, list: CutList) {
-  all = list.pieces.map(piece => Clip(piece, tape.format.rate))
+pub fn write(path: Path, tape: Wav, list: CutList, fade: Ms) {
+  all = list.pieces.map(piece => Clip(piece, tape.format.rate, fade))
   wrapping = Wrapping(tape.format, all.sum(clip => clip.length()))
   io.save_with(path, add => {
     add(wrapping.head)
@@ -25,7 +26,8 @@ fn play(tape: Wav, clip: Clip, add: fn([u8]) fails io.Error) {
   var from = clip.from
   while from < clip.to {
     to = min(from + block_bytes / tape.format.sample_size(), clip.to)
-    block = tape.read(from, to) catch error { fail Unreadable { error } }
+    var block = tape.read(from, to) catch error { fail Unreadable { error } }
+    clip.apply_fades(tape.format, edit block, from, to)
     add(block)
     from = to
   }
