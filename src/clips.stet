@@ -2,6 +2,7 @@
 import ./cut_list { ListedPiece }
 import ./pcm { Format, Rate }
 import ./times { Ms }
+import ./wav { Marker }
 
 // A piece plays the samples in `from..to`, and fades this many at each end.
 pub data Clip { from: Size, to: Size, fade_in: Size, fade_out: Size }
@@ -35,6 +36,27 @@ pub fn Clip.apply_fades(self, format: Format, edit block: [u8], from: Size, to: 
     offset = (at - from) * size
     format.scale(edit block[offset..offset + size], @to - 1 - at, @fade_out)
   }
+}
+
+// Marks the first sample of each piece in the edit, and the end. `clips` has a clip for each piece.
+pub fn markers(pieces: [ListedPiece], clips: [Clip]) -> List<Marker> {
+  require clips.size == pieces.size
+
+  var found = List<Marker>(), sample: Size = 0
+  for at, clip in clips {
+    found.push(Marker { sample, label: label_before(pieces, at) })
+    sample += clip.length()
+  }
+
+  found.push(Marker { sample, label: label_before(pieces, pieces.size) })
+  found
+}
+
+fn label_before(pieces: [ListedPiece], at: Size) -> Text {
+  name = if at < pieces.size { "{at + 1}" } else { "end" }
+  is_tight =
+    (at > 0 and pieces[at - 1].is_tight_out) or (at < pieces.size and pieces[at].is_tight_in)
+  if is_tight { "{name} tight" } else { name }
 }
 
 fn nearest_sample(time: Ms, rate: Rate) -> Size {

@@ -14,11 +14,15 @@ pub data ListedPiece {
   script: List<Paragraph>,
   speech_in_ms: Ms = 0,  // Where its words begin and end. The rest of it is padding.
   speech_out_ms: Ms = 0,
+  is_tight_in: Bool = false,  // Whether the cut at each end is warned of as too tight.
+  is_tight_out: Bool = false,
 }
 
 pub ListedPiece is Json {
   skip speech_in_ms
   skip speech_out_ms
+  skip is_tight_in
+  skip is_tight_out
 }
 
 pub data CutList is Json {
@@ -60,6 +64,7 @@ pub fn CutList.new(edit_plan: Plan, min_pause: Ms) -> CutList {
   claim warnings.name_the_tight_cuts(result.warnings, edit_plan, min_pause)
 
   scripts = script.of_pieces(edit_plan)
+  tight = cuts.tight_pauses(edit_plan.source, edit_plan.pieces, min_pause)
   var pieces = List<ListedPiece>(), elapsed: Ms = 0
   for at, piece in edit_plan.pieces {
     invariant elapsed == edit_plan.pieces[..at].sum(done => done.end - done.start)
@@ -74,6 +79,7 @@ pub fn CutList.new(edit_plan: Plan, min_pause: Ms) -> CutList {
       last.length_ms += piece.length()
       last.script += scripts[at]
       last.speech_out_ms = speech_out_ms
+      last.is_tight_out = tight.has(piece.to)
     } else {
       pieces.push(ListedPiece {
         source_in_ms: piece.start,
@@ -83,6 +89,8 @@ pub fn CutList.new(edit_plan: Plan, min_pause: Ms) -> CutList {
         script: scripts[at],
         speech_in_ms: edit_plan.source.pauses[piece.from].to,
         speech_out_ms,
+        is_tight_in: tight.has(piece.from),
+        is_tight_out: tight.has(piece.to),
       })
     }
 

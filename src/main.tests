@@ -7,7 +7,7 @@ import server/scenarios {
   start_command, write_file,
 }
 import ./wav_samples {
-  Kind, chunk_of, chunks_in, extensible_header, letters, little, plain_header, wav_of,
+  Kind, chunk_of, chunks_in, cue_chunks, extensible_header, letters, little, plain_header, wav_of,
 }
 
 const word_table = """
@@ -522,6 +522,11 @@ fn written_edit() -> Map<Text, List<u8>> {
   chunks_in(read_file_bytes("edit.wav") else panic("no edit was written"))
 }
 
+fn expect_markers(markers: [(Int, Text)]) {
+  chunks = written_edit()
+  expect (chunks["cue "], chunks["LIST"]) == cue_chunks(markers)
+}
+
 fn all_files() -> Map<Text, List<u8>> { main_host().edit_disk(disk => copy disk.files) }
 
 // Runs a command that mustn't print a list, or make or change any file.
@@ -576,6 +581,7 @@ test "--out writes the pieces back to back, and the list is printed too" with sc
     write_file("copy", "Aino: \{A} Se oli ~~tota~~ hyvä. \{A: Kesä.}\n")
     expect run_command(write_edit) == CommandResult { stdout }
     expect written_edit()["data"].size == 2 * 2278
+    expect_markers([(0, "1"), (726, "2"), (1663, "3 tight"), (2278, "end")])
 
     write_file("words", "start,end,word\n0.000,0.100,kesä\n")
     write_file("copy", "Kesä\n")
@@ -606,6 +612,7 @@ test "an edit with no pieces has no samples" with scenarios {
     write_file("copy", "~~No joo.~~")
     expect run_command(write_edit).exit_code == 0
     expect written_edit()["data"].is_empty()
+    expect_markers([(0, "end")])
   })
 }
 
@@ -686,6 +693,24 @@ test "a word that outlasts the piece's last word isn't faded" with scenarios {
   })
 }
 
+test "both sides of a tight pause that a move parts are marked, even at the ends" with scenarios {
+  with_tape(tape_of(656), () => {
+    write_file("copy", "\{A} No \{A: joo}")
+    expect run_command("{write_edit} --min-pause 201").exit_code == 0
+    expect_markers([(0, "1 tight"), (348, "2"), (656, "end tight")])
+  })
+}
+
+test "a strikeout that makes no cut has no fade and no marker" with scenarios {
+  with_tape(tape_of(205), () => {
+    write_file("words", "start,end,word\n0,0.1,no\n0.1,0.1,tota\n0.1,0.2,joo\n")
+    write_file("copy", "no ~~tota~~ joo")
+    expect run_command(write_edit).stdout.contains("Too tight")
+    expect written_edit()["data"] == letters(2 * 205)
+    expect_markers([(0, "1"), (205, "end")])
+  })
+}
+
 // At the lowest rates, whole words fall between two samples.
 type LowRate = Int where 1 <= it <= 1500
 type FewChannels = Int where 1 <= it <= 3
@@ -740,18 +765,23 @@ fn Model.sound_of(self, piece: cut_list.ListedPiece, tape: Tape, fade: Ms) -> Li
   bytes
 }
 
+fn Model.is_tight_before(self, word: Int, min_pause: Ms) -> Bool {
+  0 < word < @fates.size and @pause_before(word) < min_pause
+}
+
 test "the written file is a plain version's of the printed list" (
   speech: Speech,
   tape: Tape,
   spare_samples: u8,
   padding: u8,
+  min_pause: u8,
   fade: u8,
 ) with scenarios {
   model = Model(speech)
   samples = (model.end_before(speech.size) * tape.rate).ceil_div(1000) + spare_samples
   with_tape(tape.file(samples), () => {
     model.write_files()
-    options = "--json --padding {padding}"
+    options = "--json --padding {padding} --min-pause {min_pause}"
     ran = run_command("{write_edit} {options} --fade {fade}")
     expect ran == run_command("words copy {options} --duration {samples * 1000 / tape.rate}e-3")
     if ran.exit_code != 0 {
@@ -759,8 +789,22 @@ test "the written file is a plain version's of the printed list" (
       return
     }
 
-    pieces = json.decode<CutList>(ran.stdout).pieces
-    sounds = pieces.map(piece => model.sound_of(piece, tape, fade))
-    expect written_edit()["data"] == sounds.flat_map(bytes => bytes)
+    var played = List<u8>(), markers = List<(Int, Text)>(), elapsed = 0, suffix = ""
+    for at, piece in json.decode<CutList>(ran.stdout).pieces {
+      words = words_in(piece)
+      if model.is_tight_before(words[0], min_pause) { suffix = " tight" }
+      markers.push((elapsed, "{at + 1}{suffix}"))
+      suffix = if model.is_tight_before(words[words.size - 1] + 1, min_pause) {
+        " tight"
+      } else {
+        ""
+      }
+
+      played += model.sound_of(piece, tape, fade)
+      elapsed = played.size / tape.sample(0).size
+    }
+
+    expect written_edit()["data"] == played
+    expect_markers(markers + [(elapsed, "end{suffix}")])
   })
 }

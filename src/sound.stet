@@ -14,7 +14,8 @@ pub data Unreadable { error: io.Error }
 // An older file at `path` is replaced only once the new one is complete.
 pub fn write(path: Path, tape: Wav, list: CutList, fade: Ms) {
   all = list.pieces.map(piece => Clip(piece, tape.format.rate, fade))
-  wrapping = Wrapping(tape.format, all.sum(clip => clip.length()))
+  markers = clips.markers(list.pieces, all)
+  wrapping = Wrapping(tape.format, all.sum(clip => clip.length()), markers)
   io.save_with(path, add => {
     add(wrapping.head)
     for clip in all { play(tape, clip, add) }

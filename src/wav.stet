@@ -135,13 +135,16 @@ fn tag_of(encoding: Encoding) -> u16 {
   if encoding.is_float { float_tag } else { whole_number_tag }
 }
 
+// A cue point, which an audio editor shows just before this sample.
+pub data Marker { sample: Size, label: Text }
+
 // What comes before and after the sound in a WAV file.
 pub data Wrapping { head: List<u8>, tail: List<u8> }
 
 // A WAV has only 32 bits for its size.
 pub data TooLarge {}
 
-pub fn Wrapping.new(format: Format, samples: Size) -> Wrapping {
+pub fn Wrapping.new(format: Format, samples: Size, markers: [Marker]) -> Wrapping {
   sound_size = u32.of(samples * format.sample_size()) else fail TooLarge {}
   header = encode_format(format)
   var head = encode_chunk("fmt ", header)
@@ -150,7 +153,7 @@ pub fn Wrapping.new(format: Format, samples: Size) -> Wrapping {
   if header.size > plain_format_size { head += encode_chunk("fact", u32(samples).le_bytes()) }
   head += concat(["data", sound_size.le_bytes()])
 
-  tail = pad_byte(sound_size)
+  tail = pad_byte(sound_size) + encode_markers(markers)
   size = u32.of(4 + head.size + sound_size + tail.size) else fail TooLarge {}
   Wrapping { head: concat(["RIFF", size.le_bytes(), "WAVE", head]), tail }
 }
@@ -160,6 +163,23 @@ fn encode_chunk(name: Str, body: [u8]) -> List<u8> {
 }
 
 fn pad_byte(size: Size) -> List<u8> { List.filled(size % 2, u8(0)) }
+
+// One chunk has the places and another has the labels. An id ties each to the other.
+fn encode_markers(markers: [Marker]) -> List<u8> {
+  var places = List<u8>(), labels = copy "adtl".bytes
+  places.put_le32(u32(markers.size))
+  for at, marker in markers {
+    id = u32(at + 1).le_bytes()
+    sample = u32(marker.sample).le_bytes()
+
+    // Some editors read the first copy of the sample's number, and some the second. The two offsets
+    // between them are only for compressed sound, or sound in several chunks.
+    places += concat([id, sample, "data", u64(0).le_bytes(), sample])
+    labels += encode_chunk("labl", concat([id, marker.label, "\0"]))
+  }
+
+  encode_chunk("cue ", places) + encode_chunk("LIST", labels)
+}
 
 fn encode_format(format: Format) -> List<u8> {
   bits = 8 * format.encoding.size

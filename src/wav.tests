@@ -1,5 +1,7 @@
 import system { FakeDisk }
-import ./wav_samples { Kind, chunk_of, extensible_header, letters, little, plain_header, wav_of }
+import ./wav_samples {
+  Kind, chunk_of, cue_chunks, extensible_header, letters, little, plain_header, wav_of,
+}
 
 with Fs, Disk, FileInfo, FileControl = FakeDisk.new()
 
@@ -135,12 +137,16 @@ test "sound is wrapped in the format that it was read in" {
   sound = letters(samples * channels * kind.bits / 8)
   chunks.push(chunk_of("data", sound))
 
-  wrapping = Wrapping(opened(wav_of(chunks)).format, samples)
+  (cues, labels) = cue_chunks([(0, "10"), (samples, "end")])
+  chunks += [chunk_of("cue ", cues), chunk_of("LIST", labels)]
+
+  markers = [Marker { sample: 0, label: "10" }, Marker { sample: samples, label: "end" }]
+  wrapping = Wrapping(opened(wav_of(chunks)).format, samples, markers)
   expect wrapping.head + sound + wrapping.tail == wav_of(chunks)
 }
 
 test "a WAV holds at most 4 GiB" {
   mono = Format { encoding: :int16, rate: 48_000, channels: 1 }
-  expect Wrapping(mono, 2_147_483_629).head.le32(4) == 0xffff_fffe
-  expect Wrapping(mono, each(2_147_483_630, 1 << 31)) fails TooLarge {}
+  expect Wrapping(mono, 2_147_483_617, []).head.le32(4) == 0xffff_fffe
+  expect Wrapping(mono, each(2_147_483_618, 1 << 31), []) fails TooLarge {}
 }

@@ -56,3 +56,14 @@ pub fn chunks_in(file: [u8]) -> Map<Text, List<u8>> {
   expect file == wav_of(chunks.map((name, body) => chunk_of(name, body)))
   chunks
 }
+
+// The contents of the chunks "cue " and "LIST", for markers with these samples and labels.
+pub fn cue_chunks(markers: [(Int, Text)]) -> (List<u8>, List<u8>) {
+  var cues = little(markers.size, 4), labels = concat(["adtl"])
+  for at, (sample, label) in markers {
+    cues += concat([little(at + 1, 4), little(sample, 4), "data", little(0, 8), little(sample, 4)])
+    labels += chunk_of("labl", concat([little(at + 1, 4), label, little(0, 1)]))
+  }
+
+  (cues, labels)
+}
