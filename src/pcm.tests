@@ -35,3 +35,8 @@ test "floats aren't clipped" {
     wanted.map(x => Int(x.bits())),
   )
 }
+
+test "a float that's faded to nothing keeps its sign" {
+  values = [F32(0.5), -0.5].map(x => Int(x.bits()))
+  expect_scaled(stereo(:float32), values, 0, 1, [0, 0x8000_0000])
+}
