@@ -2,6 +2,7 @@
 import json { Json }
 import ./cuts { Piece }
 import ./plan { Plan }
+import ./recording { TimedWord }
 import ./script { Paragraph }
 import ./times { Ms }
 import ./warnings { Warning }
@@ -42,6 +43,16 @@ spec fn listed_sound(pieces: [ListedPiece]) -> [Int] {
   listed_sound(pieces[..pieces.size - 1]) + range_list(last.source_in_ms, last.source_out_ms)
 }
 
+// Every word is wholly between the piece's two paddings, or wholly outside the piece.
+pub spec fn has_silent_padding(piece: ListedPiece, words: [TimedWord]) -> Bool {
+  piece.source_in_ms <= piece.speech_in_ms <= piece.speech_out_ms <= piece.source_out_ms
+    and every word in words {
+      (piece.speech_in_ms <= word.start and word.end <= piece.speech_out_ms)
+        or word.end <= piece.source_in_ms
+        or piece.source_out_ms <= word.start
+    }
+}
+
 pub fn CutList.new(edit_plan: Plan, min_pause: Ms) -> CutList {
   // The list plays just what the plan does, and is only cut where the plan is.
   claim listed_sound(result.pieces) == planned_sound(edit_plan.pieces)
@@ -50,6 +61,8 @@ pub fn CutList.new(edit_plan: Plan, min_pause: Ms) -> CutList {
       and (any piece in edit_plan.pieces { listed.source_out_ms == piece.end })
       and listed.length_ms == listed.source_out_ms - listed.source_in_ms
   }
+
+  claim every listed in result.pieces { has_silent_padding(listed, edit_plan.source.words) }
 
   // No piece begins in the recording where the one before it ends.
   claim every k in 1..result.pieces.size {
@@ -70,6 +83,7 @@ pub fn CutList.new(edit_plan: Plan, min_pause: Ms) -> CutList {
     invariant elapsed == edit_plan.pieces[..at].sum(done => done.end - done.start)
     invariant elapsed == pieces.sum(listed => listed.length_ms)
     invariant listed_sound(pieces) == planned_sound(edit_plan.pieces[..at])
+    invariant every listed in pieces { has_silent_padding(listed, edit_plan.source.words) }
 
     speech_out_ms = edit_plan.source.pauses[piece.to].from
 

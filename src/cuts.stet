@@ -44,6 +44,13 @@ pub spec fn holds_just_its_words(piece: Piece, words: [TimedWord]) -> Bool {
   }
 }
 
+// Each end of the piece is in the silence of its pause.
+pub spec fn is_cut_in_pauses(piece: Piece, source: Recording) -> Bool {
+  before = source.pauses.get(piece.from) else return false
+  after = source.pauses.get(piece.to) else return false
+  before.from <= piece.start <= before.to <= after.from <= piece.end <= after.to
+}
+
 // The piece goes no further than `padding` beyond its own words, and stays inside the recording.
 pub spec fn keeps_to_padding(piece: Piece, source: Recording, padding: Int) -> Bool {
   piece.to <= source.words.size
@@ -82,6 +89,10 @@ pub fn place(source: Recording, order: [Size], padding: Ms) -> List<Piece> {
     every piece in result {
       keeps_to_padding(piece, source, padding) and has_its_padding(piece, source, padding)
     }
+  }
+
+  claim if succeeds {
+    every piece in result { is_cut_in_pauses(piece, source) }
   }
 
   // Words that follow each other in both the recording and the edit have no cut between them.
@@ -167,6 +178,7 @@ fn cut_around(source: Recording, from: Size, to: Size, padding: Ms) -> Piece {
   claim holds_just_its_words(result, source.words)
   claim keeps_to_padding(result, source, padding)
   claim has_its_padding(result, source, padding)
+  claim is_cut_in_pauses(result, source)
 
   before = source.pauses[from]
   after = source.pauses[to]

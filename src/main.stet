@@ -105,6 +105,8 @@ fn describe_overlap(source: Recording, pause: Size) -> Text {
 }
 
 fn check_apart(out: cli.File, input: cli.File) {
+  claim if succeeds { io.is_same_file(out.path(), input.path()) returned false }
+
   // This comes first so that, if the comparison fails, it's the input that's at fault.
   _ = io.stat(out.path()) catch e { fail cant_write(e.unquoted()) }
   is_same = io.is_same_file(out.path(), input.path()) catch e { fail cant_start(e.unquoted()) }
@@ -138,6 +140,20 @@ fn run(options: Options) -> Text {
     }
   }
 
+  // The sound is that list's. It goes only to --out, once that's known to be none of the inputs.
+  claim before sound.write(path, _, listed, fade) {
+    fade == options.fade
+      and (any CutList.new(_, _) returned made { identical(listed, made) })
+      and options.out is some(out)
+      and options.audio is some(recorded)
+      and path == out.path()
+      and check_apart(out, options.words) returned _
+      and check_apart(out, options.transcript) returned _
+      and check_apart(out, recorded) returned _
+  }
+
+  claim if succeeds and options.out is not none { sound.write returned _ }
+
   if options.out is some(out) and options.audio is some(recorded) {
     check_apart(out, options.words)
     check_apart(out, options.transcript)
@@ -164,6 +180,9 @@ fn main() -> u8 {
   claim if result == 0 and cli.read never failed {
     any run(_) returned printed { io.printed() == printed.bytes }
   }
+
+  claim before io.with_stdout(_) { run returned _ }
+  claim never uses files except [files.read, sound.write]
 
   options = cli.read<Options>("radio-edit") catch e { return cli.report(e) }
   output = run(options) catch e {

@@ -23,6 +23,7 @@ pub type Plan {
   claim align.cover(@matches, @source.words.size, @marked.words.size)
   // No cut falls inside a timed word.
   claim every piece in @pieces { cuts.cuts_no_word(piece, @source.words) }
+  claim every piece in @pieces { cuts.is_cut_in_pauses(piece, @source) }
   // Padding never brings back any part of a word that a piece leaves out.
   claim every piece in @pieces { cuts.holds_just_its_words(piece, @source.words) }
   // No piece has any of a struck word's sound.

@@ -13,6 +13,10 @@ pub data Unreadable { error: io.Error }
 
 // An older file at `path` is replaced only once the new one is complete.
 pub fn write(path: Path, tape: Wav, list: CutList, fade: Ms) {
+  claim never uses files except [files.read, io.save_with]
+  claim before io.save_with(saved, _, _) { saved == path }
+  claim if succeeds { io.save_with returned _ }
+
   all = list.pieces.map(piece => Clip(piece, tape.format.rate, fade))
   markers = clips.markers(list.pieces, all)
   wrapping = Wrapping(tape.format, all.sum(clip => clip.length()), markers)
