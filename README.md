@@ -2,6 +2,7 @@
 
 `radio-edit` turns the marks on an interview's transcript into an exact list of cuts. It aligns
 your copy with a list of timed words, whatever spellings you've fixed, and cuts in the pauses.
+Given the recording, it also writes the edit as a WAV file.
 
 Build it with `stet release -o out/radio-edit`, and try the example:
 
@@ -78,6 +79,26 @@ of `segments` as Whisper writes them. Times are in seconds, and a table may use 
 An entry whose word is empty, blank or only punctuation is silence, just as if it weren't listed.
 Signs that are read aloud, such as %, are words.
 
+## Hearing the edit
+    $ out/radio-edit words.csv transcript.txt --audio tape.wav --out edit.wav
+
+This prints the list, and writes its pieces back to back, with the recording's rate, channels and
+kind of sample. The recording is a WAV of 16-, 24- or 32-bit whole numbers or 32-bit floats, with a
+plain or extensible header. A field recorder's extra chunks are skipped. An hour at 48 kHz in 24-bit
+stereo takes a few seconds at most on a fast disk, and about 15 MB of memory.
+
+- **Cuts.** Every time goes to the nearest sample, with a half going up. A piece runs from its
+  source in up to, but not including, its source out. So the file's length may differ from the
+  running length by under one sample for each piece.
+- **Fades.** Each piece fades in and out in a straight line. A fade is shortened to fit the padding,
+  so it never touches a word, and there's none where there's no padding.
+- **Markers.** There's a cue point at each piece's first sample, labeled with its number, and one
+  labeled "end" after the last sample. A label such as "3 tight" means that the cut on either side
+  of it is warned of as too tight.
+
+An older file at `--out` is replaced only once the new one is complete. A run that's refused, or
+can't write the sound, prints no list and leaves nothing new behind.
+
 ## Options
 | Option | Meaning |
 |-|-|
@@ -85,13 +106,17 @@ Signs that are read aloud, such as %, are words.
 | `--min-pause MS` | Warn of a cut in a shorter pause than this. The default is 80. |
 | `--duration SECONDS` | The recording's length. Without it, the recording's last word gets no padding. |
 | `--json` | Print JSON, with times in milliseconds. |
+| `--audio FILE` | The recording. Its length, rounded down to a millisecond, takes the place of `--duration`. |
+| `--out FILE` | Also write the edit's sound. It needs `--audio`, and can't be one of the three inputs. |
+| `--fade MS` | The length of each fade, or 0 for none. The default is 10. |
 
 It exits with 0 for an edit, even one with warnings, 1 for a mistake in a file, 2 for a wrong option
-or a file that can't be read, and 3 if its output was lost.
+or a file that can't be read, and 3 if the sound can't be written or the list was lost. A recording
+that's of another kind, is cut short or ends before its speech is a mistake in a file.
 
 ## What's proved and what's tested
 The proofs start from the words and marks as they were read, and end at the list of pieces and
-warnings that both the text and the JSON are made from.
+warnings that the text and the JSON are made from, and at the samples that are chosen for each piece.
 
 Proved, for every edit that's printed:
 - No cut falls inside a timed word.
@@ -120,7 +145,21 @@ Proved, given which words were taken as corrections and which the alignment matc
 It's also proved that placing the cuts fails just when one of them falls where words overlap, and
 that the command prints all of its report before it exits with 0, unless it was asked for help.
 
+Proved of the sound:
+- Each piece is cut at the samples nearest its listed times. That takes in every sample of the words
+  in it, and no sample of any other word.
+- No fade reaches a word's samples, and fading changes no byte between a piece's two fades.
+- There's a marker for each piece and one for the end, each after all the samples of those before.
+- The only file that's saved is `--out`, and only after the system has said that it's none of the
+  three inputs. With `--out`, no list is printed unless that save succeeded.
+
 Only tested:
+- Reading and writing WAV files, and so that the chosen samples reach the file, once and in order.
+  The same goes for the fades' lengths and levels, and the markers' labels. Whole files are compared
+  with a plain version, on generated recordings of every kind and on one of a gigabyte. They haven't
+  been tried in an audio editor.
+- That `--out` never holds part of an edit. The tests try a kill, a power cut and a failing disk at
+  every step, and two runs at once.
 - That the alignment matches the right words, and so that a correction beside a mark removes
   nothing. The tests try every way to correct, strike, keep and move any three of 14 easily confused
   phrases, and every way to correct and strike any four with a rewording among them. They also try
