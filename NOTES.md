@@ -1,7 +1,7 @@
 # Notes
 
 ## Open questions
-None.
+- With `--frame`, what should happen to a cut whose pause has no frame boundary in it? Moving it would cut into a word, against rules 1 to 3. For now it stays where it is, with a warning, so the picture can drift by under a frame there. The other choices are to refuse the edit, or to let frames cut into words.
 
 ## Rules that must always hold
 1. No cut falls inside a timed word.
@@ -15,6 +15,7 @@ None.
 9. No punctuation in the script is shown under another speaker than the one on whose line I wrote it.
 10. The written file has every sample of every word that plays, exactly as recorded, once and in the order that I asked for. It has no sample of any other word.
 11. My input files are never changed, and `--out` never holds part of an edit.
+12. The written sound is cut at just the times that the list gives.
 
 ## Other rules
 - A transcript with no keep marks plays whole. One with keep marks plays only its kept and moved passages.
@@ -40,7 +41,10 @@ None.
 - Each labeled passage must be placed exactly once, and not inside itself. Labels ignore case. A passage plays even if its place is inside a strikeout.
 - A `~~` directly before a word can't close a strikeout from an earlier line. It's reported as a strikeout left open.
 - A cut where timed words overlap refuses the edit. Every such place is named in one run, one to a line, in the order of the recording.
-- Padding takes at most half of a pause between words, so no silence plays twice. Pauses inside a piece keep their length.
+- Padding takes at most half of a pause between words, until `--frame` moves the cut. Either way, no silence plays twice. Pauses inside a piece keep their length.
+- With `--frame`, each cut moves to the nearest multiple of the frame's length, with a half going up, but never out of its pause. If the nearest is in or past a word, or past the recording's end, the cut goes to the multiple on its other side. If that's outside the pause too, the cut doesn't move, and gets a warning.
+- A word's very start or end is in the pause, so a frame may leave a piece no padding. A word that takes no time ends a pause like any other.
+- Two pieces that `--frame` makes meet, across a struck word that takes no time, are listed as one.
 - The times of an entry that's silence aren't checked. Symbols such as =, ° and ♪ are words in the word list, and so are # and ‰. A `~` isn't.
 - Times are rounded to the nearest millisecond as they're read, and words are sorted by their start.
 - The script has the producer's spelling, but follows the word list where her copy lacks or strikes some of what's heard. It leaves out written words that have no sound. Speech from the word list goes on the line of the last written word that stands for it.
