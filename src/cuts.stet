@@ -1,6 +1,6 @@
 // Turns a running order of timed words into the pieces of the recording that play them.
 import ./recording { Pause, Recording, TimedWord }
-import ./times { Ms }
+import ./times { Frame, Ms }
 
 // An unbroken part of the recording, which plays the timed words in `from..to`. It's cut in pause
 // `from` and in pause `to`.
@@ -195,6 +195,26 @@ fn cut_around(source: Recording, from: Size, to: Size, padding: Ms) -> Piece {
 fn share(source: Recording, pause: Size, padding: Ms) -> Int {
   length = source.pauses[pause].length()
   min(padding, if source.is_between_words(pause) { length / 2 } else { length })
+}
+
+// Moves each cut to a boundary between frames, if its pause has one.
+pub fn move_to_frames(source: Recording, pieces: [Piece], frame: Frame) -> List<Piece> {
+  pieces.map(piece => Piece {
+    ..piece,
+    start: nearest_frame(piece.start, source.pauses[piece.from], frame),
+    end: nearest_frame(piece.end, source.pauses[piece.to], frame),
+  })
+}
+
+// A boundary outside the pause won't do, however near it is, since a cut there would clip a kept
+// word, bring back some of a struck one or pass the recording's end.
+fn nearest_frame(time: Ms, pause: Pause, frame: Frame) -> Ms {
+  back = time % frame
+  ahead = frame - back
+  fits_back = back <= time - pause.from
+  fits_ahead = ahead <= pause.to - time
+  if fits_ahead and (ahead <= back or not fits_back) { return time + ahead }
+  if fits_back { time - back } else { time }
 }
 
 pub fn running_length(pieces: [Piece]) -> Ms {

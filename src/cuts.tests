@@ -46,9 +46,45 @@ test "words that overlap are kept or struck together" {
   expect place(crosstalk, [2, 3, 1, 0], 20) fails NoRoomToCut { pauses: [1, 2] }
 }
 
+fn framed_times(source: Recording, order: [Size], padding: Ms, frame: Frame) -> List<(Ms, Ms)> {
+  times_of(move_to_frames(source, place(source, order, padding), frame))
+}
+
+test "a cut moves to the nearest frame, and a half goes up" {
+  expect framed_times(four_words(), [0], 100, 40) == [(920, 1600)]
+  expect framed_times(four_words(), [0], 119, 40) == [(880, 1600)]
+  expect framed_times(four_words(), [0], 120, 40) == [(880, 1640)]
+  expect framed_times(four_words(), [0], 119, 1) == [(881, 1619)]
+}
+
+test "a cut goes to the frame before, if the nearest is past the recording's end" {
+  expect framed_times(four_words(3399), [3], 100, 40) == [(3000, 3360)]
+  expect framed_times(four_words(3400), [3], 100, 40) == [(3000, 3400)]
+}
+
+test "a cut goes to the farther frame, if the nearest would clip a word" {
+  expect framed_times(recording_of([(1030, 1490)], 9000), [0], 0, 40) == [(1000, 1520)]
+}
+
+test "a frame may touch a struck word, but brings none of it back" {
+  touching = recording_of([(0, 1000), (1030, 1490), (1520, 2000)])
+  expect framed_times(touching, [1], 100, 40) == [(1000, 1520)]
+  within = recording_of([(0, 1001), (1021, 1499), (1519, 2000)])
+  expect framed_times(within, [1], 100, 40) == [(1011, 1509)]
+}
+
+test "a cut doesn't pass a word that's shorter than a frame" {
+  expect framed_times(recording_of([(1025, 1030), (1030, 1200)]), [0, 1], 0, 40) == [(1000, 1200)]
+}
+
+test "a cut stays where it is, if its pause has no frame" {
+  expect framed_times(four_words(3319), [2, 3], 100, 250) == [(2431, 3319)]
+  expect framed_times(four_words(3319), [0, 3], 100, Int.max_value()) == [(0, 1600), (3000, 3319)]
+}
+
 data Spoken { pause: u8, length: u8, rank: u8? }
 
-test "no millisecond plays twice" (speech: List<Spoken>, padding: u8) {
+test "no millisecond plays twice" (speech: List<Spoken>, padding: u8, drawn: u8) {
   var spans = List<(Ms, Ms)>(), ranked = List<(u8, Size)>(), now: Ms = 0
   for at, word in speech {
     spans.push((now + word.pause, now + word.pause + word.length))
@@ -56,11 +92,14 @@ test "no millisecond plays twice" (speech: List<Spoken>, padding: u8) {
     if word.rank is some(rank) { ranked.push((rank, at)) }
   }
 
-  pieces = place(recording_of(spans), ranked.sorted().map(pair => pair.1), padding)
-  var is_heard = List.filled(now, false)
-  for piece in pieces {
-    for time in piece.start..piece.end { is_heard[time] = true }
-  }
+  source = recording_of(spans)
+  padded = place(source, ranked.sorted().map(pair => pair.1), padding)
+  for pieces in [padded, move_to_frames(source, padded, frame: Int(drawn) + 1)] {
+    var is_heard = List.filled(now, false)
+    for piece in pieces {
+      for time in piece.start..piece.end { is_heard[time] = true }
+    }
 
-  expect running_length(pieces) == is_heard.count(heard => heard)
+    expect running_length(pieces) == is_heard.count(heard => heard)
+  }
 }

@@ -3,6 +3,9 @@
 
 pub type Ms = Int where it >= 0
 
+// The length of a video's frame, in milliseconds.
+pub type Frame = Int where it >= 1
+
 type Seconds = Decimal(3)
 
 // Reads seconds with a decimal point or a decimal comma, to the nearest millisecond. Speech
