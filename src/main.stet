@@ -10,7 +10,7 @@ import ./plan { Plan }
 import ./recording { Recording }
 import ./report
 import ./sound
-import ./times { Ms, clock }
+import ./times { Frame, Ms, clock }
 import ./transcript { Transcript }
 import ./wav { Wav }
 import ./word_list
@@ -26,9 +26,12 @@ data Options {
   audio: cli.File?,      // the recording, as a WAV, whose length serves as --duration
   out: cli.File?,        // also write the edit's sound here, as a WAV
   fade: Ms = 10,         // how long each piece of that sound fades in and out, within its padding
+  frame: Frame?,         // cut on whole video frames of this length, such as 40 for 25 a second
 }
   where audio is none or duration is none, "--audio has its own length, so leave out --duration",
-    out is none or audio is not none, "--out needs --audio"
+    out is none or audio is not none, "--out needs --audio",
+    frame is none or audio is not none or duration is not none,
+    "--frame needs --duration or --audio"
 
 Options is cli.Cli {
   words as "WORDS"
@@ -39,6 +42,7 @@ Options is cli.Cli {
   audio as "--audio FILE"
   out as "--out FILE"
   fade as "--fade MS"
+  frame as "--frame MS"
 }
 
 // Each message is printed on a line of its own.
@@ -130,6 +134,7 @@ fn run(options: Options) -> Text {
   claim before CutList.new(planned, min_pause) {
     min_pause == options.min_pause
       and planned.padding == options.padding
+      and planned.frame == (options.frame else 1)
       and (any read_recording(_, _, _) returned recorded { identical(planned.source, recorded) })
       and (any read_transcript(_) returned written { identical(planned.written, written) })
   }
@@ -163,7 +168,7 @@ fn run(options: Options) -> Text {
   audio = open_audio(options.audio)
   source = read_recording(options.words, parse_duration(options.duration), audio)
   marked = read_transcript(options.transcript)
-  edit_plan = Plan(source, marked, options.padding) catch e {
+  edit_plan = Plan(source, marked, options.padding, options.frame else 1) catch e {
     fail mistakes_in(options.transcript, e.pauses.map(pause => describe_overlap(source, pause)))
   }
 

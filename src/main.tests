@@ -296,11 +296,11 @@ fn table_of(speech: Str) -> Text {
   table
 }
 
-fn expect_edit(words: Str, text: Str, result: CommandResult) {
+fn expect_edit(words: Str, text: Str, result: CommandResult, options: Str = "") {
   with_tool(() => {
     write_file("words", words)
     write_file("copy", text)
-    expect run_command("words copy") == result
+    expect run_command("words copy {options}") == result
   })
 }
 
@@ -806,5 +806,176 @@ test "the written file is a plain version's of the printed list" (
 
     expect written_edit()["data"] == played
     expect_markers(markers + [(elapsed, "end{suffix}")])
+  })
+}
+
+test "--frame moves each cut to the nearest frame" with scenarios {
+  words = """
+    start,end,word
+    0.530,0.860,miksi
+    0.900,1.315,muutit
+    1.700,1.900,no
+    2.120,2.610,meri
+    2.650,3.033,veti
+    3.600,3.900,se
+    3.950,4.410,riitti
+
+    """
+  stdout = """
+    Piece  Source in    Source out   Length       Plays at
+        1  0:00:03.520  0:00:04.520  0:00:01.000  0:00:00.000
+        2  0:00:00.440  0:00:01.400  0:00:00.960  0:00:01.000
+        3  0:00:02.040  0:00:03.120  0:00:01.080  0:00:01.960
+
+    Script
+        1  Aino: Se riitti.
+        2  Toimittaja: Miksi muutit?
+        3  Aino: Meri veti.
+
+    Running length 0:00:03.040 (3040 ms)
+
+    No warnings
+
+    """
+  text = "\{A}\nToimittaja: Miksi muutit?\nAino: ~~No~~ Meri veti. \{A: Se riitti.}\n"
+  expect_edit(words, text, CommandResult { stdout }, "--duration 6 --frame 40")
+}
+
+test "the JSON has the moved times too" with scenarios {
+  words = """
+    start,end,word
+    0.250,0.600,se
+    0.700,1.000,oli
+    1.400,1.700,tota
+    2.119,2.601,hyvä
+
+    """
+  expected = `{"pieces":[`
+    + `{"source_in_ms":160,"source_out_ms":1120,"length_ms":960,"plays_at_ms":0,`
+    + `"script":[{"speaker":"Aino","text":"Se oli"}]},`
+    + `{"source_in_ms":2000,"source_out_ms":2720,"length_ms":720,"plays_at_ms":960,`
+    + `"script":[{"speaker":"Aino","text":"hyvä."}]}],`
+    + `"running_length_ms":1680,"warnings":[]}`
+  result = CommandResult { stdout: json.pretty(expected) + "\n" }
+  expect_edit(words, "Aino: Se oli ~~tota~~ hyvä.\n", result, "--duration 4 --json --frame 40")
+}
+
+test "no cut moves past the recording's end" with scenarios {
+  words = "start,end,word\n0.100,0.400,no\n0.810,1.490,hiljaista\n"
+  stdout = """
+    Piece  Source in    Source out   Length       Plays at
+        1  0:00:00.720  0:00:01.560  0:00:00.840  0:00:00.000
+
+    Script
+        1  Hiljaista.
+
+    Running length 0:00:00.840 (840 ms)
+
+    No warnings
+
+    """
+  text = "~~No~~ Hiljaista.\n"
+  expect_edit(words, text, CommandResult { stdout }, "--duration 1.59 --frame 40")
+}
+
+test "a tight cut that's moved keeps its warning" with scenarios {
+  words =
+    "start,end,word\n3600.455,3600.800,vene\n3600.870,3601.200,niinku\n3601.700,3602.113,upposi\n"
+  stdout = """
+    Piece  Source in    Source out   Length       Plays at
+        1  1:00:00.300  1:00:00.840  0:00:00.540  0:00:00.000
+        2  1:00:01.560  1:00:02.260  0:00:00.700  0:00:00.540
+
+    Script
+        1  Aino: Vene
+        2  Aino: upposi.
+
+    Running length 0:00:01.240 (1240 ms)
+
+    Warnings
+      1:00:00.800  line 1  Too tight to cut cleanly: 70 ms between "vene" and "niinku".
+
+    """
+  text = "Aino: Vene ~~niinku~~ upposi.\n"
+  expect_edit(words, text, CommandResult { stdout }, "--duration 3700 --padding 150 --frame 20")
+}
+
+test "the sound and its markers go by the moved pieces" with scenarios {
+  words = """
+    start,end,word
+    0.200,0.500,se
+    0.700,0.950,oli
+    1.200,1.300,tota
+    1.600,2.000,hyvä
+    2.400,2.900,kesä
+
+    """
+  stdout = """
+    Piece  Source in    Source out   Length       Plays at
+        1  0:00:02.320  0:00:03.000  0:00:00.680  0:00:00.000
+        2  0:00:00.120  0:00:01.040  0:00:00.920  0:00:00.680
+        3  0:00:01.520  0:00:02.120  0:00:00.600  0:00:01.600
+
+    Script
+        1  Aino: Kesä.
+        2  Aino: Se oli
+        3  Aino: hyvä.
+
+    Running length 0:00:02.200 (2200 ms)
+
+    No warnings
+
+    """
+  played_whole = """
+    Piece  Source in    Source out   Length       Plays at
+        1  0:00:00.000  0:00:02.200  0:00:02.200  0:00:00.000
+
+    Script
+        1  Kesä
+
+    Running length 0:00:02.200 (2200 ms)
+
+    No warnings
+
+    """
+  with_tape(tape_of(3085), () => {
+    write_file("words", words)
+    write_file("copy", "Aino: \{A} Se oli ~~tota~~ hyvä. \{A: Kesä.}\n")
+    expect run_command("{write_edit} --frame 40") == CommandResult { stdout }
+    expect written_edit()["data"].size == 2 * 2255
+    expect_markers([(0, "1"), (697, "2"), (1640, "3"), (2255, "end")])
+
+    write_file("words", "start,end,word\n0.000,0.100,kesä\n")
+    write_file("copy", "Kesä\n")
+    expect run_command("words copy --audio edit.wav --padding 9000")
+      == CommandResult { stdout: played_whole }
+  })
+}
+
+test "--frame needs the recording's length, and a whole number of at least 1" with scenarios {
+  with_tool(() => {
+    for frame in [1, 40] {
+      expect_refusal("words copy --frame {frame}", 2, "--frame needs --duration or --audio")
+    }
+
+    for frame in ["0", "-40", "33.3", "40ms"] {
+      expect_refusal("words copy --duration 3 --frame {frame}", 2, "--frame")
+    }
+  })
+}
+
+test "--frame 1 moves nothing" with scenarios {
+  with_tool(() => {
+    printed = run_command("words copy --duration 2.651 --frame 1")
+    expect printed.exit_code == 0 and printed == run_command("words copy --duration 2.651")
+  })
+}
+
+test "pieces that meet on a frame are one piece" with scenarios {
+  with_tool(() => {
+    write_file("words", "start,end,word\n0,0.99,no\n1,1,tota\n1.01,2,joo\n")
+    write_file("copy", "no ~~tota~~ joo")
+    list = json.decode<CutList>(run_command("words copy --json --duration 2 --frame 40").stdout)
+    expect list.pieces.map(piece => (piece.source_in_ms, piece.source_out_ms)) == [(0, 2000)]
   })
 }

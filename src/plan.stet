@@ -5,7 +5,7 @@ import ./cuts { Piece }
 import ./recording { Recording }
 import ./rules
 import ./selection
-import ./times { Ms }
+import ./times { Frame, Ms }
 import ./transcript { Transcript }
 
 pub type Plan {
@@ -14,7 +14,9 @@ pub type Plan {
   pub readonly corrected: Set<Size>,  // Where it has struck words that are corrections.
   pub readonly marked: Transcript,    // Her copy without those, which is what the edit follows.
   pub readonly padding: Ms,
+  pub readonly frame: Frame,
   pub readonly matches: List<Match>,
+  pub readonly padded: List<Piece>,  // The pieces before their cuts are moved to frames.
   pub readonly pieces: List<Piece>,
   pub readonly running_length: Ms,
 }
@@ -49,13 +51,19 @@ pub type Plan {
   claim rules.plays_kept_words_once(cuts.words_played(@pieces), @marked, @matches)
   claim rules.is_in_asked_order(cuts.words_played(@pieces), @marked, @matches)
   // A piece gets the padding that was asked for where there's room, and never more.
-  claim every piece in @pieces { cuts.keeps_to_padding(piece, @source, @padding) }
-  claim every piece in @pieces { cuts.has_its_padding(piece, @source, @padding) }
+  claim every piece in @padded { cuts.keeps_to_padding(piece, @source, @padding) }
+  claim every piece in @padded { cuts.has_its_padding(piece, @source, @padding) }
+  claim if @frame == 1 { @pieces == @padded }
   // Neighbors that need no cut are one piece.
   claim every k in 1..@pieces.size { @pieces[k - 1].to != @pieces[k].from }
   claim @running_length == @pieces.sum(piece => piece.end - piece.start)
 
-pub fn Plan.new(take source: Recording, take written: Transcript, padding: Ms) -> Plan {
+pub fn Plan.new(
+  take source: Recording,
+  take written: Transcript,
+  padding: Ms,
+  frame: Frame = 1,
+) -> Plan {
   // Unless a mark removes something, every timed word is heard, whatever the written words are.
   claim if succeeds and result.written.removes_nothing() {
     every word in result.source.words {
@@ -67,6 +75,7 @@ pub fn Plan.new(take source: Recording, take written: Transcript, padding: Ms) -
     identical(result.source, old source)
       and identical(result.written, old written)
       and result.padding == padding
+      and result.frame == frame
   }
 
   // An edit is only refused if words overlap.
@@ -76,7 +85,8 @@ pub fn Plan.new(take source: Recording, take written: Transcript, padding: Ms) -
 
   Reading { corrected, marked, matches } = corrections.read_against(source.words, written)
   order = selection.running_order(marked, matches)
-  pieces = cuts.place(source, order, padding)
+  padded = cuts.place(source, order, padding)
+  pieces = cuts.move_to_frames(source, padded, frame)
   prove every found in matches {
     if rules.is_kept(marked, found) {
       every word in found.timed.from..found.timed.to { order.has(word) }
@@ -84,7 +94,18 @@ pub fn Plan.new(take source: Recording, take written: Transcript, padding: Ms) -
   }
 
   running_length = cuts.running_length(pieces)
-  Plan { source, written, corrected, marked, padding, matches, pieces, running_length }
+  Plan {
+    source,
+    written,
+    corrected,
+    marked,
+    padding,
+    frame,
+    matches,
+    padded,
+    pieces,
+    running_length,
+  }
 }
 
 // Whether the sound of the match at this position is in the edit.
