@@ -217,6 +217,23 @@ fn nearest_frame(time: Ms, pause: Pause, frame: Frame) -> Ms {
   if fits_back { time - back } else { time }
 }
 
+// Returns the time of each cut that isn't on a frame, with its pause. There's no cut where one
+// piece ends and the next begins at the same time.
+pub fn off_frame(pieces: [Piece], frame: Frame) -> Map<Ms, Size> {
+  var found = Map<Ms, Size>()
+  for at, piece in pieces {
+    if piece.start % frame != 0 and pieces.get(at - 1)?.end != piece.start {
+      found[piece.start] = piece.from
+    }
+
+    if piece.end % frame != 0 and pieces.get(at + 1)?.start != piece.end {
+      found[piece.end] = piece.to
+    }
+  }
+
+  found
+}
+
 pub fn running_length(pieces: [Piece]) -> Ms {
   claim result == pieces.sum(piece => piece.end - piece.start)
 

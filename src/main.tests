@@ -979,3 +979,34 @@ test "pieces that meet on a frame are one piece" with scenarios {
     expect list.pieces.map(piece => (piece.source_in_ms, piece.source_out_ms)) == [(0, 2000)]
   })
 }
+
+test "a cut whose pause has no frame stays out of the words, with a warning" with scenarios {
+  words = "start,end,word\n0.200,1.005,oli\n1.035,1.300,tota\n1.600,2.010,hyvä\n"
+  stdout = """
+    Piece  Source in    Source out   Length       Plays at
+        1  0:00:00.120  0:00:01.020  0:00:00.900  0:00:00.000
+        2  0:00:01.520  0:00:02.030  0:00:00.510  0:00:00.900
+
+    Script
+        1  Oli
+        2  hyvä.
+
+    Running length 0:00:01.410 (1410 ms)
+
+    Warnings
+      0:00:01.005  line 2  Too tight to cut cleanly: 30 ms between "oli" and "tota".
+      0:00:01.020  line 2  This cut isn't on a frame, since none begins between "oli" and "tota".
+      0:00:02.030  line 3  This cut isn't on a frame, since none begins between "hyvä" and the recording's end.
+
+    """
+  text = "Oli\n~~tota~~\nhyvä.\n"
+  expect_edit(words, text, CommandResult { stdout }, "--duration 2.03 --frame 40")
+}
+
+test "a strikeout that makes no cut needs no frame" with scenarios {
+  with_tool(() => {
+    write_file("words", "start,end,word\n0,1.01,no\n1.01,1.01,tota\n1.01,2,joo\n")
+    write_file("copy", "no ~~tota~~ joo")
+    expect run_command("words copy --duration 2 --frame 40") == run_command("words copy")
+  })
+}

@@ -10,7 +10,13 @@ import ./transcript { Transcript, WrittenWord }
 // How far inside a strikeout a difference still casts doubt on its edge, in written words.
 const near_words = 8
 
-pub type Kind = tight_cut | not_in_transcript | not_in_recording | mark_not_followed | reworded
+pub type Kind =
+  | tight_cut
+  | off_frame
+  | not_in_transcript
+  | not_in_recording
+  | mark_not_followed
+  | reworded
 
 // `time` is in the recording, and `line` is in the transcript.
 pub data Warning { kind: Kind, time: Ms, line: Int, message: Text }
@@ -59,9 +65,25 @@ pub fn find(edit_plan: Plan, min_pause: Ms) -> List<Warning> {
   }
 
   prove name_the_tight_cuts(of_cuts, edit_plan, min_pause)
-  all = of_cuts + of_matches(edit_plan)
+  all = of_cuts + of_frames(edit_plan) + of_matches(edit_plan)
   prove name_the_tight_cuts(all, edit_plan, min_pause)
   all.sorted_by(warning => warning.time)
+}
+
+fn of_frames(edit_plan: Plan) -> List<Warning> {
+  words = edit_plan.source.words
+
+  // The recording begins on a frame, so there's a word before each of these pauses.
+  cuts.off_frame(edit_plan.pieces, edit_plan.frame).map((time, pause) => {
+    before = quote(words[pause - 1].text)
+    after = words.get(pause).map(word => quote(word.text)) else "the recording's end"
+    Warning {
+      kind: :off_frame,
+      time,
+      line: line_of_word(edit_plan, min(pause, words.size - 1)),
+      message: "This cut isn't on a frame, since none begins between {before} and {after}.",
+    }
+  })
 }
 
 fn of_matches(edit_plan: Plan) -> List<Warning> {
@@ -109,11 +131,10 @@ fn tight_cut(edit_plan: Plan, at: Size) -> Warning {
   pause = edit_plan.source.pauses[at]
   before = quote(edit_plan.source.words[at - 1].text)
   after = quote(edit_plan.source.words[at].text)
-  next_match = edit_plan.matches.partition_point(found => found.timed.to <= at)
   Warning {
     kind: :tight_cut,
     time: pause.from,
-    line: line_of(edit_plan.marked, edit_plan.matches[next_match]),
+    line: line_of_word(edit_plan, at),
     message: "Too tight to cut cleanly: {pause.length()} ms between {before} and {after}.",
   }
 }
@@ -185,6 +206,11 @@ fn without_sound(marked: Transcript, words: [WrittenWord]) -> List<(Kind, Text)>
 
 fn nothing_is_cut(words: [WrittenWord]) -> Text {
   "Nothing is cut for {quote_words(words)}, which was retyped or has no timed word."
+}
+
+fn line_of_word(edit_plan: Plan, timed_word: Size) -> Int {
+  at = edit_plan.matches.partition_point(found => found.timed.to <= timed_word)
+  line_of(edit_plan.marked, edit_plan.matches[at])
 }
 
 // Sound that has no written word goes by the line of the word before it.
