@@ -199,11 +199,23 @@ fn share(source: Recording, pause: Size, padding: Ms) -> Int {
 
 // Moves each cut to a boundary between frames, if its pause has one.
 pub fn move_to_frames(source: Recording, pieces: [Piece], frame: Frame) -> List<Piece> {
-  pieces.map(piece => Piece {
-    ..piece,
-    start: nearest_frame(piece.start, source.pauses[piece.from], frame),
-    end: nearest_frame(piece.end, source.pauses[piece.to], frame),
-  })
+  var moved = List<Piece>()
+  for at, piece in pieces {
+    var start = piece.start, end = piece.end
+    if is_cut_before(pieces, at) {
+      start = nearest_frame(start, source.pauses[piece.from], frame)
+    }
+
+    if is_cut_before(pieces, at + 1) { end = nearest_frame(end, source.pauses[piece.to], frame) }
+    moved.push(Piece { ..piece, start, end })
+  }
+
+  moved
+}
+
+// There's no cut where a piece begins just as the one before it ends, and they're listed as one.
+fn is_cut_before(pieces: [Piece], at: Size) -> Bool {
+  at == 0 or at == pieces.size or pieces[at - 1].end != pieces[at].start
 }
 
 // A boundary outside the pause won't do, however near it is, since a cut there would clip a kept
@@ -217,18 +229,12 @@ fn nearest_frame(time: Ms, pause: Pause, frame: Frame) -> Ms {
   if fits_back { time - back } else { time }
 }
 
-// Returns the time of each cut that isn't on a frame, with its pause. There's no cut where one
-// piece ends and the next begins at the same time.
+// Returns the time of each cut that isn't on a frame, with its pause.
 pub fn off_frame(pieces: [Piece], frame: Frame) -> Map<Ms, Size> {
   var found = Map<Ms, Size>()
   for at, piece in pieces {
-    if piece.start % frame != 0 and pieces.get(at - 1)?.end != piece.start {
-      found[piece.start] = piece.from
-    }
-
-    if piece.end % frame != 0 and pieces.get(at + 1)?.start != piece.end {
-      found[piece.end] = piece.to
-    }
+    if is_cut_before(pieces, at) and piece.start % frame != 0 { found[piece.start] = piece.from }
+    if is_cut_before(pieces, at + 1) and piece.end % frame != 0 { found[piece.end] = piece.to }
   }
 
   found

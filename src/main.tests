@@ -714,6 +714,7 @@ test "a strikeout that makes no cut has no fade and no marker" with scenarios {
 // At the lowest rates, whole words fall between two samples.
 type LowRate = Int where 1 <= it <= 1500
 type FewChannels = Int where 1 <= it <= 3
+type ShortFrame = Int where 1 <= it <= 100
 data Tape { kind: Kind, is_extensible: Bool, rate: LowRate, channels: FewChannels }
 
 fn Tape.nearest(self, time: Ms) -> Int {
@@ -776,12 +777,14 @@ test "the written file is a plain version's of the printed list" (
   padding: u8,
   min_pause: u8,
   fade: u8,
+  frame: ShortFrame?,
 ) with scenarios {
   model = Model(speech)
   samples = (model.end_before(speech.size) * tape.rate).ceil_div(1000) + spare_samples
   with_tape(tape.file(samples), () => {
     model.write_files()
-    options = "--json --padding {padding} --min-pause {min_pause}"
+    var options = "--json --padding {padding} --min-pause {min_pause}"
+    if frame is some(length) { options += " --frame {length}" }
     ran = run_command("{write_edit} {options} --fade {fade}")
     expect ran == run_command("words copy {options} --duration {samples * 1000 / tape.rate}e-3")
     if ran.exit_code != 0 {
@@ -1009,4 +1012,70 @@ test "a strikeout that makes no cut needs no frame" with scenarios {
     write_file("copy", "no ~~tota~~ joo")
     expect run_command("words copy --duration 2 --frame 40") == run_command("words copy")
   })
+}
+
+// Where a cut before this word goes: to the nearest multiple that leaves every word on its side.
+fn Model.moved(self, time: Ms, word: Int, frame: Int, duration: Ms) -> Ms {
+  List
+      .filled_by(duration / frame + 1, n => n * frame)
+      .filter(cut => @ends[..word].all(end => end <= cut) and @starts[word..].all(at => cut <= at))
+      .min_by(cut => ((cut - time).abs(), -cut))
+    else time
+}
+
+// Moves the pieces that were listed without --frame.
+fn Model.on_frames(self, list: CutList, frame: Int, duration: Ms) -> List<(Ms, Ms, List<Int>)> {
+  var pieces = List<(Ms, Ms, List<Int>)>()
+  for piece in list.pieces {
+    words = words_in(piece)
+    start = @moved(piece.source_in_ms, words[0], frame, duration)
+    end = @moved(piece.source_out_ms, words[words.size - 1] + 1, frame, duration)
+    if edit pieces.last() is some(last) and last.1 == start {
+      last.1 = end
+      last.2 += words
+    } else {
+      pieces.push((start, end, words))
+    }
+  }
+
+  pieces
+}
+
+fn expect_moved_list(speech: Speech, padding: u8, frame: ShortFrame, spare_ms: u8) {
+  model = Model(speech)
+  duration = model.end_before(speech.size) + spare_ms
+  with_tool(() => {
+    model.write_files()
+    command = "words copy --json --padding {padding} --duration {duration}e-3"
+    (plain, framed) = (run_command(command), run_command("{command} --frame {frame}"))
+    if plain.exit_code != 0 {
+      expect framed == plain
+      return
+    }
+
+    (before, list) = (json.decode<CutList>(plain.stdout), json.decode<CutList>(framed.stdout))
+    pieces = model.on_frames(before, frame, duration)
+    expect list.pieces.map(piece => (piece.source_in_ms, piece.source_out_ms, words_in(piece)))
+      == pieces
+    expect list.running_length_ms == pieces.sum(piece => piece.1 - piece.0)
+
+    cuts = Set.of(pieces.map(piece => piece.0) + pieces.map(piece => piece.1)).keys().sorted()
+    expect list.warnings.filter(warning => warning.kind is not :off_frame) == before.warnings
+    expect list.warnings.filter(warning => warning.kind is :off_frame).map(warning => warning.time)
+      == cuts.filter(time => time % frame != 0)
+  })
+}
+
+test "--frame moves the list's times as a plain version does, and changes nothing else" (
+  speech: Speech,
+  padding: u8,
+  frame: ShortFrame,
+  spare_ms: u8,
+) with scenarios {
+  expect_moved_list(speech, padding, frame, spare_ms)
+}
+
+test "--frame does so for any edit of three words that take no time" with scenarios {
+  speech = List.filled_by(3, _ => Spoken { pause: each(0, 9), length: 0, fate: each(Fate.all) })
+  expect_moved_list(speech, padding: each(0, 100), frame: 8, spare_ms: 9)
 }
