@@ -75,6 +75,15 @@ pub fn CutList.new(edit_plan: Plan, min_pause: Ms) -> CutList {
 
   claim result.running_length_ms == result.pieces.sum(listed => listed.length_ms)
   claim warnings.name_the_tight_cuts(result.warnings, edit_plan, min_pause)
+  claim warnings.name_the_cuts_off_frame(result.warnings, edit_plan)
+
+  // The picture can't drift from the sound without a warning.
+  claim every listed in result.pieces {
+    (listed.source_in_ms % edit_plan.frame == 0
+        or warnings.is_called_off_frame(result.warnings, listed.source_in_ms))
+      and (listed.source_out_ms % edit_plan.frame == 0
+        or warnings.is_called_off_frame(result.warnings, listed.source_out_ms))
+  }
 
   scripts = script.of_pieces(edit_plan)
   tight = cuts.tight_pauses(edit_plan.source, edit_plan.pieces, min_pause)
@@ -84,6 +93,16 @@ pub fn CutList.new(edit_plan: Plan, min_pause: Ms) -> CutList {
     invariant elapsed == pieces.sum(listed => listed.length_ms)
     invariant listed_sound(pieces) == planned_sound(edit_plan.pieces[..at])
     invariant every listed in pieces { has_silent_padding(listed, edit_plan.source.words) }
+    invariant if at == 0 {
+      pieces.is_empty()
+    } else {
+      pieces.last()?.source_out_ms == edit_plan.pieces[at - 1].end
+    }
+
+    invariant every k, listed in pieces {
+      cuts.is_cut_at(edit_plan.pieces, listed.source_in_ms)
+        and (k == pieces.size - 1 or cuts.is_cut_at(edit_plan.pieces, listed.source_out_ms))
+    }
 
     speech_out_ms = edit_plan.source.pauses[piece.to].from
 

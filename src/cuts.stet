@@ -197,10 +197,63 @@ fn share(source: Recording, pause: Size, padding: Ms) -> Int {
   min(padding, if source.is_between_words(pause) { length / 2 } else { length })
 }
 
+// Of the multiples of `frame` in the pause, `cut` is the nearest to `time`, with a half going up.
+// If there are none, it's `time` itself.
+spec fn is_nearest_frame(cut: Int, time: Int, pause: Pause, frame: Frame) -> Bool {
+  pause.from <= cut <= pause.to
+    and (cut % frame == 0 or cut == time)
+    and every other in pause.from..pause.to + 1 {
+      if other % frame == 0 {
+        (distance, rival) = ((cut - time).abs(), (other - time).abs())
+        cut % frame == 0 and (distance < rival or (distance == rival and other <= cut))
+      }
+    }
+}
+
+// Whether the piece at this position begins just where the one before it ends.
+pub spec fn follows_on(pieces: [Piece], at: Int) -> Bool {
+  0 < at < pieces.size and pieces[at - 1].end == pieces[at].start
+}
+
+// Each piece has the same words, and each of its ends that's a cut has gone to the nearest frame.
+pub spec fn are_moved(moved: [Piece], pieces: [Piece], source: Recording, frame: Frame) -> Bool {
+  moved.size == pieces.size
+    and every at, piece in moved { is_moved(piece, pieces, at, source, frame) }
+}
+
+spec fn is_moved(piece: Piece, pieces: [Piece], at: Int, source: Recording, frame: Frame) -> Bool {
+  was = pieces.get(at) else return false
+  before = source.pauses.get(was.from) else return false
+  after = source.pauses.get(was.to) else return false
+  piece.from == was.from
+    and piece.to == was.to
+    and (if follows_on(pieces, at) {
+      piece.start == was.start
+    } else {
+      is_nearest_frame(piece.start, was.start, before, frame)
+    })
+    and (if follows_on(pieces, at + 1) {
+      piece.end == was.end
+    } else {
+      is_nearest_frame(piece.end, was.end, after, frame)
+    })
+}
+
 // Moves each cut to a boundary between frames, if its pause has one.
 pub fn move_to_frames(source: Recording, pieces: [Piece], frame: Frame) -> List<Piece> {
+  proved require every piece in pieces { is_cut_in_pauses(piece, source) }
+  claim are_moved(result, pieces, source, frame)
+  claim if frame == 1 { result == pieces }
+  claim words_played(result) == words_played(pieces)
+  claim every piece in result { is_cut_in_pauses(piece, source) }
+  claim every piece in result { holds_just_its_words(piece, source.words) }
+  claim every piece in result { cuts_no_word(piece, source.words) }
+
   var moved = List<Piece>()
   for at, piece in pieces {
+    invariant words_played(moved) == words_played(pieces[..at])
+    invariant every k, done in moved { is_moved(done, pieces, k, source, frame) }
+
     var start = piece.start, end = piece.end
     if is_cut_before(pieces, at) {
       start = nearest_frame(start, source.pauses[piece.from], frame)
@@ -221,6 +274,10 @@ fn is_cut_before(pieces: [Piece], at: Size) -> Bool {
 // A boundary outside the pause won't do, however near it is, since a cut there would clip a kept
 // word, bring back some of a struck one or pass the recording's end.
 fn nearest_frame(time: Ms, pause: Pause, frame: Frame) -> Ms {
+  proved require pause.from <= time <= pause.to
+  claim is_nearest_frame(result, time, pause, frame)
+  claim if frame == 1 { result == time }
+
   back = time % frame
   ahead = frame - back
   fits_back = back <= time - pause.from
@@ -229,10 +286,28 @@ fn nearest_frame(time: Ms, pause: Pause, frame: Frame) -> Ms {
   if fits_back { time - back } else { time }
 }
 
+// Whether the edit is cut at this time of the recording.
+pub spec fn is_cut_at(pieces: [Piece], time: Int) -> Bool {
+  any at, piece in pieces {
+    (piece.start == time and not follows_on(pieces, at))
+      or (piece.end == time and not follows_on(pieces, at + 1))
+  }
+}
+
 // Returns the time of each cut that isn't on a frame, with its pause.
 pub fn off_frame(pieces: [Piece], frame: Frame) -> Map<Ms, Size> {
+  claim every time: Ms {
+    result.has(time) == (time % frame != 0 and is_cut_at(pieces, time))
+  }
+
   var found = Map<Ms, Size>()
   for at, piece in pieces {
+    invariant every time, _ in found { time % frame != 0 and is_cut_at(pieces, time) }
+    invariant every k, done in pieces[..at] {
+      (follows_on(pieces, k) or done.start % frame == 0 or found.has(done.start))
+        and (follows_on(pieces, k + 1) or done.end % frame == 0 or found.has(done.end))
+    }
+
     if is_cut_before(pieces, at) and piece.start % frame != 0 { found[piece.start] = piece.from }
     if is_cut_before(pieces, at + 1) and piece.end % frame != 0 { found[piece.end] = piece.to }
   }

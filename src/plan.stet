@@ -53,6 +53,8 @@ pub type Plan {
   // A piece gets the padding that was asked for where there's room, and never more.
   claim every piece in @padded { cuts.keeps_to_padding(piece, @source, @padding) }
   claim every piece in @padded { cuts.has_its_padding(piece, @source, @padding) }
+  // Then each cut moves to the nearest frame in its pause.
+  claim cuts.are_moved(@pieces, @padded, @source, @frame)
   claim if @frame == 1 { @pieces == @padded }
   // Neighbors that need no cut are one piece.
   claim every k in 1..@pieces.size { @pieces[k - 1].to != @pieces[k].from }
@@ -90,6 +92,12 @@ pub fn Plan.new(
   prove every found in matches {
     if rules.is_kept(marked, found) {
       every word in found.timed.from..found.timed.to { order.has(word) }
+    }
+  }
+
+  prove every word in order {
+    any piece in pieces {
+      piece.start <= source.words[word].start and source.words[word].end <= piece.end
     }
   }
 

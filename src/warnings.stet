@@ -48,9 +48,22 @@ pub spec fn name_the_tight_cuts(all: [Warning], edit_plan: Plan, min_pause: Int)
     }
 }
 
+pub spec fn is_called_off_frame(all: [Warning], time: Int) -> Bool {
+  any warning in all { warning.kind is :off_frame and warning.time == time }
+}
+
+// Every cut that isn't on a frame has a warning at its time, and nothing else has such a warning.
+pub spec fn name_the_cuts_off_frame(all: [Warning], edit_plan: Plan) -> Bool {
+  every time: Ms {
+    is_called_off_frame(all, time)
+      == (time % edit_plan.frame != 0 and cuts.is_cut_at(edit_plan.pieces, time))
+  }
+}
+
 // Returns the warnings in the order of the recording.
 pub fn find(edit_plan: Plan, min_pause: Ms) -> List<Warning> {
   claim name_the_tight_cuts(result, edit_plan, min_pause)
+  claim name_the_cuts_off_frame(result, edit_plan)
 
   tight = cuts.tight_pauses(edit_plan.source, edit_plan.pieces, min_pause)
   of_cuts = tight.keys().sorted().map(pause => tight_cut(edit_plan, pause))
@@ -71,6 +84,9 @@ pub fn find(edit_plan: Plan, min_pause: Ms) -> List<Warning> {
 }
 
 fn of_frames(edit_plan: Plan) -> List<Warning> {
+  claim every warning in result { warning.kind is :off_frame }
+  claim name_the_cuts_off_frame(result, edit_plan)
+
   words = edit_plan.source.words
 
   // The recording begins on a frame, so there's a word before each of these pauses.
@@ -87,7 +103,7 @@ fn of_frames(edit_plan: Plan) -> List<Warning> {
 }
 
 fn of_matches(edit_plan: Plan) -> List<Warning> {
-  claim every warning in result { warning.kind is not :tight_cut }
+  claim every warning in result { warning.kind is not :tight_cut | :off_frame }
 
   corrections = corrections_by_match(edit_plan)
   var all = List<Warning>()
@@ -141,7 +157,7 @@ fn tight_cut(edit_plan: Plan, at: Size) -> Warning {
 
 // Says how the edit may differ from what the transcript asks for at one match.
 fn doubts(edit_plan: Plan, at: Size) -> List<(Kind, Text)> {
-  claim every doubt in result { doubt.0 is not :tight_cut }
+  claim every doubt in result { doubt.0 is not :tight_cut | :off_frame }
 
   marked = edit_plan.marked
   found = edit_plan.matches[at]
