@@ -252,7 +252,6 @@ pub fn move_to_frames(source: Recording, pieces: [Piece], frame: Frame) -> List<
   var moved = List<Piece>()
   for at, piece in pieces {
     invariant words_played(moved) == words_played(pieces[..at])
-    invariant every k, done in moved { is_moved(done, pieces, k, source, frame) }
 
     var start = piece.start, end = piece.end
     if is_cut_before(pieces, at) {

@@ -77,7 +77,6 @@ pub fn find(edit_plan: Plan, min_pause: Ms) -> List<Warning> {
     any at in tight { warning.time == edit_plan.source.pauses[at].from }
   }
 
-  prove name_the_tight_cuts(of_cuts, edit_plan, min_pause)
   all = of_cuts + of_frames(edit_plan) + of_matches(edit_plan)
   prove name_the_tight_cuts(all, edit_plan, min_pause)
   all.sorted_by(warning => warning.time)
