@@ -34,3 +34,8 @@ awk '
 
 "$PROGRAM" words.csv transcript.txt --json > edit.json
 grep -E '"source_(in|out)_ms"' edit.json | tr -cd '0-9\n' | diff expected -
+
+# Every pause has room for the nearest frame. The recording ends on one, just as its speech does.
+"$PROGRAM" words.csv transcript.txt --json --duration 15000.8 --frame 40 > edit.json
+awk '{ print int(($1 + 20) / 40) * 40 }' expected > moved
+grep -E '"source_(in|out)_ms"' edit.json | tr -cd '0-9\n' | diff moved -

@@ -1,6 +1,7 @@
 #!/usr/bin/env python3
 # Cuts an hour of 48 kHz 24-bit stereo, which is a gigabyte, and checks every sample and marker.
-# A second edit has fades that span several of the blocks that the program reads.
+# A second edit has fades that span several of the blocks that the program reads, and a third
+# is cut on video frames.
 import json
 import os
 import random
@@ -34,7 +35,7 @@ def faded(sound, steps):
 
 
 # Words last 300 ms, and every tenth is struck. The pauses must have room for the whole padding.
-def check(starts, padding, fade):
+def check(starts, padding, fade, frame=None):
     words = random.Random(2).sample(range(10**7, 10**8), len(starts))
     rows = [f"{start}e-3,{start + 300}e-3,{word}\n" for start, word in zip(starts, words)]
     marked = [f"~~{word}~~\n" if at % 10 == 1 else f"{word} " for at, word in enumerate(words)]
@@ -42,9 +43,14 @@ def check(starts, padding, fade):
     Path("copy.txt").write_text("".join(marked))
 
     options = f"--audio tape.wav --out edit.wav --json --padding {padding} --fade {fade}"
+    if frame:
+        options += f" --frame {frame}"
     command = [os.environ["PROGRAM"], "words.csv", "copy.txt", *options.split()]
     pieces = json.loads(subprocess.check_output(command))["pieces"]
     assert len(pieces) == 1 + len(words[1::10])
+    if frame:
+        for piece in pieces:
+            assert piece["source_in_ms"] % frame == piece["source_out_ms"] % frame == 0
 
     n = fade * PER_MS
     with wave.open("tape.wav") as tape, wave.open("edit.wav") as edit:
@@ -68,3 +74,4 @@ def check(starts, padding, fade):
 
 check(range(100, HOUR, 500), padding=100, fade=10)
 check([10_000, HOUR // 2, HOUR - 10_000], padding=9000, fade=8000)
+check(range(100, HOUR, 500), padding=100, fade=10, frame=40)
