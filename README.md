@@ -99,16 +99,30 @@ stereo takes a few seconds at most on a fast disk, and about 15 MB of memory.
 An older file at `--out` is replaced only once the new one is complete. A run that's refused, or
 can't write the sound, prints no list and leaves nothing new behind.
 
+## Cutting on whole frames
+    $ out/radio-edit words.csv transcript.txt --audio tape.wav --frame 40
+
+If video is cut from the same list, give a frame's length: 40 ms for 25 frames a second, or 20 for
+50. Each source in and out then moves to the nearest multiple of it, with a half going up, so a piece
+may get a little more or less padding. Lengths, "plays at" times and the written sound follow.
+
+A cut never leaves its pause. If the nearest frame would clip a word, bring back some of a struck
+one or pass the recording's end, the cut goes to the frame on its other side. If no frame begins in
+the pause at all, the cut stays where it was, with the warning "This cut isn't on a frame", whose
+kind in the JSON is `off_frame`. The picture can drift by under a frame at each of those, so strike
+or keep up to a longer pause if you can.
+
 ## Options
 | Option | Meaning |
 |-|-|
-| `--padding MS` | The most silence to keep at each end of a piece. The default is 100. |
+| `--padding MS` | The most silence to keep at each end of a piece, before `--frame` moves it. The default is 100. |
 | `--min-pause MS` | Warn of a cut in a shorter pause than this. The default is 80. |
 | `--duration SECONDS` | The recording's length. Without it, the recording's last word gets no padding. |
 | `--json` | Print JSON, with times in milliseconds. |
 | `--audio FILE` | The recording. Its length, rounded down to a millisecond, takes the place of `--duration`. |
 | `--out FILE` | Also write the edit's sound. It needs `--audio`, and can't be one of the three inputs. |
 | `--fade MS` | The length of each fade, or 0 for none. The default is 10. |
+| `--frame MS` | Cut on whole frames of this length. It needs `--duration` or `--audio`. |
 
 It exits with 0 for an edit, even one with warnings, 1 for a mistake in a file, 2 for a wrong option
 or a file that can't be read, and 3 if the sound can't be written or the list was lost. A recording
@@ -121,8 +135,12 @@ warnings that the text and the JSON are made from, and at the samples that are c
 Proved, for every edit that's printed:
 - No cut falls inside a timed word.
 - A piece has all the sound of its own words, and its padding has none of any other word's.
-- Padding is never more than `--padding`, and never passes the recording's end. It's exactly
-  `--padding` wherever the pause is at least twice that.
+- Padding never passes the recording's end. Until `--frame` moves a cut, it's never more than
+  `--padding`, and it's exactly that wherever the pause is at least twice as long.
+- `--frame` moves each cut to the nearest frame in its pause, with a half going up, and leaves it if
+  there's none. `--frame 1` moves nothing.
+- Every source in and out is on a frame or has a warning at its time, and only a cut that's off a
+  frame gets that warning.
 - Neighbors that need no cut are one piece, so none begins where the one before it ends.
 - The running length is the sum of the pieces, and each "plays at" time is the sum of those before
   it, in whole milliseconds.
@@ -177,7 +195,9 @@ Only tested:
   generated files.
 - Writing the list as text or JSON, and naming every overlap that's refused. Those are compared with
   a plain version too.
-- The script, the wording of warnings, and the warnings that aren't about tight cuts. Where
-  punctuation goes is compared with a plain version.
+- The script, the wording of warnings, and the warnings that aren't about tight cuts or frames.
+  Where punctuation goes is compared with a plain version.
+- That `--frame` leaves the script's words and the other warnings alone, and that no silence plays
+  twice. Both are tried on generated edits.
 
 Indexes and sums that aren't proved safe are checked as the program runs, and it stops if one fails.
