@@ -129,8 +129,13 @@ or a file that can't be read, and 3 if the sound can't be written or the list wa
 that's of another kind, is cut short or ends before its speech is a mistake in a file.
 
 ## What's proved and what's tested
-The proofs start from the words and marks as they were read, and end at the list of pieces and
-warnings that the text and the JSON are made from, and at the samples that are chosen for each piece.
+The proofs start from the words, the marks and the recording's length as they were read. They end at
+the list of pieces and warnings, and at the choice of samples for each piece.
+
+They don't say that the alignment matches each written word with the right sound. So SPEC.md's rule
+that correcting a spelling never removes any sound is only tested, unless your marks remove nothing.
+Beside a strikeout, a wrong match can cut a word that you kept or deleted, or play one that you
+struck, and there isn't always a warning. REVIEWS.md has such cases.
 
 Proved, for every edit that's printed:
 - No cut falls inside a timed word.
@@ -147,23 +152,22 @@ Proved, for every edit that's printed:
 - Wherever the edit parts two words in a pause shorter than `--min-pause`, there's a warning at that
   time, and nothing else is called too tight.
 - If the marks remove nothing, every timed word is heard, however the transcript is spelled.
-- The alignment puts each timed and each written word in exactly one match, in order. It leaves out
-  just the words that are taken as corrections, and it's checked on every run that those are struck.
+- The alignment uses each timed and each written word once, in order. The only words that it skips
+  are those that it takes as corrections, and it's checked on every run that you struck them.
 
-Proved, given which words were taken as corrections and which the alignment matched
-(`src/rules.stet` has the exact terms):
-- No piece has any of a struck word's sound. That's sound whose written words are alike to it and
-  are all struck or outside the kept passages, or sound with nothing that plays in or beside its
-  text.
-- Every kept word is heard whole and once. That's sound with a kept word written in its place,
-  however it's spelled, or sound that was just deleted from text that plays.
-- Sound with a kept word in its place plays in the order that the marks ask for. If one match has
-  words of several passages, it goes with the first that plays.
+Proved, if the alignment is right (`src/rules.stet` has the exact terms):
+- No piece has any sound of a word that you struck, or that your keep marks leave out. This doesn't
+  cover a word that's only partly removed, or is taken as a correction. At the edge of the removed
+  text, it only covers words that are spelled like the timed ones.
+- Every kept word is heard whole and once, however you spelled it. So is a word that you deleted
+  from text that plays.
+- Kept words play in the order that the marks ask for. Sound that's matched with words from several
+  passages goes with the first of those words that plays.
 
-It's also proved that placing the cuts fails just when one of them falls where words overlap, and
-that the command prints all of its report before it exits with 0, unless it was asked for help.
+It's also proved that the cuts are refused only if one falls where words overlap, and always then.
+If the command exits with 0, it has printed its whole report, unless you asked for help.
 
-Proved of the sound:
+Proved of the sound, though writing it into the file is only tested:
 - Each piece is cut at the samples nearest its listed times. That takes in every sample of the words
   in it, and no sample of any other word.
 - No fade reaches a word's samples, and fading changes no byte between a piece's two fades.
@@ -182,12 +186,13 @@ Only tested:
   nothing. The tests try every way to correct, strike, keep and move any three of 14 easily confused
   phrases, and every way to correct and strike any four with a rewording among them. They also try
   retyped words, retyped passages and second takes of up to 1,000 words, marks between rewordings,
-  and a four-hour interview. It can be wrong past the limit on retyping, or where a phrase is
-  repeated or a passage is mostly rewritten. NOTES.md has those cases.
+  and a four-hour interview. It can be wrong past the limit on retyping, where a phrase is repeated
+  or a passage is mostly rewritten, and where your copy lacks timed words near a strikeout or a
+  speaker's name. NOTES.md and REVIEWS.md have those cases.
 - Which struck words are corrections. The tests try every way to correct and retype any three of
   nine phrases.
 - That there's a warning when the alignment is wrong. The tests try every way to correct and strike
-  any four of five phrases.
+  any four of five phrases. Where your copy lacks timed words, there may be none.
 - What happens to unlike words at the edge of a strikeout, and where deleted words play.
 - Reading the files, and working out from the marks which text plays and in what order. The marks
   are compared with a plain version.
