@@ -289,10 +289,14 @@ test "striking a word that takes no time doesn't make a cut" with scenarios {
   })
 }
 
-// Word n starts n half seconds in, counting from 0, and lasts 300 ms.
-fn table_of(speech: Str) -> Text {
+// A word starts every half second, and lasts 300 ms.
+fn table_of(speech: Str, first_start: Ms = 0) -> Text {
   var table = "start,end,word\n"
-  for at, word in speech.words().list() { table += "{500 * at}e-3,{500 * at + 300}e-3,{word}\n" }
+  for at, word in speech.words().list() {
+    start = first_start + 500 * at
+    table += "{start}e-3,{start + 300}e-3,{word}\n"
+  }
+
   table
 }
 
@@ -466,6 +470,19 @@ test "every overlap at a cut is named in one run" with scenarios {
     """
   text = "Se oli ~~tota~~ hyvä ~~niinku~~ vene.\n"
   expect_edit(words, text, CommandResult { exit_code: 1, stderr })
+}
+
+test "a strikeout around an earlier one is refused" with scenarios {
+  answer = each(
+    "~~Mun naapuri ~~Matti Virtanen~~ varasti sen veneen.~~",
+    "~~~~Mun~~ naapuri~~ Matti Virtanen varasti sen veneen.",
+    "~~Mun ~~naapuri Matti Virtanen varasti sen veneen.",
+  )
+  expect_edit(
+    table_of("miksi muutit mun naapuri matti virtanen varasti sen veneen meri veti", 1000),
+    "Toimittaja: Miksi muutit?\nAino: {answer} Meri veti.\n",
+    refused(1, "copy: line 2: a strikeout has no closing ~~"),
+  )
 }
 
 // A 16-bit mono recording. At 1,025 samples a second, few times fall right on a sample.
