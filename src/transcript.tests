@@ -154,3 +154,23 @@ test "a strikeout that ends inside a note doesn't run on" {
   expect refusal("~~no [nauraa~~] hyvä asia [~~yskii] tota~~ joo")
     == "1: a note can't hold a mark, so put the mark outside its brackets"
 }
+
+test "however three runs of words are struck, none of them plays unless the copy is refused" {
+  runs = List.filled_by(3, _ => each((0, 1), (0, 2), (0, 3), (1, 2), (1, 3), (2, 3), (3, 4)))
+  space = each(" ", ", ", "\n", " [yskii] ")
+  words = ["a", "”B”", "25", "ö"]
+  text = List
+    .filled_by(words.size, at => {
+      (opened, closed) = (runs.count(run => run.0 == at), runs.count(run => run.1 == at + 1))
+      "~~".repeat(opened) + words[at] + "~~".repeat(closed)
+    })
+    .join(space)
+
+  times_struck = List.filled_by(words.size, at => runs.count(run => run.0 <= at < run.1))
+  if times_struck.any(times => times > 1) and refusal(text).ends_with("no closing ~~") { return }
+
+  played = edited(text)
+  for at, word in words {
+    expect (text, word, played.contains(word)) == (text, word, times_struck[at] == 0)
+  }
+}
