@@ -39,7 +39,7 @@
 - A speaker's name, a note or loose punctuation counts as speech only where the word list has it, spelled the same.
 - A speaker's name is the capitalized words and numbers that begin a line, up to a colon. A timestamp beside it never counts as speech, and may have a decimal comma. Anywhere else, a time is an ordinary word or note.
 - Each labeled passage must be placed exactly once, and not inside itself. Labels ignore case. A passage plays even if its place is inside a strikeout.
-- A `~~` directly before a word can't close a strikeout from an earlier line. It's reported as a strikeout left open.
+- In README.md's rule for a `~~` directly before a word, the struck text may be a note or punctuation, and other marks on either side of the `~~` are passed over. A `~~` with a space before it and none after it never closes a strikeout from an earlier line. The line that's named is the one where the strikeout began.
 - A cut where timed words overlap refuses the edit. Every such place is named in one run, one to a line, in the order of the recording.
 - Padding takes at most half of a pause between words, until `--frame` moves the cut. Either way, no silence plays twice. Pauses inside a piece keep their length.
 - With `--frame`, each cut moves to the nearest multiple of the frame's length, with a half going up, but never out of its pause. If the nearest is in or past a word, or past the recording's end, the cut goes to the multiple on its other side. If that's outside the pause too, the cut doesn't move, and gets a warning.

@@ -53,6 +53,12 @@ correction and keep struck words in.
 
 A lone `~` is refused, unless it's inside a note or directly before a digit, as in `~20`.
 
+Strikeouts don't nest, so take out the inner marks when you strike around one. A `~~` directly before
+a word closes a strikeout only if struck text from that line is directly before it too, as in
+`~~kesä~~mökki`. Otherwise it's refused as a strikeout left open. That's the limit: an inner
+strikeout still plays, with no warning, if it opens against other text, as in `~~se (~~Matti~~) oli~~`,
+or before a space, a note or loose punctuation.
+
 Change case, punctuation and spelling freely, and join or split compounds. Where a mark doesn't fit
 the timed words, the sound stays and you get a warning. To cut it, strike it as the warning spells it.
 

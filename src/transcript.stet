@@ -115,11 +115,18 @@ type Reader {
   keep_line: Int? = none,
   first_kept_stretch: Size = 0,
   has_space: Bool = false,  // Whether there's been a space since the last word or placement.
+  touches_struck_text: Bool = false,  // Whether the open strikeout has text, with no space since.
+  loosely_closed: Int? = none,  // The line of a strikeout that was just closed apart from its text.
 }
 
 fn Reader.add(edit self, token: Token) {
   line = token.line
-  if token.follows_space { @has_space = true }
+  if token.follows_space {
+    @has_space = true
+    @touches_struck_text = false
+    @loosely_closed = none
+  }
+
   match token.mark {
     :word(text) => return @add_word(
       text,
@@ -151,6 +158,10 @@ fn Reader.add(edit self, token: Token) {
 }
 
 fn Reader.add_word(edit self, text: Str, role: Role, line: Int) {
+  // Such a ~~ was meant to open a strikeout. Inside another, it would bring its words back.
+  if @loosely_closed.take() is some(opened) and role is :speech { fail unclosed_strike(opened) }
+  @touches_struck_text = @strike_line is not none
+
   follows_space = replace(edit @has_space, false)
   @words.push(WrittenWord { text, role, follows_space, line, stretch: @stretches.size - 1 })
   if text.ends_with(":") { @mark_speaker(line) }
@@ -172,6 +183,8 @@ fn Reader.toggle_strike(edit self, token: Token) {
   // Otherwise two strikeouts that were both left open would strike all the lines between them.
   looks_like_opening = token.follows_space and not token.precedes_space
   if token.line > opened and looks_like_opening { fail unclosed_strike(opened) }
+  if not @touches_struck_text { @loosely_closed = opened }
+  @touches_struck_text = false
   @strike_line = none
   @closed_strikeouts += 1
 }

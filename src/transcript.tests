@@ -11,7 +11,7 @@ fn edited(text: Str) -> Text {
 test "whatever isn't struck plays" {
   expect edited("") == ""
   expect edited("a b\nc") == "a b c"
-  expect edited("a ~~b\n\nc~~ d ~~e ~~f") == "a d f"
+  expect edited("a ~~b\n\nc~~ d ~~e ~~ f") == "a d f"
 }
 
 test "with kept passages, only they and the moved ones play" {
@@ -57,6 +57,22 @@ test "marks that don't pair up are refused" {
   expect refusal("a]]") == "1: this ]] closes no kept passage"
   expect refusal("a}") == "1: this } closes no passage"
   expect refusal(`{x} {x: a`) == "1: passage x has no closing }"
+}
+
+test "a ~~ directly before a word only closes a strikeout whose text touches it" {
+  open = each(
+    "~~a ~~b",
+    "~~~~a~~ b~~",
+    "a~~~~b",
+    "~~a ~~[[b]]",
+    "~~a\n~~b",
+    "~~a [[~~b~~]] c~~",
+    `~~a {x}~~b {x: c}`,
+  )
+  expect refusal(open) == "1: a strikeout has no closing ~~"
+  expect edited(each("~~a~~b", "~~c\na.~~b", "~~a [hm]~~b", "~~a~~~~c~~b", "[[~~a]]~~[[b]]")) == "b"
+  expect edited(`{x} ~~{x: a}~~b`) == "b"
+  expect edited("~~a ~~, b") == ", b"
 }
 
 test "a move that would lose or repeat a passage is refused" {
