@@ -485,6 +485,47 @@ test "a strikeout around an earlier one is refused" with scenarios {
   )
 }
 
+test "a deleted sentence stays, though it begins like the strikeout after it" with scenarios {
+  stdout = """
+    Piece  Source in    Source out   Length       Plays at
+        1  0:00:00.900  0:00:04.400  0:00:03.500  0:00:00.000
+        2  0:00:05.900  0:00:06.800  0:00:00.900  0:00:03.500
+
+    Script
+        1  Aino: Muutin saareen. minä kaipasin isää sinä talvena
+        2  Aino: Meri veti.
+
+    Running length 0:00:04.400 (4400 ms)
+
+    Warnings
+      0:00:02.000  line 1  "minä kaipasin isää sinä talvena" isn't in the transcript. It stays unless it's written in and struck.
+
+    """
+  words = table_of("muutin saareen minä kaipasin isää sinä talvena mä en tiedä meri veti", 1000)
+  text = "Aino: Muutin saareen. ~~{each("Minä", "Mä")} en tiedä.~~ Meri veti.\n"
+  expect_edit(words, text, CommandResult { stdout })
+}
+
+test "a deleted sentence stays, though it ends like the strikeout before it" with scenarios {
+  stdout = """
+    Piece  Source in    Source out   Length       Plays at
+        1  0:00:00.900  0:00:01.900  0:00:01.000  0:00:00.000
+        2  0:00:02.900  0:00:06.300  0:00:03.400  0:00:01.000
+
+    Script
+        1  Aino: Muutin saareen.
+        2  Aino: isä kuoli sinä talvena tota Meri veti.
+
+    Running length 0:00:04.400 (4400 ms)
+
+    Warnings
+      0:00:03.000  line 1  "isä kuoli sinä talvena tota" isn't in the transcript. It stays unless it's written in and struck.
+
+    """
+  words = table_of("muutin saareen no tota isä kuoli sinä talvena tota meri veti", 1000)
+  expect_edit(words, "Aino: Muutin saareen. ~~No tota~~ Meri veti.\n", CommandResult { stdout })
+}
+
 // A 16-bit mono recording. At 1,025 samples a second, few times fall right on a sample.
 fn tape_of(samples: Int) -> List<u8> {
   wav_of([chunk_of("fmt ", plain_header(1, 16, 1, 1025)), chunk_of("data", letters(2 * samples))])
