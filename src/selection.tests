@@ -116,3 +116,37 @@ test "a short word keeps its sound if it's retyped with most of its letters chan
 test "a speaker's name after a lone CR doesn't take a struck word's sound" {
   expect heard("miksi no joo", "Toimittaja: Miksi?\rAino: ~~No~~ joo") == "miksi joo"
 }
+
+// Whether the words that aren't heard are all in a row, and are one of these phrases.
+fn cuts_one_of(phrases: [Text], speech: Str, text: Str) -> Bool {
+  (words, order) = (speech.words().list(), order_of(speech, text))
+  cut = List.filled_by(words.size, at => Size(at)).filter(at => not order.has(at))
+  phrases.has(cut.map(at => words[at]).join(" ")) and cut[cut.size - 1] - cut[0] < cut.size
+}
+
+test "a strikeout that fits an unbroken run cuts just that, whatever is deleted around it" {
+  set_time_limit(120s)
+  first = each(("mä", "minä"), ("linja auto", "linja-auto"))
+  last = ("niinku", "niin kuin")
+  middle = each("", " öö")
+  var runs = List<Text>()
+  for start in [first.0, first.1] {
+    for end in [last.0, last.1] { runs.push("{start}{middle} {end}") }
+  }
+
+  // The kept word on each side is as it was said, or is a rewording.
+  before = each(("meri", "Meri"), ("kaksi", "2"))
+  after = each(("veti", "veti"), ("kuusi", "6"))
+  text = "{before.1} ~~{each(runs).replace(" öö", " – öö [yskii]")}~~ {after.1}"
+  deletable = [first.0, first.1, last.0, last.1, "öö", "rakastin"]
+  for one in deletable {
+    for other in deletable {
+      for deleted in ["{one} {other}", "{one} suuresti {other}", "{one} {"x ".repeat(40)}{other}"] {
+        for gap in ["{deleted} {runs[0]}", "{runs[0]} {deleted}", "{one} x {runs[0]} x {other}"] {
+          speech = "{before.0} {gap} {after.0}"
+          expect (speech, text, cuts_one_of(runs, speech, text)) == (speech, text, true)
+        }
+      }
+    }
+  }
+}
