@@ -29,9 +29,10 @@
 - In README.md's rule for retyping, any word of a strikeout may be the correction. Notes and punctuation may come between the strikeout and the like word, but not a speaker's name or another strikeout. A joined or split compound is differently spelled, and a change of case or punctuation isn't.
 - In that rule, a faintly alike word, as in `~~toi~~ tuo`, isn't "a like word". So `~~No~~ joo 25` cuts "no", and a faint retyping can lose its sound, with a warning.
 - A correction counts as deleted even where that changes its neighbors' sound. For "mä mä mä" and a number, `~~mä~~ minä ~~minä~~ 25` plays the first "mä" in place of the second, with warnings. A faint retyping nearby fares just as it would without the correction.
-- A correction deep in a strikeout is still cut, like any word deleted there, and gets no warning. A strikeout that's only partly respelled is left alone if those words cut nothing. Struck words that spell one timed word are a correction together.
+- A correction deep in a strikeout is still cut, like any word deleted there, unless the rest of the strikeout then fits an unbroken run. A strikeout that's only partly respelled is left alone if those words cut nothing. Struck words that spell one timed word are a correction together.
 - A rewording may have any number of words on either side. A word between two rewordings is still matched, so its mark is followed.
 - Unlike words at the edge of a strikeout are cut only if they stand one for one, and no corrected word that stays is beside them. So `~~25~~` doesn't cut "kakskyt viis". Either way there's a warning.
+- A strikeout's unbroken run is looked for between the like matches of the words on either side, whether those are kept or struck. It leaves a rewording beside it at least one timed word, and a retyping all of its sound. Of several runs, a strikeout that fitted none at first gets the closest in spelling, and then the earliest.
 - Timed words that the transcript lacks are cut, with no warning, if one strikeout encloses them or they're away from every kept passage. At the edge of a moved passage, they stay behind.
 - Struck words that have no sound get a warning if they're within eight words of text that plays.
 - Striking a word that takes no time, and touches both of its neighbors, makes no cut. It gets tight-cut warnings, and the script begins a new line there.

@@ -62,6 +62,10 @@ or before a space, a note or loose punctuation.
 Change case, punctuation and spelling freely, and join or split compounds. Where a mark doesn't fit
 the timed words, the sound stays and you get a warning. To cut it, strike it as the warning spells it.
 
+### Deleting beside a strikeout
+Where a strikeout's words fit an unbroken run of like timed words that no kept word needs, it cuts
+just that run. Otherwise it may cut what it encloses, which can be words that you deleted beside it.
+
 ### Correcting by retyping
 You can also strike a word and type it again, as in `~~et~~ että`. That can look just like striking
 a repeat, so one rule decides. If a like but differently spelled word is directly beside the

@@ -2,6 +2,7 @@
 // row for each timed word and a column for each written one.
 import ./corridor
 import ./likeness { Span, Spellings }
+import ./pins { Pin }
 import ./recording { TimedWord }
 import ./retyping { Resemblance }
 import ./transcript { Transcript, WrittenWord }
@@ -69,13 +70,13 @@ table Run   | opening_cost: Int {
 pub fn align(timed: [TimedWord], marked: Transcript, reach: Size = 6) -> List<Match> {
   claim cover(result, timed.size, marked.words.size)
 
-  var search = Search(timed, marked, reach)
-  for row in 0..=timed.size {
-    first = search.rows[row].first_column
-    for column in first..first + search.rows[row].cells.size { search.step_from(row, column) }
+  var search = Search(timed, marked), pinned = List<Pin>()
+  columns = corridor.columns(search.timed.keys(), search.written.keys(), marked, reach)
+  loop {
+    search.fill(corridor.through(columns, pinned))
+    matches = search.best_route(timed.size, marked.words.size)
+    if not pins.add_missing(edit pinned, search, matches) { return matches }
   }
-
-  search.best_route(timed.size, marked.words.size)
 }
 
 type StepKind =
@@ -107,31 +108,39 @@ data Cell { routes: [Route?; 5] = [none; 5] }
 
 data Row { first_column: Size, cells: List<Cell> }
 
-type Search {
+pub type Search {
   timed: Spellings,
   written: Spellings,
-  marked: read Transcript,
-  corrections: List<Resemblance>,
+  pub readonly marked: read Transcript,
+  pub readonly corrections: List<Resemblance>,
   rows: List<Row>,
 }
 
-fn Search.new(timed_words: [TimedWord], marked: Transcript, reach: Size) -> Search {
+fn Search.new(timed_words: [TimedWord], marked: Transcript) -> Search {
   timed = Spellings(timed_words.map(word => word.text))
   written = Spellings(marked.words.map(word => word.text))
-  var rows = corridor.columns(timed.keys(), written.keys(), marked, reach).map(columns => Row {
+  corrections = retyping.find(written, marked)
+  Search { timed, written, marked, corrections, rows: [] }
+}
+
+// Finds the cheapest routes to the cells in these columns of each row.
+fn Search.fill(edit self, columns_by_row: [Span]) {
+  @rows.clear()
+  @rows = columns_by_row.map(columns => Row {
     first_column: columns.from,
     cells: List.filled(columns.count(), Cell {}),
   })
 
   no_step = Step { kind: :silent, timed: 0, written: 0 }
-  rows[0].cells[0].routes[Int(Run.matching)] = Route {
+  @rows[0].cells[0].routes[Int(Run.matching)] = Route {
     cost: 0,
     last_step: no_step,
     run_before: :matching,
   }
 
-  corrections = retyping.find(written, marked)
-  Search { timed, written, marked, corrections, rows }
+  for row, columns in columns_by_row {
+    for column in columns.from..columns.to { @step_from(row, column) }
+  }
 }
 
 fn Search.cell(self, row: Size, column: Size) -> edit Cell? {
@@ -170,6 +179,11 @@ fn Search.try_step(edit self, row: Size, column: Size, step: Step) {
     if end.routes[Int(run)] is some(rival) and rival.cost <= cost { continue }
     end.routes[Int(run)] = Route { cost: i32(cost), last_step: step, run_before }
   }
+}
+
+// Returns none if these words can't be a match.
+pub fn Search.cost_of_match(self, timed: Span, written: Span) -> Int? {
+  @cost(:alike, timed, written)
 }
 
 // Returns none if these words can't make this kind of step.

@@ -65,12 +65,8 @@ fn find(marked: Transcript, matches: [Match]) -> List<Size> {
     if outcome is :heard | :in_doubt { kept.push(at) }
   }
 
-  var found = List<Size>(), from: Size = 0
-  for run in marked.words.chunks_by(word => marked.strikeout_of(word)) {
-    strikeout = Span { from, to: from + run.size }
-    from = strikeout.to
-    if marked.strikeout_of(run[0]) is none { continue }
-
+  var found = List<Size>()
+  for strikeout in marked.strikeouts() {
     next = kept.partition_point(at => at < strikeout.from)
     neighbors =
       kept[..next].last_items(neighbors_checked) + kept[next..].first_items(neighbors_checked)
@@ -78,7 +74,8 @@ fn find(marked: Transcript, matches: [Match]) -> List<Size> {
 
     // A retyped phrase that cuts nothing is left whole, since a remnant of it could take the sound.
     respelled = respelled_words(marked, spellings, strikeout)
-    is_whole = respelled.size == run.count(word => word.role is :speech)
+    struck = marked.words[strikeout.from..strikeout.to]
+    is_whole = respelled.size == struck.count(word => word.role is :speech)
     if is_whole or respelled.any(at => outcomes[at] is :cut) {
       for at in respelled {
         sharing = sharing_sound(matches, at)

@@ -2,6 +2,7 @@
 // only in step with the interview. It steers by landmarks, which are rare words that both share.
 import diff
 import ./likeness { Span }
+import ./pins { Pin }
 import ./transcript { Transcript }
 
 // How far the corridor strays from a straight line between two distant landmarks, in words of
@@ -33,6 +34,22 @@ pub fn columns(timed: [[Char]], written: [[Char]], marked: Transcript, reach: Si
   List.filled_by(timed.size + 1, row => Span {
     from: if row > reach { max(lowest[row - reach - 1] - reach, 0) } else { 0 },
     to: min(highest[min(row + reach, timed.size)] + reach, written.size) + 1,
+  })
+}
+
+// Bends a corridor so that the only way on from the start of each pin is to its end.
+pub fn through(columns_by_row: [Span], pinned: [Pin]) -> List<Span> {
+  List.filled_by(columns_by_row.size, row => {
+    next = pinned.partition_point(pin => pin.timed.to <= row)
+    (behind, ahead) = (pinned.get(next - 1), pinned.get(next))
+    lowest = behind?.written.to else 0
+    highest = ahead?.written.from else Int.max_value()
+    if ahead is some(pin) and pin.timed.from < row { return Span { from: 0, to: 0 } }
+
+    Span { from, to } = columns_by_row[row]
+    first = if behind?.timed.to == row { lowest } else { Int(from).clamp(lowest, highest) }
+    last = if ahead?.timed.from == row { highest } else { (to - 1).clamp(lowest, highest) }
+    Span { from: first, to: last + 1 }
   })
 }
 

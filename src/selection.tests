@@ -150,3 +150,9 @@ test "a strikeout that fits an unbroken run cuts just that, whatever is deleted 
     }
   }
 }
+
+test "a strikeout finds its run across a long deletion, and doesn't take a faint retyping's sound" {
+  deleted = "minä {List.filled_by(500, at => "{at}").join(" ")}"
+  expect heard("meri {deleted} mä oon veti", "Meri ~~minä olen~~ veti") == "meri {deleted} veti"
+  expect heard("tota oo kakskyt viis", "~~tota oo~~ ole 25") == "oo kakskyt viis"
+}

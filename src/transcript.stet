@@ -1,7 +1,7 @@
 // What the producer's marks ask for. The marks divide her copy into stretches, and this module
 // works out which stretches play, and in what order. It knows nothing of the recording.
 import unicode
-import ./likeness
+import ./likeness { Span }
 import ./marks { Mistake, Token }
 import ./speakers
 
@@ -30,6 +30,17 @@ pub fn Transcript.plays(self, word: WrittenWord) -> Bool { @stretches[word.stret
 
 pub fn Transcript.strikeout_of(self, word: WrittenWord) -> Size? {
   @stretches[word.stretch].strikeout
+}
+
+// The words of each strikeout that has any.
+pub fn Transcript.strikeouts(self) -> List<Span> {
+  var spans = List<Span>(), from: Size = 0
+  for run in @words.chunks_by(word => @strikeout_of(word)) {
+    if @strikeout_of(run[0]) is not none { spans.push(Span { from, to: from + run.size }) }
+    from += run.size
+  }
+
+  spans
 }
 
 // Whether `rest` has the same marks and the same unstruck words in the same order, and has every

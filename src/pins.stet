@@ -1,0 +1,121 @@
+// The cheapest route isn't always the one that the marks mean. This finds the places where it's
+// known not to be, and pins words together there, so that the next search has to match them.
+import ./align { Match, Search, max_compound }
+import ./likeness { Span }
+import ./selection
+import ./transcript { Transcript }
+
+// Timed words and written words that are alike, and have to be one match.
+pub data Pin { timed: Span, written: Span }
+
+fn Pin.is_before(self, later: Pin) -> Bool {
+  @timed.to <= later.timed.from and @written.to <= later.written.from
+}
+
+// Adds the pins that these matches call for, keeping `pinned` in order. Returns whether it grew.
+pub fn add_missing(edit pinned: List<Pin>, search: Search, matches: [Match]) -> Bool {
+  size_before = pinned.size
+  for strikeout in search.marked.strikeouts() {
+    if unbroken_run(search, matches, strikeout) is some(run) { add_if_clear(edit pinned, run) }
+  }
+
+  pinned.size > size_before
+}
+
+// A word is never pinned twice, so the searches come to an end.
+fn add_if_clear(edit pinned: List<Pin>, run: [Pin]) {
+  last = run.last() else return
+  at = pinned.partition_point(pin => pin.is_before(run[0]))
+  if pinned.get(at) is some(next) and not last.is_before(next) { return }
+
+  later = pinned.split_off(at)
+  pinned.extend(run)
+  pinned.append(later)
+}
+
+// A strikeout that doesn't fit its sound may have reached into words that were deleted beside it.
+// So this looks for a run that it does fit, in the sound that its neighbors don't need.
+fn unbroken_run(search: Search, matches: [Match], strikeout: Span) -> List<Pin>? {
+  from = matches.partition_point(found => found.written.from < strikeout.from)
+  to = matches.partition_point(found => found.written.to <= strikeout.to)
+  if from >= to { return none }
+
+  first = from + try matches[from..to].find_where(found => found.fit is not :unmatched)
+  last = from + try matches[from..to].find_last_where(found => found.fit is not :unmatched)
+  if is_unbroken(search.marked, matches[first..last + 1], strikeout) { return none }
+
+  room = Span {
+    from: matches[first].timed.from - spare_sound(search, matches.get(first - 1)),
+    to: matches[last].timed.to + spare_sound(search, matches.get(last + 1)),
+  }
+
+  closest_run(search, room, strikeout)
+}
+
+// Whether these matches give like sound to all the speech in a strikeout, and hold no other sound.
+fn is_unbroken(marked: Transcript, run: [Match], strikeout: Span) -> Bool {
+  matched =
+    run.sum(found => if found.fit is :unmatched { 0 } else { speech_in(marked, found.written) })
+  matched == speech_in(marked, strikeout)
+    and run.all(found => found.fit is not :unmatched or found.timed.count() == 0)
+}
+
+fn speech_in(marked: Transcript, written: Span) -> Size {
+  marked.words[written.from..written.to].count(word => word.role is :speech)
+}
+
+// How many of a match's timed words a strikeout beside it may have. A rewording needs at least one,
+// and a word that may be a retyping could need any of them.
+fn spare_sound(search: Search, beside: Match?) -> Size {
+  found = beside else return 0
+  if found.fit is not :unmatched or found.timed.count() == 0 { return 0 }
+  if search.corrections[found.written.from..found.written.to].any(typed => typed is not :unlike) {
+    return 0
+  }
+
+  marked = search.marked
+  is_reworded = selection.spoken_words(marked, found).any(word => marked.plays(word))
+  found.timed.count() - if is_reworded { 1 } else { 0 }
+}
+
+// The cheapest way to match the rest of a strikeout from some timed word on. `first` is none where
+// no speech is left.
+data Rest { cost: Int, first: Pin? }
+
+// Matches all the speech in a strikeout with like words in `room`, and skips no timed word between.
+fn closest_run(search: Search, room: Span, strikeout: Span) -> List<Pin>? {
+  // These go by the written word, from the strikeout's first, and then by the timed word.
+  var rests = List.filled(strikeout.count() + 1, Map<Size, Rest>())
+  for row in room.from..=room.to {
+    rests[strikeout.count()][row] = Rest { cost: 0, first: none }
+  }
+
+  for at in reverse 0..strikeout.count() {
+    column = strikeout.from + at
+    var best = Map<Size, Rest>()
+    if search.marked.words[column].role is not :speech { best = rests[at + 1] }
+    for written_count in 1..=min(Int(max_compound), strikeout.count() - at) {
+      written = Span { from: column, to: column + written_count }
+      longest = if written_count == 1 { Int(max_compound) } else { 1 }
+      for row, rest in rests[at + written_count] {
+        for timed_count in 1..=min(longest, row - room.from) {
+          timed = Span { from: row - timed_count, to: row }
+          cost = rest.cost + (search.cost_of_match(timed, written) else continue)
+          if best.get(timed.from) is some(rival) and rival.cost <= cost { continue }
+          best[timed.from] = Rest { cost, first: Pin { timed, written } }
+        }
+      }
+    }
+
+    rests[at] = best
+  }
+
+  var run = List<Pin>()
+  var next = (try rests[0].entry_list().min_by(entry => (entry.value.cost, entry.key))).value.first
+  while next is some(pin) {
+    run.push(pin)
+    next = rests[pin.written.to - strikeout.from][pin.timed.to].first
+  }
+
+  run
+}
