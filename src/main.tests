@@ -526,6 +526,52 @@ test "a deleted sentence stays, though it ends like the strikeout before it" wit
   expect_edit(words, "Aino: Muutin saareen. ~~No tota~~ Meri veti.\n", CommandResult { stdout })
 }
 
+test "three words that the copy lacks are named if a strikeout cuts them" with scenarios {
+  stdout = """
+    Piece  Source in    Source out   Length       Plays at
+        1  0:00:00.900  0:00:01.900  0:00:01.000  0:00:00.000
+        2  0:00:05.400  0:00:06.300  0:00:00.900  0:00:01.000
+
+    Script
+        1  Aino: Muutin saareen.
+        2  Aino: Meri veti.
+
+    Running length 0:00:01.900 (1900 ms)
+
+    Warnings
+      0:00:03.000  line 1  "niinku tota öö" isn't in the transcript. It's cut with the strikeout around it.
+
+    """
+  words = table_of("muutin saareen kaikki oli niinku tota öö silloin halvempaa meri veti", 1000)
+  text = "Aino: Muutin saareen. ~~Kaikki oli silloin halvempaa.~~ Meri veti.\n"
+  with_tool(() => {
+    write_file("words", words)
+    write_file("copy", text)
+    expect run_command("words copy") == CommandResult { stdout }
+    expect run_command("words copy --json").stdout.contains(`"kind": "cut_with_strikeout"`)
+  })
+}
+
+test "two such words get no warning" with scenarios {
+  stdout = """
+    Piece  Source in    Source out   Length       Plays at
+        1  0:00:00.900  0:00:01.900  0:00:01.000  0:00:00.000
+        2  0:00:04.900  0:00:05.800  0:00:00.900  0:00:01.000
+
+    Script
+        1  Aino: Muutin saareen.
+        2  Aino: Meri veti.
+
+    Running length 0:00:01.900 (1900 ms)
+
+    No warnings
+
+    """
+  words = table_of("muutin saareen kaikki oli tota öö silloin halvempaa meri veti", 1000)
+  text = "Aino: Muutin saareen. ~~Kaikki oli silloin halvempaa.~~Meri veti.\n"
+  expect_edit(words, text, CommandResult { stdout })
+}
+
 // A 16-bit mono recording. At 1,025 samples a second, few times fall right on a sample.
 fn tape_of(samples: Int) -> List<u8> {
   wav_of([chunk_of("fmt ", plain_header(1, 16, 1, 1025)), chunk_of("data", letters(2 * samples))])
