@@ -13,7 +13,8 @@ pub type Fit = same | respelled | unmatched
 // Timed words, and the written words that stand in their place.
 pub data Match { timed: Span, written: Span, fit: Fit }
 
-// Each word of either side is in exactly one match, and the matches are in order.
+// Each word of either side is in exactly one match, and the matches are in order. Unmatched words
+// in a row are all in the same one.
 pub spec fn cover(matches: [Match], timed_count: Int, written_count: Int) -> Bool {
   first = matches.first() else return timed_count == 0 and written_count == 0
   last = matches[matches.size - 1]
@@ -25,7 +26,9 @@ pub spec fn cover(matches: [Match], timed_count: Int, written_count: Int) -> Boo
 }
 
 pub spec fn follows(later: Match, earlier: Match) -> Bool {
-  later.timed.from == earlier.timed.to and later.written.from == earlier.written.to
+  later.timed.from == earlier.timed.to
+    and later.written.from == earlier.written.to
+    and not (later.fit is :unmatched and earlier.fit is :unmatched)
 }
 
 // The most words that may be one word on the other side.

@@ -76,6 +76,7 @@ pub fn CutList.new(edit_plan: Plan, min_pause: Ms) -> CutList {
   claim result.running_length_ms == result.pieces.sum(listed => listed.length_ms)
   claim warnings.name_the_tight_cuts(result.warnings, edit_plan, min_pause)
   claim warnings.name_the_cuts_off_frame(result.warnings, edit_plan)
+  claim warnings.name_the_unwritten_words(result.warnings, edit_plan)
 
   // The picture can't drift from the sound without a warning.
   claim every listed in result.pieces {

@@ -47,6 +47,17 @@ pub spec fn is_struck(marked: Transcript, found: Match) -> Bool {
     and (is_alike or not has_playing_text_around(marked, found))
 }
 
+// Whether a strikeout may take three or more timed words that have no like written ones, out of
+// text that would otherwise play.
+pub spec fn risks_unwritten_words(marked: Transcript, found: Match) -> Bool {
+  first = marked.words.get(found.written.from - 1)?.stretch else 0
+  last = marked.words.get(found.written.to)?.stretch else (marked.stretches.size - 1)
+  found.fit is :unmatched
+    and found.timed.to - found.timed.from >= 3
+    and not is_kept(marked, found)
+    and any at in first..last + 1 { marked.stretches[at].is_picked }
+}
+
 // These three are about a running order, which lists timed words by their positions.
 pub spec fn leaves_out_struck_words(order: [Int], marked: Transcript, matches: [Match]) -> Bool {
   every found in matches {

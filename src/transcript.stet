@@ -6,10 +6,10 @@ import ./marks { Mistake, Token }
 import ./speakers
 
 // The text between one mark and the next, which may have no words. `slot` is its place in the
-// running order, or none if it's struck or lies outside the kept passages. The stretches of one
-// strikeout have the same number in `strikeout`. So have those of one moved or kept passage in
-// `passage`, which is 0 outside them all.
-pub data Stretch { slot: Size?, is_moved: Bool, strikeout: Size?, passage: Size }
+// running order, or none if it's struck or lies outside the kept passages. It's picked if it plays,
+// or would but for a strikeout. The stretches of one strikeout have the same number in `strikeout`.
+// So have those of one moved or kept passage in `passage`, which is 0 outside them all.
+pub data Stretch { slot: Size?, is_picked: Bool, is_moved: Bool, strikeout: Size?, passage: Size }
   where slot is none or strikeout is none
 
 pub fn Stretch.plays(self) -> Bool { @slot is not none }
@@ -80,16 +80,17 @@ pub fn parse(text: Str) -> Transcript {
   for token in marks.tokenize(text) { reader.add(token) }
   reader.check_closed()
 
+  has_keeps = reader.stretches.any(marked => marked.is_kept)
   var stretches = reader.stretches.map(marked => Stretch {
     slot: none,
+    is_picked: marked.is_kept or marked.is_moved or not has_keeps,
     is_moved: marked.is_moved,
     strikeout: marked.strikeout,
     passage: marked.passage,
   })
 
-  has_keeps = reader.stretches.any(marked => marked.is_kept)
-  for slot, stretch in reader.running_order() {
-    if reader.stretches[stretch].plays(has_keeps) { stretches[stretch].slot = slot }
+  for slot, at in reader.running_order() {
+    if stretches[at].is_picked and stretches[at].strikeout is none { stretches[at].slot = slot }
   }
 
   Transcript { words: reader.words, stretches }
@@ -97,10 +98,6 @@ pub fn parse(text: Str) -> Transcript {
 
 // The marks that are open around a stretch.
 data Marked { strikeout: Size?, is_kept: Bool, is_moved: Bool, passage: Size }
-
-fn Marked.plays(self, has_keeps: Bool) -> Bool {
-  @strikeout is none and (@is_kept or @is_moved or not has_keeps)
-}
 
 data Label { name: Text, line: Int }
 

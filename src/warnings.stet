@@ -3,6 +3,7 @@ import json { Json }
 import ./align { Match }
 import ./cuts
 import ./plan { Plan }
+import ./rules
 import ./selection
 import ./times { Ms }
 import ./transcript { Transcript, WrittenWord }
@@ -14,6 +15,7 @@ pub type Kind =
   | tight_cut
   | off_frame
   | not_in_transcript
+  | cut_with_strikeout
   | not_in_recording
   | mark_not_followed
   | reworded
@@ -60,10 +62,28 @@ pub spec fn name_the_cuts_off_frame(all: [Warning], edit_plan: Plan) -> Bool {
   }
 }
 
+// Wherever a strikeout may cut three or more timed words in a row that the copy lacks, there's a
+// warning about them at the time of the first.
+pub spec fn name_the_unwritten_words(all: [Warning], edit_plan: Plan) -> Bool {
+  every found in edit_plan.matches {
+    if rules.risks_unwritten_words(edit_plan.marked, found) {
+      any warning in all {
+        tells_of_sound(warning.kind)
+          and warning.time == edit_plan.source.words[found.timed.from].start
+      }
+    }
+  }
+}
+
+spec fn tells_of_sound(kind: Kind) -> Bool {
+  kind is :cut_with_strikeout | :not_in_transcript | :reworded | :mark_not_followed
+}
+
 // Returns the warnings in the order of the recording.
 pub fn find(edit_plan: Plan, min_pause: Ms) -> List<Warning> {
   claim name_the_tight_cuts(result, edit_plan, min_pause)
   claim name_the_cuts_off_frame(result, edit_plan)
+  claim name_the_unwritten_words(result, edit_plan)
 
   tight = cuts.tight_pauses(edit_plan.source, edit_plan.pieces, min_pause)
   of_cuts = tight.keys().sorted().map(pause => tight_cut(edit_plan, pause))

@@ -131,3 +131,30 @@ test "with no warning, just the kept words of any four phrases are heard" {
     }
   }
 }
+
+test "three or more cut words that the copy lacks are named, unless they wouldn't play anyway" {
+  lacking = ["kaksi", "kolme", "neljä", "viisi"].first_items(each(1..=4)).join(" ")
+  written = each("", "1", "1 2 3", "1 2 3 4 5", "[yskii] –", "\nAino:")
+  (speech, struck) = each(
+    ("tota {lacking} siis", "tota {written} siis"),
+    ("tota {lacking}", "tota {written}"),
+    ("{lacking} siis", "{written} siis"),
+  )
+  (before, after, would_play) = each(
+    ("meri ~~", "~~ joo", true),
+    ("[[meri ~~", "~~ joo]]", true),
+    ("meri ~~[[", "]]~~ joo", true),
+    ("\{A} [[meri]] \{A: ~~", "~~} joo", true),
+    ("[[meri]] ~~", "~~ joo", false),
+  )
+
+  edit_plan = plan_of("meri {speech} joo", "{before}{struck.trim_chars(" ")}{after}")
+  first = edit_plan.source.words.find_where(word => word.text == "kaksi") else panic("it's said")
+  is_cut = not edit_plan.pieces.any(piece => piece.from <= first < piece.to)
+  all = find(edit_plan, min_pause: 0)
+  if is_cut and would_play and lacking.words().count() >= 3 {
+    expect all.any(warning => warning.message.contains("\"{lacking}\""))
+  } else {
+    expect all.all(warning => warning.kind is not :cut_with_strikeout)
+  }
+}
