@@ -16,6 +16,7 @@
 10. The written file has every sample of every word that plays, exactly as recorded, once and in the order that I asked for. It has no sample of any other word.
 11. My input files are never changed, and `--out` never holds part of an edit.
 12. The written sound is cut at just the times that the list gives.
+13. No strikeout cuts three or more words in a row that my copy lacks, unless a warning names them.
 
 ## Other rules
 - A transcript with no keep marks plays whole. One with keep marks plays only its kept and moved passages.
@@ -33,7 +34,8 @@
 - A rewording may have any number of words on either side. A word between two rewordings is still matched, so its mark is followed.
 - Unlike words at the edge of a strikeout are cut only if they stand one for one, and no corrected word that stays is beside them. So `~~25~~` doesn't cut "kakskyt viis". Either way there's a warning.
 - A strikeout's unbroken run is looked for between the like matches of the words on either side, whether those are kept or struck. It leaves a rewording beside it at least one timed word, and a retyping all of its sound. Of several runs, a strikeout that fitted none at first gets the closest in spelling, and then the earliest.
-- Timed words that the transcript lacks are cut, with no warning, if one strikeout encloses them or they're away from every kept passage. At the edge of a moved passage, they stay behind.
+- Timed words that the transcript lacks are cut, with no warning, if they're away from every kept passage. At the edge of a moved passage, they stay behind.
+- Timed words that a strikeout encloses count as lacking even if unlike words, such as a number, are written in their place, or if their own were taken as corrections. Unlike words that are cut at a strikeout's edge get just the warning that they're "taken to mean" the sound.
 - Struck words that have no sound get a warning if they're within eight words of text that plays.
 - Striking a word that takes no time, and touches both of its neighbors, makes no cut. It gets tight-cut warnings, and the script begins a new line there.
 - A timed word that's only partly struck or moved stays whole, and goes with its first part that plays.

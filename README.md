@@ -65,6 +65,12 @@ the timed words, the sound stays and you get a warning. To cut it, strike it as 
 ### Deleting beside a strikeout
 Where a strikeout's words fit an unbroken run of like timed words that no kept word needs, it cuts
 just that run. Otherwise it may cut what it encloses, which can be words that you deleted beside it.
+If that's three or more timed words in a row for which your copy has no like words, you're warned,
+unless they wouldn't play anyway:
+
+    "niinku tota öö" isn't in the transcript. It's cut with the strikeout around it.
+
+Its kind in the JSON is `cut_with_strikeout`. One or two such words in a row are cut with no warning.
 
 ### Correcting by retyping
 You can also strike a word and type it again, as in `~~et~~ että`. That can look just like striking

@@ -11,6 +11,9 @@ import ./transcript { Transcript, WrittenWord }
 // How far inside a strikeout a difference still casts doubt on its edge, in written words.
 const near_words = 8
 
+// A strikeout may cut fewer words than this that the copy lacks, such as a filler, with no warning.
+const fewest_unwritten_words = 3
+
 pub type Kind =
   | tight_cut
   | off_frame
@@ -65,13 +68,12 @@ pub spec fn name_the_cuts_off_frame(all: [Warning], edit_plan: Plan) -> Bool {
 // Wherever a strikeout may cut three or more timed words in a row that the copy lacks, there's a
 // warning about them at the time of the first.
 pub spec fn name_the_unwritten_words(all: [Warning], edit_plan: Plan) -> Bool {
-  every found in edit_plan.matches {
-    if rules.risks_unwritten_words(edit_plan.marked, found) {
-      any warning in all {
-        tells_of_sound(warning.kind)
-          and warning.time == edit_plan.source.words[found.timed.from].start
-      }
-    }
+  every found in edit_plan.matches { is_told_of(all, edit_plan, found) }
+}
+
+spec fn is_told_of(all: [Warning], edit_plan: Plan, found: Match) -> Bool {
+  not rules.risks_unwritten_words(edit_plan.marked, found) or any warning in all {
+    tells_of_sound(warning.kind) and warning.time == edit_plan.source.words[found.timed.from].start
   }
 }
 
@@ -123,10 +125,13 @@ fn of_frames(edit_plan: Plan) -> List<Warning> {
 
 fn of_matches(edit_plan: Plan) -> List<Warning> {
   claim every warning in result { warning.kind is not :tight_cut | :off_frame }
+  claim name_the_unwritten_words(result, edit_plan)
 
   corrections = corrections_by_match(edit_plan)
   var all = List<Warning>()
   for at in 0..=edit_plan.matches.size {
+    invariant every found in edit_plan.matches[..at] { is_told_of(all, edit_plan, found) }
+
     first_word = edit_plan.matches.get(at)?.timed.from else edit_plan.source.words.size
     time = edit_plan.source.pauses[first_word].to
     if corrections.get(at) is some(words) {
@@ -135,9 +140,19 @@ fn of_matches(edit_plan: Plan) -> List<Warning> {
     }
 
     found = edit_plan.matches.get(at) else break
-    for (kind, message) in doubts(edit_plan, at) {
-      all.push(Warning { kind, time, line: line_of(edit_plan.marked, found), message })
+    told = cut_with_strikeout(edit_plan, at) + doubts(edit_plan, at)
+    prove if rules.risks_unwritten_words(edit_plan.marked, found) {
+      told.size > 0 and tells_of_sound(told[0].0)
     }
+
+    all += told.map(((kind, message)) => Warning {
+      kind,
+      time,
+      line: line_of(edit_plan.marked, found),
+      message,
+    })
+
+    prove is_told_of(all, edit_plan, found)
   }
 
   all
@@ -172,6 +187,20 @@ fn tight_cut(edit_plan: Plan, at: Size) -> Warning {
     line: line_of_word(edit_plan, at),
     message: "Too tight to cut cleanly: {pause.length()} ms between {before} and {after}.",
   }
+}
+
+// Words that a strikeout encloses, and the copy lacks, may have been deleted beside it.
+fn cut_with_strikeout(edit_plan: Plan, at: Size) -> List<(Kind, Text)> {
+  found = edit_plan.matches[at]
+  if found.fit is not :unmatched or found.timed.count() < fewest_unwritten_words { return [] }
+
+  around = selection.stretches_around(edit_plan.marked, found)
+  if around.any(stretch => stretch.plays()) or not around.any(stretch => stretch.is_picked) {
+    return []
+  }
+
+  said = quote(edit_plan.said(found))
+  [(:cut_with_strikeout, "{said} isn't in the transcript. It's cut with the strikeout around it.")]
 }
 
 // Says how the edit may differ from what the transcript asks for at one match.
@@ -218,7 +247,7 @@ fn has_mark_among(edit_plan: Plan, words: [WrittenWord]) -> Bool {
   last - first > 2 * corrected.count(stretch => first < stretch < last)
 }
 
-// A difference doesn't matter if everything around it is cut out. But if struck words are short of
+// A difference raises no doubt if everything around it is cut out. But if struck words are short of
 // sound near kept ones, those may have taken it and pushed the matches in between out of line.
 fn could_be_heard(marked: Transcript, found: Match, written_count: Size) -> Bool {
   if selection.stretches_around(marked, found).any(stretch => stretch.plays()) { return true }
