@@ -572,6 +572,27 @@ test "two such words get no warning" with scenarios {
   expect_edit(words, text, CommandResult { stdout })
 }
 
+test "a kept word keeps its sound, though the struck word beside it is like it" with scenarios {
+  stdout = """
+    Piece  Source in    Source out   Length       Plays at
+        1  0:00:00.900  0:00:01.900  0:00:01.000  0:00:00.000
+        2  0:00:02.400  0:00:03.800  0:00:01.400  0:00:01.000
+
+    Script
+        1  Kyl se
+        2  siit sit lähti.
+
+    Running length 0:00:02.400 (2400 ms)
+
+    Warnings
+      0:00:01.500  line 1  "se" isn't in the transcript. It stays unless it's written in and struck.
+      0:00:03.000  line 1  "sit" isn't in the transcript. It stays unless it's written in and struck.
+
+    """
+  words = table_of("kyl se siis siit sit lähti", 1000)
+  expect_edit(words, "Kyl ~~siis~~ siit lähti.\n", CommandResult { stdout })
+}
+
 // A 16-bit mono recording. At 1,025 samples a second, few times fall right on a sample.
 fn tape_of(samples: Int) -> List<u8> {
   wav_of([chunk_of("fmt ", plain_header(1, 16, 1, 1025)), chunk_of("data", letters(2 * samples))])

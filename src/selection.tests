@@ -156,3 +156,8 @@ test "a strikeout finds its run across a long deletion, and doesn't take a faint
   expect heard("meri {deleted} mä oon veti", "Meri ~~minä olen~~ veti") == "meri {deleted} veti"
   expect heard("tota oo kakskyt viis", "~~tota oo~~ ole 25") == "oo kakskyt viis"
 }
+
+test "a struck rewording doesn't take the sound of the kept word after it" {
+  expect heard("no emmä tiiä mitä öö siit tulee", "no ~~en minä~~ tiiä ~~öö~~ siitä tulee")
+    == "no emmä tiiä mitä siit tulee"
+}
