@@ -161,3 +161,32 @@ test "a struck rewording doesn't take the sound of the kept word after it" {
   expect heard("no emmä tiiä mitä öö siit tulee", "no ~~en minä~~ tiiä ~~öö~~ siitä tulee")
     == "no emmä tiiä mitä siit tulee"
 }
+
+test "a kept word that's spelled as it was said is heard, whatever lookalike is removed beside it" {
+  set_time_limit(120s)
+  words = ["se", "siis", "siit", "sit", "sitä"]
+  (removed, kept) = (each(words), each(words))
+  if removed == kept { return }
+
+  text = each(
+    "kyl ~~{removed}~~ {kept} lähti",
+    "kyl {kept} ~~{removed}~~ lähti",
+    "kyl ~~{removed} öö~~, [yskii] {kept} lähti",
+    "kyl {kept} – ~~öö {removed}~~ lähti",
+    "kyl ~~{removed}~~ {kept} ~~{removed}~~ lähti",
+    "kyl {removed} [[{kept} lähti]]",
+    "[[kyl {kept}]] {removed} lähti",
+  )
+
+  others = words.filter(word => word != kept) + [""]
+  for first in others {
+    for second in others {
+      for third in others {
+        for said in ["{first} {second} {kept} {third}", "{first} {kept} {second} {third}"] {
+          is_heard = heard("kyl {said} lähti", text).words().has(kept)
+          expect (said, text, is_heard) == (said, text, true)
+        }
+      }
+    }
+  }
+}
