@@ -33,6 +33,7 @@
 - A correction deep in a strikeout is still cut, like any word deleted there, unless the rest of the strikeout then fits an unbroken run. A strikeout that's only partly respelled is left alone if those words cut nothing. Struck words that spell one timed word are a correction together.
 - A rewording may have any number of words on either side. A word between two rewordings is still matched, so its mark is followed.
 - Unlike words at the edge of a strikeout are cut only if they stand one for one, and no corrected word that stays is beside them. So `~~25~~` doesn't cut "kakskyt viis". Either way there's a warning.
+- A kept word only wins a timed word from a struck neighbor if it has no other sound that's spelled just like it. So for "mä mä", `~~minä~~ mä` cuts the first. Two words are neighbors if nothing between them has like sound.
 - A strikeout's unbroken run is looked for between the like matches of the words on either side, whether those are kept or struck. It leaves a rewording beside it at least one timed word, and a retyping all of its sound. Of several runs, a strikeout that fitted none at first gets the closest in spelling, and then the earliest.
 - Timed words that the transcript lacks are cut, with no warning, if they're away from every kept passage. At the edge of a moved passage, they stay behind.
 - Timed words that a strikeout encloses count as lacking even if unlike words, such as a number, are written in their place, or if their own were taken as corrections. Unlike words that are cut at a strikeout's edge get just the warning that they're "taken to mean" the sound.

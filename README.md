@@ -62,6 +62,9 @@ or before a space, a note or loose punctuation.
 Change case, punctuation and spelling freely, and join or split compounds. Where a mark doesn't fit
 the timed words, the sound stays and you get a warning. To cut it, strike it as the warning spells it.
 
+Where two neighbors could stand for one timed word, a kept one that's spelled just like it wins over
+a struck one that only resembles it. So it does over one that's outside the kept passages.
+
 ### Deleting beside a strikeout
 Where a strikeout's words fit an unbroken run of like timed words that no kept word needs, it cuts
 just that run. Otherwise it may cut what it encloses, which can be words that you deleted beside it.

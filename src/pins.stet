@@ -2,8 +2,7 @@
 // known not to be, and pins words together there, so that the next search has to match them.
 import ./align { Match, Search, max_compound }
 import ./likeness { Span }
-import ./selection
-import ./transcript { Transcript }
+import ./transcript { Transcript, WrittenWord }
 
 // Timed words and written words that are alike, and have to be one match.
 pub data Pin { timed: Span, written: Span }
@@ -15,6 +14,18 @@ fn Pin.is_before(self, later: Pin) -> Bool {
 // Adds the pins that these matches call for, keeping `pinned` in order. Returns whether it grew.
 pub fn add_missing(edit pinned: List<Pin>, search: Search, matches: [Match]) -> Bool {
   size_before = pinned.size
+  for at, found in matches {
+    if found.fit is not :respelled { continue }
+    for direction in [-1, 1] {
+      kept = rival(search.marked, matches, at, direction)
+      pin = sound_owed(search, found.timed, found.written, kept) else continue
+      add_if_clear(edit pinned, [pin])
+    }
+  }
+
+  // A run has to leave kept words their sound, so it waits until they have it.
+  if pinned.size > size_before { return true }
+
   for strikeout in search.marked.strikeouts() {
     if unbroken_run(search, matches, strikeout) is some(run) { add_if_clear(edit pinned, run) }
   }
@@ -33,6 +44,49 @@ fn add_if_clear(edit pinned: List<Pin>, run: [Pin]) {
   pinned.append(later)
 }
 
+// The nearest kept word before or after a match, unless other like words come first, or it already
+// has sound that's spelled just like it.
+fn rival(marked: Transcript, matches: [Match], at: Size, direction: Int) -> Size? {
+  var next = at + direction
+  while matches.get(next) is some(found) and found.fit is not :same {
+    words = marked.words[found.written.from..found.written.to]
+    nearest = if direction < 0 {
+      words.find_last_where(word => is_kept(marked, word))
+    } else {
+      words.find_where(word => is_kept(marked, word))
+    }
+
+    if nearest is some(offset) { return found.written.from + offset }
+    if found.fit is :respelled { break }
+    next += direction
+  }
+
+  none
+}
+
+fn is_kept(marked: Transcript, word: WrittenWord) -> Bool {
+  word.role is :speech and marked.plays(word)
+}
+
+// If removed words only resemble their sound, a kept rival that's spelled just like it wins it.
+fn sound_owed(search: Search, timed: Span, written: Span, kept: Size?) -> Pin? {
+  column = try kept
+  marked = search.marked
+  if marked.words[written.from..written.to].any(word => marked.plays(word)) { return none }
+  if search.cost_of_match(timed, written) == 0 { return none }
+
+  for row in timed.from..timed.to {
+    pin = Pin {
+      timed: Span { from: row, to: row + 1 },
+      written: Span { from: column, to: column + 1 },
+    }
+
+    if search.cost_of_match(pin.timed, pin.written) == 0 { return pin }
+  }
+
+  none
+}
+
 // A strikeout that doesn't fit its sound may have reached into words that were deleted beside it.
 // So this looks for a run that it does fit, in the sound that its neighbors don't need.
 fn unbroken_run(search: Search, matches: [Match], strikeout: Span) -> List<Pin>? {
@@ -49,7 +103,9 @@ fn unbroken_run(search: Search, matches: [Match], strikeout: Span) -> List<Pin>?
     to: matches[last].timed.to + spare_sound(search, matches.get(last + 1)),
   }
 
-  closest_run(search, room, strikeout)
+  before = rival(search.marked, matches, first, direction: -1)
+  after = rival(search.marked, matches, last, direction: 1)
+  closest_run(search, room, strikeout, before, after)
 }
 
 // Whether these matches give like sound to all the speech in a strikeout, and hold no other sound.
@@ -73,8 +129,8 @@ fn spare_sound(search: Search, beside: Match?) -> Size {
     return 0
   }
 
-  marked = search.marked
-  is_reworded = selection.spoken_words(marked, found).any(word => marked.plays(word))
+  words = search.marked.words[found.written.from..found.written.to]
+  is_reworded = words.any(word => is_kept(search.marked, word))
   found.timed.count() - if is_reworded { 1 } else { 0 }
 }
 
@@ -83,7 +139,17 @@ fn spare_sound(search: Search, beside: Match?) -> Size {
 data Rest { cost: Int, first: Pin? }
 
 // Matches all the speech in a strikeout with like words in `room`, and skips no timed word between.
-fn closest_run(search: Search, room: Span, strikeout: Span) -> List<Pin>? {
+// `before` and `after` are the rivals of its first and last words.
+fn closest_run(
+  search: Search,
+  room: Span,
+  strikeout: Span,
+  before: Size?,
+  after: Size?,
+) -> List<Pin>? {
+  words = search.marked.words[strikeout.from..strikeout.to]
+  first_speech = try words.find_where(word => word.role is :speech)
+
   // These go by the written word, from the strikeout's first, and then by the timed word.
   var rests = List.filled(strikeout.count() + 1, Map<Size, Rest>())
   for row in room.from..=room.to {
@@ -93,7 +159,7 @@ fn closest_run(search: Search, room: Span, strikeout: Span) -> List<Pin>? {
   for at in reverse 0..strikeout.count() {
     column = strikeout.from + at
     var best = Map<Size, Rest>()
-    if search.marked.words[column].role is not :speech { best = rests[at + 1] }
+    if words[at].role is not :speech { best = rests[at + 1] }
     for written_count in 1..=min(Int(max_compound), strikeout.count() - at) {
       written = Span { from: column, to: column + written_count }
       longest = if written_count == 1 { Int(max_compound) } else { 1 }
@@ -101,7 +167,15 @@ fn closest_run(search: Search, room: Span, strikeout: Span) -> List<Pin>? {
         for timed_count in 1..=min(longest, row - room.from) {
           timed = Span { from: row - timed_count, to: row }
           cost = rest.cost + (search.cost_of_match(timed, written) else continue)
-          if best.get(timed.from) is some(rival) and rival.cost <= cost { continue }
+          if best.get(timed.from) is some(other) and other.cost <= cost { continue }
+          if at == first_speech and sound_owed(search, timed, written, before) is not none {
+            continue
+          }
+
+          if rest.first is none and sound_owed(search, timed, written, after) is not none {
+            continue
+          }
+
           best[timed.from] = Rest { cost, first: Pin { timed, written } }
         }
       }

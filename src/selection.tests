@@ -162,6 +162,14 @@ test "a struck rewording doesn't take the sound of the kept word after it" {
     == "no emmä tiiä mitä siit tulee"
 }
 
+fn is_unmatched(speech: Str, text: Str, word: Str) -> Bool {
+  timed = timed_words(speech)
+  corrections.read_against(timed, transcript.parse(text)).matches.all(found => {
+    found.fit is :unmatched
+      or timed[found.timed.from..found.timed.to].all(said => said.text != word)
+  })
+}
+
 test "a kept word that's spelled as it was said is heard, whatever lookalike is removed beside it" {
   set_time_limit(120s)
   words = ["se", "siis", "siit", "sit", "sitä"]
@@ -183,10 +191,27 @@ test "a kept word that's spelled as it was said is heard, whatever lookalike is 
     for second in others {
       for third in others {
         for said in ["{first} {second} {kept} {third}", "{first} {kept} {second} {third}"] {
-          is_heard = heard("kyl {said} lähti", text).words().has(kept)
-          expect (said, text, is_heard) == (said, text, true)
+          speech = "kyl {said} lähti"
+          if heard(speech, text).words().has(kept) { continue }
+
+          // Outside a kept passage, it may be among words that the copy lacks.
+          expect (speech, text.contains("[[") and is_unmatched(speech, text, kept))
+            == (speech, true)
         }
       }
     }
   }
+}
+
+test "a lookalike outside a kept passage doesn't take the sound of the word at its edge" {
+  expect heard("kyl se siis siit sit lähti", "kyl siis [[siit lähti]]") == "siit sit lähti"
+}
+
+test "a struck lookalike is cut if the kept word has sound of its own" {
+  expect order_of("mä mä lähin", "~~minä~~ mä lähdin") == [1, 2]
+  expect order_of("mä öö mä lähin", "~~minä~~ mä lähdin") == [1, 2, 3]
+}
+
+test "a strikeout's run leaves a kept word the sound that's spelled just like it" {
+  expect heard("no öö siis no siit joo sit", "~~no siis~~ siit") == "no siit joo sit"
 }
