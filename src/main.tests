@@ -593,6 +593,29 @@ test "a kept word keeps its sound, though the struck word beside it is like it" 
   expect_edit(words, "Kyl ~~siis~~ siit lähti.\n", CommandResult { stdout })
 }
 
+test "a word that's retyped before a colon keeps its sound, and isn't a speaker" with scenarios {
+  (retyping, struck) =
+    each(("~~Aattelin~~ Ajattelin:", "Aattelin"), ("Ajattelin: ~~Aattelin:~~", "Aattelin:"))
+  stdout = """
+    Piece  Source in    Source out   Length       Plays at
+        1  0:00:00.900  0:00:03.800  0:00:02.900  0:00:00.000
+
+    Script
+        1  Aino: Minä kaipasin merta.
+           Aino: Ajattelin: nyt riittää.
+
+    Running length 0:00:02.900 (2900 ms)
+
+    Warnings
+      0:00:0{if struck == "Aattelin" { "2.500" } else { "3.000" }}  line 2  Nothing is cut for "{struck}", which was retyped or has no timed word.
+
+    """
+  text = "Aino: Minä kaipasin merta.\n{retyping} nyt riittää.\n"
+  expect_edit(table_of("mä kaipasin merta aattelin nyt riittää", 1000), text, CommandResult {
+    stdout,
+  })
+}
+
 // A 16-bit mono recording. At 1,025 samples a second, few times fall right on a sample.
 fn tape_of(samples: Int) -> List<u8> {
   wav_of([chunk_of("fmt ", plain_header(1, 16, 1, 1025)), chunk_of("data", letters(2 * samples))])
