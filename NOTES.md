@@ -40,7 +40,7 @@
 - Struck words that have no sound get a warning if they're within eight words of text that plays.
 - Striking a word that takes no time, and touches both of its neighbors, makes no cut. It gets tight-cut warnings, and the script begins a new line there.
 - A timed word that's only partly struck or moved stays whole, and goes with its first part that plays.
-- A speaker's name, a note or loose punctuation counts as speech only where the word list has it, spelled the same.
+- A speaker's name, a note or loose punctuation counts as speech only where the word list has it, spelled the same, or where the name is a retyping. For that, the word list has to spell the struck word the same, and then all of the name is speech.
 - A speaker's name is the capitalized words and numbers that begin a line, up to a colon. A timestamp beside it never counts as speech, and may have a decimal comma. Anywhere else, a time is an ordinary word or note.
 - Each labeled passage must be placed exactly once, and not inside itself. Labels ignore case. A passage plays even if its place is inside a strikeout.
 - In README.md's rule for a `~~` directly before a word, the struck text may be a note or punctuation, and other marks on either side of the `~~` are passed over. A `~~` with a space before it and none after it never closes a strikeout from an earlier line. The line that's named is the one where the strikeout began.

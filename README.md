@@ -90,6 +90,15 @@ That's the limit. A retyped word can still be cut, with a warning, if:
 If the rule keeps a repeat that you meant to cut, as in `~~mä~~ minä 25`, spell the word beside it
 the same: `~~mä~~ mä 25`.
 
+A retyping at the start of a line can look like a name, as in `~~Aattelin~~ Ajattelin: nyt` or
+`Ajattelin: ~~Aattelin:~~ nyt`. If the struck word is in the word list there, and the new one is like
+it, it's a retyping. It then goes as it would with a comma for the colon, and the speaker stays.
+
+That's the limit. If over half of the letters were changed, or the struck word comes after the colon
+with none of its own, as in `Ajattelin: ~~Aattelin~~ nyt`, it's cut with no warning and the new word
+is a speaker. The other way round, a real name in `~~No~~ Aino:` or `Aino: ~~No:~~` passes for a
+retyping, so "no" plays, with a warning, and the speaker doesn't change.
+
 ## The timed words
 A table needs a first line that names the columns `start`, `end` and `word`, separated by commas,
 semicolons or tabs. JSON needs objects with those three names, in an array, in `words`, or in each

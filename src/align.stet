@@ -31,6 +31,11 @@ pub spec fn follows(later: Match, earlier: Match) -> Bool {
     and not (later.fit is :unmatched and earlier.fit is :unmatched)
 }
 
+// The match that has this written word.
+pub fn match_of(matches: [Match], written: Size) -> Match {
+  matches[matches.partition_point(earlier => earlier.written.to <= written)]
+}
+
 // The most words that may be one word on the other side.
 pub const max_compound: u8 = 4
 

@@ -4,27 +4,41 @@ import ./align { Fit, Match, max_compound }
 import ./likeness { Span, Spellings }
 import ./recording { TimedWord }
 import ./selection
+import ./speakers
 import ./transcript { Transcript }
 
 // How many kept words on each side of a strikeout have to be sure of their sound.
 const neighbors_checked = 2
 
-// `corrected` has the positions in the producer's copy of the struck words that are corrections.
-// `marked` is her copy without them, and is what the matches refer to.
-pub data Reading { corrected: Set<Size>, marked: Transcript, matches: List<Match> }
+// `corrected` has the positions in the producer's copy of the struck words that are corrections,
+// and `spoken` those of the words that only look like names. `marked` is her copy without the
+// first and with the second as speech, and is what the matches refer to.
+pub data Reading {
+  corrected: Set<Size>,
+  spoken: Set<Size>,
+  marked: Transcript,
+  matches: List<Match>,
+}
 
 pub fn read_against(timed: [TimedWord], written: Transcript) -> Reading {
   claim align.cover(result.matches, timed.size, result.marked.words.size)
-  claim written.lacks_only(result.corrected, result.marked)
+  claim written.with_speech(result.spoken).lacks_only(result.corrected, result.marked)
 
-  var corrected = Set<Size>(), remaining: List<Size> = List.filled_by(written.words.size, at => at)
+  var corrected = Set<Size>(), spoken = Set<Size>()
+  var remaining: List<Size> = List.filled_by(written.words.size, at => at)
 
   // Deleting a word can pass its sound on to another struck word, which then has its turn.
   loop {
-    marked = written.without(corrected)
+    marked = written.with_speech(spoken).without(corrected)
     matches = align.align(timed, marked)
+    not_names = speakers.spoken_names(timed, marked, matches)
+    if not not_names.is_empty() {
+      for at in not_names { spoken.add(remaining[at]) }
+      continue
+    }
+
     found = find(marked, matches)
-    if found.is_empty() { return Reading { corrected, marked, matches } }
+    if found.is_empty() { return Reading { corrected, spoken, marked, matches } }
 
     for at in found { corrected.add(remaining[at]) }
     remaining.retain(at => not corrected.has(at))
@@ -91,7 +105,7 @@ fn find(marked: Transcript, matches: [Match]) -> List<Size> {
 
 // The words that spell one timed word together, as "niin kuin" does "niinku", stay or go together.
 fn sharing_sound(matches: [Match], at: Size) -> Span {
-  found = matches[matches.partition_point(earlier => earlier.written.to <= at)]
+  found = align.match_of(matches, at)
   if found.fit is :unmatched { Span { from: at, to: at + 1 } } else { found.written }
 }
 

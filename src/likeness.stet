@@ -7,6 +7,8 @@ pub data Span { from: Size, to: Size } where from <= to
 
 pub fn Span.count(self) -> Size { @to - @from }
 
+pub fn Span.positions(self) -> List<Size> { List.filled_by(@count(), offset => @from + offset) }
+
 // Signs such as % count as punctuation in Unicode, but they're read aloud.
 fn is_sounded(c: Char) -> Bool {
   unicode.is_letter(c)
@@ -79,6 +81,11 @@ pub fn difference(a: Spellings, a_span: Span, b: Spellings, b_span: Span) -> Dif
   }
 
   if edits == 0 { 0 } else { 1 + 8 * edits / longer }
+}
+
+// The same, for a few words that have no `Spellings` yet.
+pub fn between(a: [Text], b: [Text]) -> Difference? {
+  difference(Spellings(a), Span { from: 0, to: a.size }, Spellings(b), Span { from: 0, to: b.size })
 }
 
 // Whether at most two thirds of the letters differ. That's too little to call the words a match.

@@ -12,7 +12,8 @@ pub type Plan {
   pub readonly source: Recording,
   pub readonly written: Transcript,   // The producer's copy.
   pub readonly corrected: Set<Size>,  // Where it has struck words that are corrections.
-  pub readonly marked: Transcript,    // Her copy without those, which is what the edit follows.
+  pub readonly spoken: Set<Size>,     // Where it has speech that only looks like a name.
+  pub readonly marked: Transcript,    // Her copy as those make it, which is what the edit follows.
   pub readonly padding: Ms,
   pub readonly frame: Frame,
   pub readonly matches: List<Match>,
@@ -21,7 +22,7 @@ pub type Plan {
   pub readonly running_length: Ms,
 }
   // Only struck words are left out as corrections, and every mark stays as it is.
-  claim @written.lacks_only(@corrected, @marked)
+  claim @written.with_speech(@spoken).lacks_only(@corrected, @marked)
   claim align.cover(@matches, @source.words.size, @marked.words.size)
   // No cut falls inside a timed word.
   claim every piece in @pieces { cuts.cuts_no_word(piece, @source.words) }
@@ -85,7 +86,7 @@ pub fn Plan.new(
     any pause in (old source).pauses { pause.to < pause.from }
   }
 
-  Reading { corrected, marked, matches } = corrections.read_against(source.words, written)
+  Reading { corrected, spoken, marked, matches } = corrections.read_against(source.words, written)
   order = selection.running_order(marked, matches)
   padded = cuts.place(source, order, padding)
   pieces = cuts.move_to_frames(source, padded, frame)
@@ -106,6 +107,7 @@ pub fn Plan.new(
     source,
     written,
     corrected,
+    spoken,
     marked,
     padding,
     frame,

@@ -1,11 +1,15 @@
-// Finds the speaker's name that begins a line, among the notes and timestamps around it.
+// Finds the speaker's name that begins a line, among the notes and timestamps around it, and tells
+// it from a word that was retyped there.
 import unicode
-import ./transcript { WrittenWord }
+import ./align { Match, max_compound }
+import ./likeness { Span }
+import ./recording { TimedWord }
+import ./transcript { Transcript, WrittenWord }
 
 // Takes a line's words as far as a colon. If they're capitalized words, with notes and timestamps
 // before or after them, returns the name and the notes. Timestamps are left out, so that they can't
 // sway the alignment.
-pub fn read_heading(words: [WrittenWord]) -> List<WrittenWord>? {
+pub fn read_heading(words: [WrittenWord], begins_line: Bool) -> List<WrittenWord>? {
   var heading = List<WrittenWord>(), name_end: Size? = none, follows_name = false
   for word in words {
     // The colon may only stand alone after a note or a timestamp.
@@ -13,7 +17,12 @@ pub fn read_heading(words: [WrittenWord]) -> List<WrittenWord>? {
 
     // A time that has no name beside it, as in "00:12: Joo", stands for one.
     spelled = word.text.trim_suffix(":")
-    text = if words.size == 1 and is_time(spelled) { spelled } else { without_timestamps(spelled) }
+    text = if begins_line and words.size == 1 and is_time(spelled) {
+      spelled
+    } else {
+      without_timestamps(spelled)
+    }
+
     follows_name = word.role is :speech and not text.is_empty()
     if text.is_empty() { continue }
 
@@ -59,4 +68,107 @@ fn is_time(text: Str) -> Bool {
 
 fn is_digits(text: Str) -> Bool {
   not text.is_empty() and text.bytes.all(byte => byte.is_digit())
+}
+
+// The words of each name in the copy.
+fn names(marked: Transcript) -> List<Span> {
+  var spans = List<Span>()
+  for at, word in marked.words {
+    if word.role is not :speaker { continue }
+    if edit spans.last() is some(name) and name.to == at and continues(marked.words[at - 1], word) {
+      name.to += 1
+    } else {
+      spans.push(Span { from: at, to: at + 1 })
+    }
+  }
+
+  spans
+}
+
+fn continues(earlier: WrittenWord, word: WrittenWord) -> Bool {
+  earlier.line == word.line and not earlier.text.ends_with(":")
+}
+
+// Struck speech that follows a name and has a colon of its own, as in "Ajattelin: ~~Aattelin:~~".
+fn struck_after(marked: Transcript, name: Span) -> Span? {
+  words = marked.words
+  from = name.to + try words[name.to..].find_where(word => word.role is :speech | :speaker)
+  for at in from..min(from + max_compound, words.size) {
+    if words[at].line != words[name.from].line { break }
+    if words[at].role is not :speech or not marked.is_struck(at) { break }
+    if words[at].text.ends_with(":") or words.get(at + 1)?.text == ":" {
+      return Span { from, to: at + 1 }
+    }
+  }
+
+  none
+}
+
+// The struck name or speech that a second name on a line follows.
+fn struck_before(marked: Transcript, name: Span) -> Span? {
+  words = marked.words[..name.from]
+  last = try words.find_last_where(word => word.role is :speech | :speaker)
+  line = marked.words[name.from].line
+  if words[last].line != line { return none }
+
+  other = words[..last].find_last_where(word => word.line != line or word.role != words[last].role)
+  Span { from: (other else -1) + 1, to: last + 1 }
+}
+
+// Returns the positions of the words that look like a name, but that the matches show to be speech.
+pub fn spoken_names(timed: [TimedWord], marked: Transcript, matches: [Match]) -> List<Size> {
+  var spoken = List<Span>()
+  for name in names(marked) {
+    typed = parts(name).filter(part => not part.positions().any(at => marked.is_struck(at)))
+    var struck = parts(name).filter(part => part.positions().all(at => marked.is_struck(at)))
+    if struck_after(marked, name) is some(after) { struck.push(after) }
+    if is_retyped(marked, matches, struck, typed) { spoken.push(name) }
+
+    before = struck_before(marked, name) else continue
+    if is_retyped(marked, matches, parts(before).filter(part => part.to == before.to), typed) {
+      spoken += [before, name]
+    } else if marked.words[before.from].role is :speech
+        and has_like_sound(timed, marked, matches, name.from) {
+      spoken.push(name)
+    }
+  }
+
+  spoken.flat_map(span => span.positions())
+}
+
+// Each word, and each run of words that could be a compound.
+fn parts(whole: Span) -> List<Span> {
+  var spans = List<Span>()
+  for from in whole.from..whole.to {
+    for to in from + 1..=min(from + max_compound, whole.to) { spans.push(Span { from, to }) }
+  }
+
+  spans
+}
+
+// Whether any of the struck words are in the word list there, and any of the typed ones are like
+// them. If the two are spelled the same, either may have been given the sound.
+fn is_retyped(marked: Transcript, matches: [Match], struck: [Span], typed: [Span]) -> Bool {
+  struck.any(was => typed.any(now => {
+    (was_said, is_said) = (is_exact(matches, was), is_exact(matches, now))
+    if not was_said and not is_said { return false }
+    difference = likeness.between(texts(marked, was), texts(marked, now)) else return false
+    was_said or difference == 0
+  }))
+}
+
+fn texts(marked: Transcript, written: Span) -> List<Text> {
+  marked.words[written.from..written.to].map(word => word.text)
+}
+
+fn is_exact(matches: [Match], written: Span) -> Bool {
+  written.positions().all(at => align.match_of(matches, at).fit is :same)
+}
+
+// Whether a written word is like the first timed word that's left unmatched in its place.
+fn has_like_sound(timed: [TimedWord], marked: Transcript, matches: [Match], at: Size) -> Bool {
+  found = align.match_of(matches, at)
+  found.fit is :unmatched
+    and found.timed.count() > 0
+    and likeness.between([timed[found.timed.from].text], [marked.words[at].text]) is not none
 }

@@ -34,3 +34,30 @@ test "a retyping at the start of a line goes the same with a colon as with a com
   with_comma = list_of(speech, text.replace("#", ",")).as_json()
   expect with_colon.replace(":", ",") == with_comma.replace(":", ",")
 }
+
+fn speakers_in(list: CutList) -> List<Text> {
+  list.pieces.flat_map(piece => piece.script.map(paragraph => paragraph.speaker else ""))
+}
+
+test "a name stays one if the struck word is unlike it, isn't said there or is past its colon" {
+  (said, line) = each(
+    ("no", "Aino: ~~No~~"),
+    ("no", "Aino: ~~No, ja:~~"),
+    ("tota", "~~Tota~~ Aino:"),
+    ("tota", "Aino: ~~Tota:~~"),
+    ("", "Aino: ~~Aina:~~"),
+  )
+  list = list_of("miksi {said} siksi", "Eero: Miksi?\n{line} siksi.")
+  expect speakers_in(list) == ["Eero", "Aino"]
+  expect list.pieces.size == if said.is_empty() { 1 } else { 2 }
+}
+
+test "speech with a colon is still speech after a struck name" {
+  (said, line) = each(
+    ("sanoin", "~~Aino:~~ Sanoin:"),
+    ("no aattelin", "~~Aino: No~~ Ajattelin:"),
+    ("12:30", "~~Aino:~~ 12:30:"),
+  )
+  list = list_of("miksi {said} siksi", "Eero: Miksi?\n{line} siksi.")
+  expect speakers_in(list) == ["Eero", "Aino"] and list.warnings == []
+}

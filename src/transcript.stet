@@ -32,6 +32,8 @@ pub fn Transcript.strikeout_of(self, word: WrittenWord) -> Size? {
   @stretches[word.stretch].strikeout
 }
 
+pub fn Transcript.is_struck(self, at: Size) -> Bool { @strikeout_of(@words[at]) is not none }
+
 // The words of each strikeout that has any.
 pub fn Transcript.strikeouts(self) -> List<Span> {
   var spans = List<Span>(), from: Size = 0
@@ -41,6 +43,20 @@ pub fn Transcript.strikeouts(self) -> List<Span> {
   }
 
   spans
+}
+
+// The same copy, with the words at these positions taken as speech.
+pub fn Transcript.with_speech(self, spoken: Set<Size>) -> Transcript {
+  claim result.stretches == @stretches and result.words.size == @words.size
+  claim every at, word in @words {
+    result.words[at] == if spoken.has(at) { WrittenWord { ..word, role: :speech } } else { word }
+  }
+
+  words = List.filled_by(@words.size, at => {
+    WrittenWord { ..@words[at], role: if spoken.has(at) { :speech } else { @words[at].role } }
+  })
+
+  Transcript { words, stretches: @stretches }
 }
 
 // Whether `rest` has the same marks and the same unstruck words in the same order, and has every
@@ -177,9 +193,22 @@ fn Reader.add_word(edit self, text: Str, role: Role, line: Int) {
 
 fn Reader.mark_speaker(edit self, line: Int) {
   first = @words.partition_point(word => word.line < line)
-  heading = speakers.read_heading(@words[first..]) else return
-  @words.truncate(first)
-  @words.append(heading)
+  for from in [first, @after_struck_name(first) else first] {
+    heading = speakers.read_heading(@words[from..], begins_line: from == first) else continue
+    @words.truncate(from)
+    return @words.append(heading)
+  }
+}
+
+// If the line that begins at `first` opens with a struck name, returns where a new one could
+// follow.
+fn Reader.after_struck_name(self, first: Size) -> Size? {
+  words = @words[first..]
+  typed = try words.find_where(
+    word => word.role is :speech | :speaker and @stretches[word.stretch].strikeout is none
+  )
+  if not words[..typed].any(word => word.role is :speaker) { return none }
+  first + 1 + try words[..typed].find_last_where(word => word.role is not :note)
 }
 
 fn Reader.toggle_strike(edit self, token: Token) {
