@@ -616,6 +616,36 @@ test "a word that's retyped before a colon keeps its sound, and isn't a speaker"
   })
 }
 
+test "a speaker's name that was replaced or shortened isn't printed" with scenarios {
+  text = """
+    Toimittaja: Miksi muutit?
+    ~~Aino Virtanen~~ Tyyne: Minä kaipasin merta.
+    ~~Aino:~~ Toimittaja: Entä talvi?
+    Tyyne ~~Virtanen~~: Se oli pitkä.
+    ~~Toimittaja: No~~ Oliko kylmä?
+
+    """
+  stdout = """
+    Piece  Source in    Source out   Length       Plays at
+        1  0:00:00.900  0:00:05.900  0:00:05.000  0:00:00.000
+        2  0:00:06.400  0:00:07.300  0:00:00.900  0:00:05.000
+
+    Script
+        1  Toimittaja: Miksi muutit?
+           Tyyne: Minä kaipasin merta.
+           Toimittaja: Entä talvi?
+           Tyyne: Se oli pitkä.
+        2  Toimittaja: Oliko kylmä?
+
+    Running length 0:00:05.900 (5900 ms)
+
+    No warnings
+
+    """
+  words = table_of("miksi muutit mä kaipasin merta entä talvi se oli pitkä no oliko kylmä", 1000)
+  expect_edit(words, text, CommandResult { stdout })
+}
+
 // A 16-bit mono recording. At 1,025 samples a second, few times fall right on a sample.
 fn tape_of(samples: Int) -> List<u8> {
   wav_of([chunk_of("fmt ", plain_header(1, 16, 1, 1025)), chunk_of("data", letters(2 * samples))])
