@@ -61,3 +61,44 @@ test "speech with a colon is still speech after a struck name" {
   list = list_of("miksi {said} siksi", "Eero: Miksi?\n{line} siksi.")
   expect speakers_in(list) == ["Eero", "Aino"] and list.warnings == []
 }
+
+// Ways to make a speaker Tyyne, of whom the struck words would give more away.
+const renamings: List<Text> = [
+  "~~Aino Virtanen~~ Tyyne:",
+  "~~Aino~~ ~~Virtanen~~Tyyne:",
+  "~~Aino~~ Tyyne ~~Virtanen:~~",
+  "Tyyne ~~Virtanen~~:",
+  "Tyyne ~~Virtanen~~ (00:12):",
+  "Tyyne~~-Aino~~:",
+  "~~Aino:~~ Tyyne:",
+  "~~Aino~~: Tyyne:",
+  "~~Aino (00:12):~~ 00:12 [huokaa] Tyyne:",
+  "~~Aino:~~ Tyyne ~~Virtanen~~:",
+  "~~Aino:~~ ~~Virtanen:~~ Tyyne:",
+  "Tyyne: ~~Aino Virtanen:~~",
+  "Tyyne: ~~Aino~~:",
+]
+
+test "however a name is replaced or shortened, the edit is as if the new one had been written" {
+  before = each("", "[00:12] ", "[huokaa] ")
+  answer = each(
+    "Minä kaipasin\nmerta.",
+    "~~Minä~~, kaipasin merta.",
+    "Minä [[kaipasin]] merta.",
+    `{A} Minä {A: kaipasin}`,
+  )
+  speech = "miksi mä kaipasin merta"
+  renamed = list_of(speech, "Eero: Miksi?\n{before}{each(renamings)} {answer}")
+  expect renamed.as_json() == list_of(speech, "Eero: Miksi?\n{before}Tyyne: {answer}").as_json()
+}
+
+test "the struck part of a name labels nothing, whatever was said in its place" {
+  renaming = each(renamings + ["~~Aino: Öö tota~~ Tyyne:", "~~Aino: 25~~ Tyyne:"])
+  said = each("", "aino", "virtanen", "no", "öö tota", "kakskyt viis", "tyyne")
+
+  // README.md's limit: a second name that was said there can't be told from speech.
+  if said == "tyyne" and renaming.count(":") > 1 and not renaming.starts_with("Tyyne") { return }
+
+  list = list_of("miksi {said} siksi joo", "Eero: Miksi?\n{renaming} Siksi.\nJoo.")
+  expect speakers_in(list).all(name => name == "Eero" or name == "Tyyne")
+}
