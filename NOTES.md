@@ -17,6 +17,7 @@
 11. My input files are never changed, and `--out` never holds part of an edit.
 12. The written sound is cut at just the times that the list gives.
 13. No strikeout cuts three or more words in a row that my copy lacks, unless a warning names them.
+14. Where I replace or shorten a speaker's name, the struck part never labels that speech.
 
 ## Other rules
 - A transcript with no keep marks plays whole. One with keep marks plays only its kept and moved passages.
@@ -42,6 +43,10 @@
 - A timed word that's only partly struck or moved stays whole, and goes with its first part that plays.
 - A speaker's name, a note or loose punctuation counts as speech only where the word list has it, spelled the same, or where the name is a retyping. For that, the word list has to spell the struck word the same, and then all of the name is speech.
 - A speaker's name is the capitalized words and numbers that begin a line, up to a colon. A timestamp beside it never counts as speech, and may have a decimal comma. Anywhere else, a time is an ordinary word or note.
+- A name may end in a struck part of a word, as in `Aino V~~irtanen~~:`, and its colon may directly follow a strikeout.
+- A name that's struck whole is replaced by the first words that I typed on its line, if they end in a colon and have no like sound. If they aren't a name, as in `~~Aino:~~ Saaren asukas:`, the speaker doesn't change, and they get a warning.
+- In `~~Ajattelin~~:`, and after struck speech as in `~~Aino: No~~ Ajattelin:`, the word is speech if it's merely like the timed word there.
+- An old name may be struck after the new one, as in `Tyyne: ~~Aino:~~`, with no warning. If sound is left in its place, it's struck speech.
 - Each labeled passage must be placed exactly once, and not inside itself. Labels ignore case. A passage plays even if its place is inside a strikeout.
 - In README.md's rule for a `~~` directly before a word, the struck text may be a note or punctuation, and other marks on either side of the `~~` are passed over. A `~~` with a space before it and none after it never closes a strikeout from an earlier line. The line that's named is the one where the strikeout began.
 - A cut where timed words overlap refuses the edit. Every such place is named in one run, one to a line, in the order of the recording.

@@ -48,6 +48,11 @@ A note or a timestamp may stand before a name, or between the name and its colon
 `[00:12] Aino:` or `Aino (1:02:03.5):`. A timestamp is digits with colons, bare or in round or square
 brackets, and changes nothing in the edit.
 
+To replace or shorten a name, strike it there, as in `~~Aino Virtanen~~ Tyyne:`, `~~Aino:~~ Tyyne:` or
+`Tyyne ~~Virtanen~~:`. The struck part then never labels that speech. A name that's struck whole and
+not replaced, as in `~~Aino: No~~ joo`, still names the speaker. That's also how it goes if the word
+list has the new name at that very place, since `~~Aino:~~ Sanoin: ei` looks just the same.
+
 Put narration and other text of your own in a note. Typed beside a strikeout, it can pass for a
 correction and keep struck words in.
 

@@ -3,6 +3,7 @@ import ./align { Match }
 import ./likeness
 import ./plan { Plan }
 import ./selection
+import ./speakers
 import ./transcript { Transcript, WrittenWord }
 
 pub data Paragraph { speaker: Text?, text: Text }
@@ -11,6 +12,7 @@ pub data Paragraph { speaker: Text?, text: Text }
 pub fn of_pieces(edit_plan: Plan) -> List<List<Paragraph>> {
   var writer = Writer {
     by_word: List.filled(edit_plan.source.words.size, []),
+    speaker_by_line: speakers.by_line(edit_plan.marked, edit_plan.matches),
     line: edit_plan.marked.words.first()?.line else 1,
   }
 
@@ -37,8 +39,8 @@ type Writer {
   by_word: List<List<Fragment>>,  // A match's text goes with its first timed word.
   last_heard: Map<Place, (Size, Size)> = Map(),  // Where each place's latest text is in `by_word`.
   leading: Map<Place, Text> = Map(),  // Punctuation that's waiting for a word to go before.
+  speaker_by_line: Map<Int, Text>,
   speaker: Text? = none,
-  speaker_line: Int? = none,
   line: Int,
 }
 
@@ -73,7 +75,7 @@ fn Writer.add_words(
     match role {
       :speech => if shows_speech { @add_speech(found.timed.from, word.text, passage) }
       :punctuation => if marked.plays(word) { @add_punctuation(word, passage) }
-      :speaker => @name_speaker(word)
+      :speaker => if @speaker_by_line.get(word.line) is some(name) { @speaker = name }
       :note => {}
     }
   }
@@ -91,17 +93,6 @@ fn passage_of(edit_plan: Plan, at: Size) -> Size {
 fn writes_what_is_heard(marked: Transcript, found: Match) -> Bool {
   words = selection.spoken_words(marked, found)
   words.all(word => marked.plays(word)) and found.timed.count() <= words.size * align.max_compound
-}
-
-fn Writer.name_speaker(edit self, word: WrittenWord) {
-  name = word.text.trim_suffix(":")
-  @speaker = if @speaker is some(begun) and @speaker_line == word.line {
-    "{begun} {name}"
-  } else {
-    "{name}"
-  }
-
-  @speaker_line = word.line
 }
 
 fn Writer.place(self, passage: Size) -> Place { Place { line: @line, speaker: @speaker, passage } }

@@ -1,5 +1,5 @@
-// Finds the speaker's name that begins a line, among the notes and timestamps around it, and tells
-// it from a word that was retyped there.
+// Finds the speaker's name that begins a line, among the notes and timestamps around it. Once the
+// copy is aligned, it tells names from speech that looks like them, and says who speaks each line.
 import unicode
 import ./align { Match, max_compound }
 import ./likeness { Span }
@@ -9,10 +9,20 @@ import ./transcript { Transcript, WrittenWord }
 // Takes a line's words as far as a colon. If they're capitalized words, with notes and timestamps
 // before or after them, returns the name and the notes. Timestamps are left out, so that they can't
 // sway the alignment.
-pub fn read_heading(words: [WrittenWord], begins_line: Bool) -> List<WrittenWord>? {
+pub fn read_heading(
+  words: [WrittenWord],
+  begins_line: Bool,
+  is_struck: fn(WrittenWord) -> Bool,
+) -> List<WrittenWord>? {
   var heading = List<WrittenWord>(), name_end: Size? = none, follows_name = false
   for word in words {
-    // The colon may only stand alone after a note or a timestamp.
+    // A strikeout may part a name's end from the rest of it, or from its colon.
+    touches_name = follows_name and not word.follows_space
+    if word.text == ":" and touches_name and is_struck(heading[heading.size - 1]) {
+      return heading + [word]
+    }
+
+    // Otherwise the colon may only stand alone after a note or a timestamp.
     if word.text == ":" and (follows_name or name_end is none) { return none }
 
     // A time that has no name beside it, as in "00:12: Joo", stands for one.
@@ -32,7 +42,8 @@ pub fn read_heading(words: [WrittenWord], begins_line: Bool) -> List<WrittenWord
     }
 
     is_parted = name_end is some(end) and end < heading.size
-    if word.role is not :speech or not is_capitalized(text) or is_parted { return none }
+    is_name = is_capitalized(text) or (touches_name and is_struck(word))
+    if word.role is not :speech or not is_name or is_parted { return none }
     heading.push(WrittenWord { ..word, text, role: :speaker })
     name_end = heading.size
   }
@@ -70,10 +81,62 @@ fn is_digits(text: Str) -> Bool {
   not text.is_empty() and text.bytes.all(byte => byte.is_digit())
 }
 
-// The words of each name in the copy.
-fn names(marked: Transcript) -> List<Span> {
+// Returns the speaker of each line that names one. Words that match timed ones are speech, and
+// struck ones only count if she typed no others.
+pub fn by_line(marked: Transcript, matches: [Match]) -> Map<Int, Text> {
+  var named = Map<Int, Text>()
+  for name in names(marked, Span { from: 0, to: marked.words.size }) {
+    line = marked.words[name.from].line
+    typed = name.positions().filter(at => not marked.is_struck(at))
+    if typed.is_empty() and (named.has(line) or is_replaced(marked, matches, name)) { continue }
+
+    shown = (if typed.is_empty() { name.positions() } else { typed }).filter(
+      at => align.match_of(matches, at).fit is :unmatched
+    )
+    if shown.is_empty() { continue }
+    named[line] = shown.map(at => marked.words[at].text.trim_suffix(":")).join(" ")
+  }
+
+  named
+}
+
+// Whether she typed a label after a struck name, even one that isn't a name, such as "Ainon äiti:".
+// That's any words up to a colon that have no like sound. Capitalized ones would be a name unless
+// they'd been found to be speech.
+fn is_replaced(marked: Transcript, matches: [Match], name: Span) -> Bool {
+  var is_label = false
+  for at in name.to..marked.words.size {
+    word = marked.words[at]
+    if word.line != marked.words[name.from].line { break }
+    if not marked.is_struck(at) and word.role is :speech | :speaker {
+      if align.match_of(matches, at).fit is not :unmatched { break }
+      if word.role is :speaker or not is_capitalized(word.text) { is_label = true }
+    }
+
+    if is_label and word.text.ends_with(":") { return true }
+  }
+
+  false
+}
+
+// Among words that have no sound, returns the positions of any old name that was struck after the
+// new one, as in "Tyyne: ~~Aino:~~". Speech with a colon after it is its retyping, so it's no name.
+pub fn old_names(marked: Transcript, soundless: Span) -> List<Size> {
+  names(marked, soundless)
+    .filter_map(name => struck_after(marked, name))
+    .filter(struck => {
+      next = marked.words[struck.to..].first_where(word => word.role is :speech | :speaker)
+      is_retyped = next is some(word) and word.role is :speech and word.text.ends_with(":")
+      not is_retyped and texts(marked, struck).all(text => is_capitalized(text))
+    })
+    .flat_map(struck => struck.positions())
+}
+
+// The words of each name in this part of the copy.
+fn names(marked: Transcript, part: Span) -> List<Span> {
   var spans = List<Span>()
-  for at, word in marked.words {
+  for at in part.from..part.to {
+    word = marked.words[at]
     if word.role is not :speaker { continue }
     if edit spans.last() is some(name) and name.to == at and continues(marked.words[at - 1], word) {
       name.to += 1
@@ -118,19 +181,27 @@ fn struck_before(marked: Transcript, name: Span) -> Span? {
 // Returns the positions of the words that look like a name, but that the matches show to be speech.
 pub fn spoken_names(timed: [TimedWord], marked: Transcript, matches: [Match]) -> List<Size> {
   var spoken = List<Span>()
-  for name in names(marked) {
+  for name in names(marked, Span { from: 0, to: marked.words.size }) {
     typed = parts(name).filter(part => not part.positions().any(at => marked.is_struck(at)))
     var struck = parts(name).filter(part => part.positions().all(at => marked.is_struck(at)))
     if struck_after(marked, name) is some(after) { struck.push(after) }
     if is_retyped(marked, matches, struck, typed) { spoken.push(name) }
 
-    before = struck_before(marked, name) else continue
-    if is_retyped(marked, matches, parts(before).filter(part => part.to == before.to), typed) {
-      spoken += [before, name]
-    } else if marked.words[before.from].role is :speech
-        and has_like_sound(timed, marked, matches, name.from) {
-      spoken.push(name)
+    before = struck_before(marked, name)
+    if before is some(old_words)
+        and is_retyped(
+          marked,
+          matches,
+          parts(old_words).filter(part => part.to == old_words.to),
+          typed,
+        ) {
+      spoken += [old_words, name]
     }
+
+    // "~~Ajattelin~~:" and "~~Aino: No~~ Ajattelin:" may as well be speech that she corrected.
+    is_doubtful = (typed.is_empty() and marked.words.get(name.to)?.text == ":")
+      or (before is some(old_words) and marked.words[old_words.from].role is :speech)
+    if is_doubtful and has_like_sound(timed, marked, matches, name.from) { spoken.push(name) }
   }
 
   spoken.flat_map(span => span.positions())

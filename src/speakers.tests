@@ -93,7 +93,9 @@ test "however a name is replaced or shortened, the edit is as if the new one had
 }
 
 test "the struck part of a name labels nothing, whatever was said in its place" {
-  renaming = each(renamings + ["~~Aino: Öö tota~~ Tyyne:", "~~Aino: 25~~ Tyyne:"])
+  renaming = each(
+    renamings + ["~~Aino: Öö tota~~ Tyyne:", "~~Aino: 25~~ Tyyne:", "~~Aino:~~ Saaren asukas:"]
+  )
   said = each("", "aino", "virtanen", "no", "öö tota", "kakskyt viis", "tyyne")
 
   // README.md's limit: a second name that was said there can't be told from speech.
@@ -101,4 +103,21 @@ test "the struck part of a name labels nothing, whatever was said in its place" 
 
   list = list_of("miksi {said} siksi joo", "Eero: Miksi?\n{renaming} Siksi.\nJoo.")
   expect speakers_in(list).all(name => name == "Eero" or name == "Tyyne")
+}
+
+test "a name that's struck whole and not replaced still names the speaker" {
+  line = each("~~Aino: No~~", "~~Aino~~: ~~No~~", "~~Aino:~~ ~~No~~", "~~[00:12] Aino: No~~")
+  list = list_of("miksi no siksi", "Eero: Miksi?\n{line} siksi.")
+  expect speakers_in(list) == ["Eero", "Aino"] and list.pieces.size == 2 and list.warnings == []
+}
+
+test "a retyping after a name keeps its warning" {
+  list = list_of("aattelin nyt", "Aino: ~~Aattelin:~~ Ajattelin: nyt")
+  expect speakers_in(list) == ["Aino"]
+  expect list.warnings.map(warning => warning.kind) == [:mark_not_followed]
+}
+
+test "a corrected word that's struck before a colon is still cut" {
+  list = list_of("miksi aattelin siksi", "Eero: Miksi?\n~~Ajattelin~~: siksi.")
+  expect speakers_in(list) == ["Eero", "Eero"] and list.pieces.size == 2 and list.warnings == []
 }

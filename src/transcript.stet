@@ -193,11 +193,15 @@ fn Reader.add_word(edit self, text: Str, role: Role, line: Int) {
 
 fn Reader.mark_speaker(edit self, line: Int) {
   first = @words.partition_point(word => word.line < line)
-  for from in [first, @after_struck_name(first) else first] {
-    heading = speakers.read_heading(@words[from..], begins_line: from == first) else continue
-    @words.truncate(from)
-    return @words.append(heading)
-  }
+  from = @after_struck_name(first) else first
+  stretches = @stretches
+  heading = speakers.read_heading(
+    @words[from..],
+    begins_line: from == first,
+    is_struck: word => stretches[word.stretch].strikeout is not none,
+  ) else return
+  @words.truncate(from)
+  @words.append(heading)
 }
 
 // If the line that begins at `first` opens with a struck name, returns where a new one could

@@ -5,6 +5,7 @@ import ./cuts
 import ./plan { Plan }
 import ./rules
 import ./selection
+import ./speakers
 import ./times { Ms }
 import ./transcript { Transcript, WrittenWord }
 
@@ -211,7 +212,7 @@ fn doubts(edit_plan: Plan, at: Size) -> List<(Kind, Text)> {
   found = edit_plan.matches[at]
   words = selection.spoken_words(marked, found)
   if not could_be_heard(marked, found, words.size) { return [] }
-  if found.timed.count() == 0 { return without_sound(marked, words) }
+  if found.timed.count() == 0 { return without_sound(marked, found) }
 
   said = quote(edit_plan.said(found))
   if words.is_empty() {
@@ -258,7 +259,13 @@ fn could_be_heard(marked: Transcript, found: Match, written_count: Size) -> Bool
   marked.words[from..to].any(word => word.role is :speech and marked.plays(word))
 }
 
-fn without_sound(marked: Transcript, words: [WrittenWord]) -> List<(Kind, Text)> {
+// A name that was replaced is left out, since a warning would tie it to its pseudonym.
+fn without_sound(marked: Transcript, found: Match) -> List<(Kind, Text)> {
+  old_names = speakers.old_names(marked, found.written)
+  words = found.written.positions()
+    .filter(at => selection.is_spoken(marked.words[at], found) and not old_names.has(at))
+    .map(at => marked.words[at])
+
   words.chunks_by(word => marked.plays(word)).map(run => {
     if marked.plays(run[0]) {
       (Kind.not_in_recording, "{quote_words(run)} isn't among the timed words.")
