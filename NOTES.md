@@ -1,7 +1,7 @@
 # Notes
 
 ## Open questions
-- With `--frame`, what should happen to a cut whose pause has no frame boundary in it? Moving it would cut into a word, against rules 1 to 3. For now it stays where it is, with a warning, so the picture can drift by under a frame there. The other choices are to refuse the edit, or to let frames cut into words.
+- Is `~~Aino:~~ Tyyne:` a new name if the word list has "tyyne" at that very place? It looks just like `~~Aino:~~ Sanoin: ei`, where the name is struck whole and not replaced. For now the word is speech, so "Aino" labels it, though rule 14 would be broken if it was meant as a name. The other choice is to give such a line to the speaker before.
 
 ## Rules that must always hold
 1. No cut falls inside a timed word.
@@ -51,7 +51,7 @@
 - In README.md's rule for a `~~` directly before a word, the struck text may be a note or punctuation, and other marks on either side of the `~~` are passed over. A `~~` with a space before it and none after it never closes a strikeout from an earlier line. The line that's named is the one where the strikeout began.
 - A cut where timed words overlap refuses the edit. Every such place is named in one run, one to a line, in the order of the recording.
 - Padding takes at most half of a pause between words, until `--frame` moves the cut. Either way, no silence plays twice. Pauses inside a piece keep their length.
-- With `--frame`, each cut moves to the nearest multiple of the frame's length, with a half going up, but never out of its pause. If the nearest is in or past a word, or past the recording's end, the cut goes to the multiple on its other side. If that's outside the pause too, the cut doesn't move, and gets a warning.
+- With `--frame`, each cut moves to the nearest multiple of the frame's length, with a half going up, but never out of its pause. If the nearest is in or past a word, or past the recording's end, the cut goes to the multiple on its other side. If that's outside the pause too, the cut doesn't move, and gets a warning. It isn't refused, and a frame never cuts into a word.
 - A word's very start or end is in the pause, so a frame may leave a piece no padding. A word that takes no time ends a pause like any other.
 - Two pieces that `--frame` makes meet, across a struck word that takes no time, are listed as one.
 - The times of an entry that's silence aren't checked. Symbols such as =, ° and ♪ are words in the word list, and so are # and ‰. A `~` isn't.

@@ -104,6 +104,44 @@ with none of its own, as in `Ajattelin: ~~Aattelin~~ nyt`, it's cut with no warn
 is a speaker. The other way round, a real name in `~~No~~ Aino:` or `Aino: ~~No:~~` passes for a
 retyping, so "no" plays, with a warning, and the speaker doesn't change.
 
+### Other limits
+Listen to the edit where your copy has any of these. REVIEWS.md has an input for most of them.
+
+These can lose sound:
+- A strikeout can take a deleted word that's like one of its own, or that passes for part of a
+  compound, as "ku no" does for "kun". That's cut with no warning, and its own word may stay. So can
+  a struck name, as in `~~Aino: No~~`, if the name was spoken there and your copy lacks it.
+- Deleting hundreds of words within about 50 of a mark can put the words between out of line. A
+  strikeout may then cut kept words, or struck ones may play. So can deleting one of two long, equal
+  takes. Strike such passages instead.
+- An unlike retyping is cut, as in `~~emmä~~ en minä` or `~~kaksi~~ 2`, with a warning. For a sign, as
+  in `~~astetta~~ °`, there may be none.
+- A retyping can take the sound of a like struck word beside it. In `~~ni~~ niin ~~niinku~~`, "ni" is
+  cut and "niinku" plays, and only the second is warned of.
+- A retyped passage of over 50 words can lose its sound, with a warning, unless about half of its
+  words are unchanged.
+- Two strikeouts that are both left open cut all that's between them, if the second `~~` passes for
+  a closing one by the rule above.
+
+These can play a struck word:
+- A struck name that's like the word beside it passes for a correction, with a warning, as in
+  `~~Matti Virtanen~~ mutta 20`. With `~~Virtanen~~ Lahtinen`, the real name plays and the script
+  shows only the pseudonym.
+- A rewording beside a strikeout can take some of its sound, as in `tuo ~~naapurin ukko~~` for "toi
+  naapurin ukko". The warnings show that, but the script doesn't.
+- A masked word, such as `***` in the word list, is silence. Striking it does nothing, with no warning.
+- A faint retyping at the edge of a kept passage, as in `[[Ei ~~oo~~ ole.]]`, can lose its sound and
+  pull in speech from outside the passage, with warnings.
+
+These can name the wrong speaker:
+- If a name was spoken just before its own label, and your copy lacks it, the label counts as that
+  speech. What follows goes to the speaker before, with no warning. Initials such as `MM:` do it too.
+- A label with a lowercase word isn't a name, as in `Ainon äiti:`, `Aino von Essen:` or
+  `Aino (haastateltava):`. What follows goes to the speaker before, and there's only a warning if the
+  label is in or near text that plays. That warning quotes the label, even if it's struck.
+- A corrected word with a colon is taken for a new name if it directly follows a struck one, as in
+  `~~Aino:~~ Ajattelin:` for "aattelin". Its sound stays, with a warning.
+
 ## The timed words
 A table needs a first line that names the columns `start`, `end` and `word`, separated by commas,
 semicolons or tabs. JSON needs objects with those three names, in an array, in `words`, or in each
@@ -168,7 +206,7 @@ the list of pieces and warnings, and at the choice of samples for each piece.
 They don't say that the alignment matches each written word with the right sound. So SPEC.md's rule
 that correcting a spelling never removes any sound is only tested, unless your marks remove nothing.
 Beside a strikeout, a wrong match can cut a word that you kept or deleted, or play one that you
-struck, and there isn't always a warning. REVIEWS.md has such cases.
+struck, and there isn't always a warning. The limits above have such cases.
 
 Proved, for every edit that's printed:
 - No cut falls inside a timed word.
@@ -184,6 +222,9 @@ Proved, for every edit that's printed:
   it, in whole milliseconds.
 - Wherever the edit parts two words in a pause shorter than `--min-pause`, there's a warning at that
   time, and nothing else is called too tight.
+- Wherever a strikeout cuts three or more timed words in a row that the alignment matches with no
+  like words, there's a warning at the time of the first, unless they wouldn't play anyway. That it
+  quotes them is only tested.
 - If the marks remove nothing, every timed word is heard, however the transcript is spelled.
 - The alignment uses each timed and each written word once, in order. The only words that it skips
   are those that it takes as corrections, and it's checked on every run that you struck them.
@@ -221,19 +262,24 @@ Only tested:
   retyped words, retyped passages and second takes of up to 1,000 words, marks between rewordings,
   and a four-hour interview. It can be wrong past the limit on retyping, where a phrase is repeated
   or a passage is mostly rewritten, and where your copy lacks timed words near a strikeout or a
-  speaker's name. NOTES.md and REVIEWS.md have those cases.
+  speaker's name. NOTES.md and the limits above have those cases.
+- That a strikeout cuts just the unbroken run that it fits, and that a kept word wins the sound that's
+  spelled just like it. Both are tried with every choice of a few deleted lookalikes around them.
+- Who speaks each line, and so that the struck part of a name never labels its speech. Thirteen ways
+  to rename a speaker are compared with just writing the new name, and a retyping before a colon with
+  the same before a comma.
 - Which struck words are corrections. The tests try every way to correct and retype any three of
   nine phrases.
 - That there's a warning when the alignment is wrong. The tests try every way to correct and strike
   any four of five phrases. Where your copy lacks timed words, there may be none.
 - What happens to unlike words at the edge of a strikeout, and where deleted words play.
 - Reading the files, and working out from the marks which text plays and in what order. The marks
-  are compared with a plain version.
+  are compared with a plain version, and any three overlapping strikeouts are tried.
 - That timestamps beside names, and entries that aren't words, change nothing. Both are tried on
   generated files.
 - Writing the list as text or JSON, and naming every overlap that's refused. Those are compared with
   a plain version too.
-- The script, the wording of warnings, and the warnings that aren't about tight cuts or frames.
+- The script, the wording of warnings, and the warnings that aren't listed as proved.
   Where punctuation goes is compared with a plain version.
 - That `--frame` leaves the script's words and the other warnings alone, and that no silence plays
   twice. Both are tried on generated edits.
