@@ -45,15 +45,20 @@ pub fn Transcript.strikeouts(self) -> List<Span> {
   spans
 }
 
-// The same copy, with the words at these positions taken as speech.
+// The same copy, with any words of a name at these positions taken as speech.
 pub fn Transcript.with_speech(self, spoken: Set<Size>) -> Transcript {
   claim result.stretches == @stretches and result.words.size == @words.size
   claim every at, word in @words {
-    result.words[at] == if spoken.has(at) { WrittenWord { ..word, role: :speech } } else { word }
+    result.words[at] == word
+      or (spoken.has(at)
+        and word.role is :speaker
+        and result.words[at] == WrittenWord { ..word, role: :speech })
   }
 
   words = List.filled_by(@words.size, at => {
-    WrittenWord { ..@words[at], role: if spoken.has(at) { :speech } else { @words[at].role } }
+    word = @words[at]
+    is_spoken = spoken.has(at) and word.role is :speaker
+    WrittenWord { ..word, role: if is_spoken { :speech } else { word.role } }
   })
 
   Transcript { words, stretches: @stretches }
