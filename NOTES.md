@@ -1,8 +1,5 @@
 # Notes
 
-## Open questions
-- Is `~~Aino:~~ Tyyne:` a new name if the word list has "tyyne" at that very place? It looks just like `~~Aino:~~ Sanoin: ei`, where the name is struck whole and not replaced. For now the word is speech, so "Aino" labels it, though rule 14 would be broken if it was meant as a name. The other choice is to give such a line to the speaker before.
-
 ## Rules that must always hold
 1. No cut falls inside a timed word.
 2. Padding never brings back a struck word, or any part of one.
@@ -17,7 +14,7 @@
 11. My input files are never changed, and `--out` never holds part of an edit.
 12. The written sound is cut at just the times that the list gives.
 13. No strikeout cuts three or more words in a row that my copy lacks, unless a warning names them.
-14. Where I replace or shorten a speaker's name, the struck part never labels that speech.
+14. Where I replace or shorten a speaker's name, the struck part never labels that speech, within the limit that README.md gives.
 
 ## Other rules
 - A transcript with no keep marks plays whole. One with keep marks plays only its kept and moved passages.

@@ -50,8 +50,11 @@ brackets, and changes nothing in the edit.
 
 To replace or shorten a name, strike it there, as in `~~Aino Virtanen~~ Tyyne:`, `~~Aino:~~ Tyyne:` or
 `Tyyne ~~Virtanen~~:`. The struck part then never labels that speech. A name that's struck whole and
-not replaced, as in `~~Aino: No~~ joo`, still names the speaker. That's also how it goes if the word
-list has the new name at that very place, since `~~Aino:~~ Sanoin: ei` looks just the same.
+not replaced, as in `~~Aino: No~~ joo`, still names the speaker.
+
+That's the limit: if the word list has the new name at that very place, it's speech, and the struck
+name labels the line, since `~~Aino:~~ Sanoin: ei` looks just the same. After struck speech, as in
+`~~Aino: No~~ Tyyne:`, a timed word that's merely like the new name does it too.
 
 Put narration and other text of your own in a note. Typed beside a strikeout, it can pass for a
 correction and keep struck words in.
