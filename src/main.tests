@@ -30,6 +30,25 @@ fn refused(exit_code: u8, message: Str) -> CommandResult {
   CommandResult { exit_code, stderr: "radio-edit: {message}\n" }
 }
 
+// A word starts every half second, and lasts 300 ms.
+pub fn table_of(speech: Str, first_start: Ms = 0) -> Text {
+  var table = "start,end,word\n"
+  for at, word in speech.words().list() {
+    start = first_start + 500 * at
+    table += "{start}e-3,{start + 300}e-3,{word}\n"
+  }
+
+  table
+}
+
+pub fn expect_edit(words: Str, text: Str, result: CommandResult, options: Str = "") {
+  with_tool(() => {
+    write_file("words", words)
+    write_file("copy", text)
+    expect run_command("words copy {options}") == result
+  })
+}
+
 test "an edit is printed" with scenarios {
   stdout = """
     Piece  Source in    Source out   Length       Plays at
@@ -62,6 +81,76 @@ test "--json prints the same edit" with scenarios {
   with_tool(() => {
     expect run_command("words copy --json") == CommandResult { stdout }
   })
+}
+
+test "a kept passage is cut from a word list in Whisper's segments" with scenarios {
+  words = """
+    \{"segments": [
+      \{"words": [
+        \{"word": " miksi", "start": 1.0, "end": 1.3},
+        \{"word": " muutit", "start": 1.5, "end": 1.8}
+      ]},
+      \{"words": [
+        \{"word": " no", "start": 2.0, "end": 2.3},
+        \{"word": " mä", "start": 2.5, "end": 2.8},
+        \{"word": " kaipasin", "start": 3.0, "end": 3.3},
+        \{"word": " merta", "start": 3.5, "end": 3.8},
+        \{"word": " se", "start": 4.0, "end": 4.3},
+        \{"word": " riitti", "start": 4.5, "end": 4.8}
+      ]}
+    ]}
+
+    """
+  text = "Toimittaja: Miksi muutit?\nAino: [[~~No~~ Minä kaipasin merta.]] Se riitti.\n"
+  stdout = """
+    Piece  Source in    Source out   Length       Plays at
+        1  0:00:02.400  0:00:03.900  0:00:01.500  0:00:00.000
+
+    Script
+        1  Aino: Minä kaipasin merta.
+
+    Running length 0:00:01.500 (1500 ms)
+
+    No warnings
+
+    """
+  expect_edit(words, text, CommandResult { stdout })
+}
+
+test "a passage moves out of another, by a word list with decimal commas" with scenarios {
+  words = """
+    start;end;word
+    1,000;1,300;miksi
+    1,500;1,800;muutit
+    2,000;2,300;meri
+    2,500;2,800;veti
+    3,000;3,300;aina
+    3,500;3,800;se
+    4,000;4,300;riitti
+
+    """
+  text = "\{b}\nToimittaja: Miksi muutit?\nAino: \{A: Meri \{B: veti} aina.} Se riitti. \{A}\n"
+  stdout = """
+    Piece  Source in    Source out   Length       Plays at
+        1  0:00:02.400  0:00:02.900  0:00:00.500  0:00:00.000
+        2  0:00:00.900  0:00:01.900  0:00:01.000  0:00:00.500
+        3  0:00:03.400  0:00:04.300  0:00:00.900  0:00:01.500
+        4  0:00:01.900  0:00:02.400  0:00:00.500  0:00:02.400
+        5  0:00:02.900  0:00:03.400  0:00:00.500  0:00:02.900
+
+    Script
+        1  Aino: veti
+        2  Toimittaja: Miksi muutit?
+        3  Aino: Se riitti.
+        4  Aino: Meri
+        5  Aino: aina.
+
+    Running length 0:00:03.400 (3400 ms)
+
+    No warnings
+
+    """
+  expect_edit(words, text, CommandResult { stdout })
 }
 
 test "options set the padding, the shortest clean pause and the recording's end" with scenarios {
@@ -289,23 +378,25 @@ test "striking a word that takes no time doesn't make a cut" with scenarios {
   })
 }
 
-// A word starts every half second, and lasts 300 ms.
-fn table_of(speech: Str, first_start: Ms = 0) -> Text {
-  var table = "start,end,word\n"
-  for at, word in speech.words().list() {
-    start = first_start + 500 * at
-    table += "{start}e-3,{start + 300}e-3,{word}\n"
-  }
+test "a struck word that takes no time begins a new line of the script" with scenarios {
+  words = "start,end,word\n0.500,1.000,vene\n1.000,1.000,tota\n1.000,1.600,upposi\n"
+  text = "Vene ~~tota~~ upposi.\n"
+  stdout = """
+    Piece  Source in    Source out   Length       Plays at
+        1  0:00:00.400  0:00:01.600  0:00:01.200  0:00:00.000
 
-  table
-}
+    Script
+        1  Vene
+           upposi.
 
-fn expect_edit(words: Str, text: Str, result: CommandResult, options: Str = "") {
-  with_tool(() => {
-    write_file("words", words)
-    write_file("copy", text)
-    expect run_command("words copy {options}") == result
-  })
+    Running length 0:00:01.200 (1200 ms)
+
+    Warnings
+      0:00:01.000  line 1  Too tight to cut cleanly: 0 ms between "vene" and "tota".
+      0:00:01.000  line 1  Too tight to cut cleanly: 0 ms between "tota" and "upposi".
+
+    """
+  expect_edit(words, text, CommandResult { stdout })
 }
 
 test "a retyped word keeps its sound, though it looks like the next word too" with scenarios {
@@ -1182,6 +1273,28 @@ test "a cut whose pause has no frame stays out of the words, with a warning" wit
     """
   text = "Oli\n~~tota~~\nhyvä.\n"
   expect_edit(words, text, CommandResult { stdout }, "--duration 2.03 --frame 40")
+}
+
+test "a cut that's off its frame leaves the later cuts on theirs" with scenarios {
+  words = "start,end,word\n0.500,1.005,vene\n1.035,1.300,tota\n1.700,2.200,upposi\n"
+  text = "Aino: Vene ~~tota~~ upposi.\n"
+  stdout = """
+    Piece  Source in    Source out   Length       Plays at
+        1  0:00:00.400  0:00:01.020  0:00:00.620  0:00:00.000
+        2  0:00:01.600  0:00:02.320  0:00:00.720  0:00:00.620
+
+    Script
+        1  Aino: Vene
+        2  Aino: upposi.
+
+    Running length 0:00:01.340 (1340 ms)
+
+    Warnings
+      0:00:01.005  line 1  Too tight to cut cleanly: 30 ms between "vene" and "tota".
+      0:00:01.020  line 1  This cut isn't on a frame, since none begins between "vene" and "tota".
+
+    """
+  expect_edit(words, text, CommandResult { stdout }, "--duration 3 --frame 40")
 }
 
 test "a strikeout that makes no cut needs no frame" with scenarios {

@@ -1,4 +1,6 @@
+import server/scenarios { CommandResult }
 import ./cut_list { CutList }
+import ./main { expect_edit, table_of }
 import ./samples { plan_of }
 
 fn list_of(speech: Str, text: Str) -> CutList { CutList(plan_of(speech, text), min_pause: 80) }
@@ -120,4 +122,32 @@ test "a retyping after a name keeps its warning" {
 test "a corrected word that's struck before a colon is still cut" {
   list = list_of("miksi aattelin siksi", "Eero: Miksi?\n~~Ajattelin~~: siksi.")
   expect speakers_in(list) == ["Eero", "Eero"] and list.pieces.size == 2 and list.warnings == []
+}
+
+test "an old name labels its line only if speech, and no other label, follows it" with scenarios {
+  words = table_of("miksi muutit meri veti sanoin kiitos hyvä juttu", 1000)
+  text = """
+    Toimittaja: Miksi muutit?
+    Tyyne: ~~Aino:~~ Meri veti.
+    ~~Eero:~~ Sanoin: kiitos.
+    ~~Aino:~~ Saaren asukas: Hyvä juttu.
+
+    """
+  stdout = """
+    Piece  Source in    Source out   Length       Plays at
+        1  0:00:00.900  0:00:04.800  0:00:03.900  0:00:00.000
+
+    Script
+        1  Toimittaja: Miksi muutit?
+           Tyyne: Meri veti.
+           Eero: Sanoin: kiitos.
+           Eero: Hyvä juttu.
+
+    Running length 0:00:03.900 (3900 ms)
+
+    Warnings
+      0:00:04.000  line 4  "Saaren asukas:" isn't among the timed words.
+
+    """
+  expect_edit(words, text, CommandResult { stdout })
 }

@@ -1,3 +1,5 @@
+import server/scenarios { CommandResult }
+import ./main { expect_edit, table_of }
 import ./recording { Recording, TimedWord }
 import ./samples { plan_of }
 import ./script
@@ -42,6 +44,30 @@ test "a mark that isn't followed is warned of" {
 test "a word that's matched only by its position is warned of" {
   expect messages("noin kaksi", "noin 2") == [`"2" is taken to mean "kaksi", which stays.`]
   expect messages("noin kaksi", "noin ~~2~~") == [`"2" is taken to mean "kaksi", which is cut.`]
+}
+
+test "a partly struck word, a struck number and an added word each get their warning"
+    with scenarios {
+  words = table_of("se kesämökki maksoi kaksi tonnia silloin", 1000)
+  text = "Se ~~kesä~~mökki maksoi ~~2~~ tonnia vasta silloin.\n"
+  stdout = """
+    Piece  Source in    Source out   Length       Plays at
+        1  0:00:00.900  0:00:02.400  0:00:01.500  0:00:00.000
+        2  0:00:02.900  0:00:03.800  0:00:00.900  0:00:01.500
+
+    Script
+        1  Se kesämökki maksoi
+        2  tonnia silloin.
+
+    Running length 0:00:02.400 (2400 ms)
+
+    Warnings
+      0:00:01.500  line 1  "kesämökki" stays whole, since the marks on "kesä mökki" don't fit it.
+      0:00:02.500  line 1  "2" is taken to mean "kaksi", which is cut.
+      0:00:03.500  line 1  "vasta" isn't among the timed words.
+
+    """
+  expect_edit(words, text, CommandResult { stdout })
 }
 
 type Word = se | sen | on | rauta | tie | rautatie
@@ -157,4 +183,23 @@ test "three or more cut words that the copy lacks are named, unless they wouldn'
   } else {
     expect all.all(warning => warning.kind is not :cut_with_strikeout)
   }
+}
+
+test "the warning for a long run that a strikeout cuts quotes just its ends" with scenarios {
+  words = table_of(
+    "muutin ruoka yksi kaksi kolme neljä viisi kuusi seitsemän kahdeksan yhdeksän "
+      + "halvempaa saareen",
+    1000,
+  )
+  text = "Aino: Muutin ~~ruoka halvempaa~~ saareen.\n"
+  expected = `{"pieces":[`
+    + `{"source_in_ms":900,"source_out_ms":1400,"length_ms":500,"plays_at_ms":0,`
+    + `"script":[{"speaker":"Aino","text":"Muutin"}]},`
+    + `{"source_in_ms":6900,"source_out_ms":7300,"length_ms":400,"plays_at_ms":500,`
+    + `"script":[{"speaker":"Aino","text":"saareen."}]}],`
+    + `"running_length_ms":900,`
+    + `"warnings":[{"kind":"cut_with_strikeout","source_ms":2000,"line":1,`
+    + `"message":"\"yksi kaksi kolme … seitsemän kahdeksan yhdeksän\" (9 words) `
+    + `isn't in the transcript. It's cut with the strikeout around it."}]}`
+  expect_edit(words, text, CommandResult { stdout: json.pretty(expected) + "\n" }, "--json")
 }
