@@ -1,11 +1,12 @@
 // Aligns the producer's copy with the timed words, as the cheapest route through a grid that has a
 // row for each timed word and a column for each written one.
 import ./corridor
-import ./likeness { Span, Spellings }
+import ./likeness { Spellings }
 import ./pins { Pin }
 import ./recording { TimedWord }
 import ./retyping { Resemblance }
 import ./transcript { Transcript, WrittenWord }
+import ./span { Span }
 
 // Unmatched words are all that's left between two other matches, and either side may be empty.
 pub type Fit = same | respelled | unmatched
@@ -197,7 +198,7 @@ pub fn Search.cost_of_match(self, timed: Span, written: Span) -> Int? {
 // Returns none if these words can't make this kind of step.
 fn Search.cost(self, kind: StepKind, timed: Span, written: Span) -> Int? {
   if @splits_compound(timed, written) { return none }
-  words = @marked.words[written.from..written.to]
+  words = written.slice(@marked.words)
   is_speech = words.all(word => word.role is :speech)
   match kind {
     :alike => {
@@ -230,8 +231,8 @@ fn Search.splits_compound(self, timed: Span, written: Span) -> Bool {
   Span { from, to } = timed
   if written.count() != 1 or not (0 < timed.count() < max_compound) { return false }
 
-  compound = @written.joined(written.from, written.to)
-  @timed.joined(from, to) != compound
+  compound = @written.as_one(written)
+  @timed.as_one(timed) != compound
     and ((from > 0 and @timed.joined(from - 1, to) == compound)
       or (to < @timed.count() and @timed.joined(from, to + 1) == compound))
 }

@@ -7,8 +7,8 @@ fn aligned(speech: Str, text: Str) -> Text {
   marked = transcript.parse(text)
   var shown = List<Text>()
   for found in align(timed, marked) {
-    said = timed[found.timed.from..found.timed.to].map(word => word.text)
-    written = marked.words[found.written.from..found.written.to].map(word => word.text)
+    said = found.timed.slice(timed).map(word => word.text)
+    written = found.written.slice(marked.words).map(word => word.text)
     shown.push(
       [said.join(" "), written.join(" ")].join(if found.fit is :unmatched { "/" } else { "=" })
     )

@@ -1,11 +1,12 @@
 // Decides which struck words are spelling corrections, where the alignment alone can't tell. In
 // "~~et~~ että en minä", it gives "emmä" to "että", so cutting "et" would leave "en minä" no sound.
 import ./align { Fit, Match, max_compound }
-import ./likeness { Span, Spellings }
+import ./likeness { Spellings }
 import ./recording { TimedWord }
 import ./selection
 import ./speakers
 import ./transcript { Transcript }
+import ./span { Span }
 
 // How many kept words on each side of a strikeout have to be sure of their sound.
 const neighbors_checked = 2
@@ -53,7 +54,7 @@ fn outcomes_of(marked: Transcript, matches: [Match]) -> List<Outcome> {
   var outcomes = List<Outcome>()
   for at, found in matches {
     is_cut = found.timed.count() > 0 and selection.slot_of(marked, matches, at) is none
-    for word in marked.words[found.written.from..found.written.to] {
+    for word in found.written.slice(marked.words) {
       outcomes.push(
         outcome_of(selection.is_spoken(word, found), marked.plays(word), found.fit, is_cut)
       )
@@ -88,7 +89,7 @@ fn find(marked: Transcript, matches: [Match]) -> List<Size> {
 
     // A retyped phrase that cuts nothing is left whole, since a remnant of it could take the sound.
     respelled = respelled_words(marked, spellings, strikeout)
-    struck = marked.words[strikeout.from..strikeout.to]
+    struck = strikeout.slice(marked.words)
     is_whole = respelled.size == struck.count(word => word.role is :speech)
     if is_whole or respelled.any(at => outcomes[at] is :cut) {
       for at in respelled {
@@ -106,7 +107,7 @@ fn find(marked: Transcript, matches: [Match]) -> List<Size> {
 // The words that spell one timed word together, as "niin kuin" does "niinku", stay or go together.
 fn sharing_sound(matches: [Match], at: Size) -> Span {
   found = align.match_of(matches, at)
-  if found.fit is :unmatched { Span { from: at, to: at + 1 } } else { found.written }
+  if found.fit is :unmatched { Span.single(at) } else { found.written }
 }
 
 // Returns the words of a strikeout that have a like but differently spelled one beside it.
@@ -143,7 +144,7 @@ fn typed_beside(marked: Transcript, strikeout: Span) -> List<Span> {
   }
 
   spans.filter(span => {
-    typed = words[span.from..span.to]
+    typed = span.slice(words)
     marked.strikeout_of(typed[0]) is none
       and typed.all(word => word.role is :speech and word.stretch == typed[0].stretch)
   })

@@ -1,9 +1,9 @@
 // Narrows the alignment's search to the written words near each timed one, so that its work grows
 // only in step with the interview. It steers by landmarks, which are rare words that both share.
 import diff
-import ./likeness { Span }
 import ./pins { Pin }
 import ./transcript { Transcript }
+import ./span { Span }
 
 // How far the corridor strays from a straight line between two distant landmarks, in words of
 // either side.

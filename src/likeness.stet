@@ -1,13 +1,7 @@
 // Decides whether two spellings could be the same speech.
 import unicode
 import ./edit_distance
-
-// The words in `from..to`.
-pub data Span { from: Size, to: Size } where from <= to
-
-pub fn Span.count(self) -> Size { @to - @from }
-
-pub fn Span.positions(self) -> List<Size> { List.filled_by(@count(), offset => @from + offset) }
+import ./span { Span }
 
 // Signs such as % count as punctuation in Unicode, but they're read aloud.
 fn is_sounded(c: Char) -> Bool {
@@ -57,6 +51,8 @@ pub fn Spellings.count(self) -> Size { @starts.size - 1 }
 
 pub fn Spellings.keys(self) -> List<[Char]> { List.filled_by(@count(), at => @joined(at, at + 1)) }
 
+pub fn Spellings.as_one(self, words: Span) -> [Char] { @joined(words.from, words.to) }
+
 pub fn Spellings.joined(self, from: Size, to: Size) -> [Char] {
   @letters[@starts[from]..@starts[to]]
 }
@@ -67,8 +63,8 @@ pub type Difference = Int where 0 <= it <= 5
 // Compares two runs of words as if each were one word. Returns none if they aren't alike, which
 // is when over half of the letters differ, or over a third for a compound.
 pub fn difference(a: Spellings, a_span: Span, b: Spellings, b_span: Span) -> Difference? {
-  a_letters = a.joined(a_span.from, a_span.to)
-  b_letters = b.joined(b_span.from, b_span.to)
+  a_letters = a.as_one(a_span)
+  b_letters = b.as_one(b_span)
   longer = max(a_letters.size, b_letters.size)
   is_compound = a_span.count() > 1 or b_span.count() > 1
   edits = try edit_distance.at_most(
@@ -90,8 +86,8 @@ pub fn between(a: [Text], b: [Text]) -> Difference? {
 
 // Whether at most two thirds of the letters differ. That's too little to call the words a match.
 pub fn is_faintly_alike(a: Spellings, a_span: Span, b: Spellings, b_span: Span) -> Bool {
-  a_letters = a.joined(a_span.from, a_span.to)
-  b_letters = b.joined(b_span.from, b_span.to)
+  a_letters = a.as_one(a_span)
+  b_letters = b.as_one(b_span)
   longer = max(a_letters.size, b_letters.size)
   edit_distance.at_most(a_letters, b_letters, longer * 2 / 3) is not none
 }

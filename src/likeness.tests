@@ -1,3 +1,5 @@
+import ./span { Span }
+
 fn compare(a: Str, b: Str) -> Difference? {
   left = Spellings(a.words().map(word => "{word}"))
   right = Spellings(b.words().map(word => "{word}"))

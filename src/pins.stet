@@ -1,8 +1,8 @@
 // The cheapest route isn't always the one that the marks mean. This finds the places where it's
 // known not to be, and pins words together there, so that the next search has to match them.
 import ./align { Match, Search, max_compound }
-import ./likeness { Span }
 import ./transcript { Transcript, WrittenWord }
+import ./span { Span }
 
 // Timed words and written words that are alike, and have to be one match.
 pub data Pin { timed: Span, written: Span }
@@ -49,7 +49,7 @@ fn add_if_clear(edit pinned: List<Pin>, run: [Pin]) {
 fn rival(marked: Transcript, matches: [Match], at: Size, direction: Int) -> Size? {
   var next = at + direction
   while matches.get(next) is some(found) and found.fit is not :same {
-    words = marked.words[found.written.from..found.written.to]
+    words = found.written.slice(marked.words)
     nearest = if direction < 0 {
       words.find_last_where(word => is_kept(marked, word))
     } else {
@@ -72,15 +72,11 @@ fn is_kept(marked: Transcript, word: WrittenWord) -> Bool {
 fn sound_owed(search: Search, timed: Span, written: Span, kept: Size?) -> Pin? {
   column = try kept
   marked = search.marked
-  if marked.words[written.from..written.to].any(word => marked.plays(word)) { return none }
+  if written.slice(marked.words).any(word => marked.plays(word)) { return none }
   if search.cost_of_match(timed, written) == 0 { return none }
 
   for row in timed.from..timed.to {
-    pin = Pin {
-      timed: Span { from: row, to: row + 1 },
-      written: Span { from: column, to: column + 1 },
-    }
-
+    pin = Pin { timed: Span.single(row), written: Span.single(column) }
     if search.cost_of_match(pin.timed, pin.written) == 0 { return pin }
   }
 
@@ -117,7 +113,7 @@ fn is_unbroken(marked: Transcript, run: [Match], strikeout: Span) -> Bool {
 }
 
 fn speech_in(marked: Transcript, written: Span) -> Size {
-  marked.words[written.from..written.to].count(word => word.role is :speech)
+  written.slice(marked.words).count(word => word.role is :speech)
 }
 
 // How many of a match's timed words a strikeout beside it may have. A rewording needs at least one,
@@ -125,11 +121,9 @@ fn speech_in(marked: Transcript, written: Span) -> Size {
 fn spare_sound(search: Search, beside: Match?) -> Size {
   found = beside else return 0
   if found.fit is not :unmatched or found.timed.count() == 0 { return 0 }
-  if search.corrections[found.written.from..found.written.to].any(typed => typed is not :unlike) {
-    return 0
-  }
+  if found.written.slice(search.corrections).any(typed => typed is not :unlike) { return 0 }
 
-  words = search.marked.words[found.written.from..found.written.to]
+  words = found.written.slice(search.marked.words)
   is_reworded = words.any(word => is_kept(search.marked, word))
   found.timed.count() - if is_reworded { 1 } else { 0 }
 }
@@ -147,7 +141,7 @@ fn closest_run(
   before: Size?,
   after: Size?,
 ) -> List<Pin>? {
-  words = search.marked.words[strikeout.from..strikeout.to]
+  words = strikeout.slice(search.marked.words)
   first_speech = try words.find_where(word => word.role is :speech)
 
   // These go by the written word, from the strikeout's first, and then by the timed word.

@@ -123,5 +123,5 @@ pub fn Plan.plays(self, at: Size) -> Bool { selection.slot_of(@marked, @matches,
 
 // A match's words, as the word list spells them.
 pub fn Plan.said(self, found: Match) -> Text {
-  @source.words[found.timed.from..found.timed.to].map(word => word.text).join(" ")
+  found.timed.slice(@source.words).map(word => word.text).join(" ")
 }

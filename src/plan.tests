@@ -1,6 +1,7 @@
-import ./likeness { Span, Spellings }
+import ./likeness { Spellings }
 import ./samples { plan_of }
 import ./warnings
+import ./span { Span }
 
 test "a corrected, struck and moved transcript becomes pieces" {
   plan = plan_of("mä oon tota kesä mökillä", `{A} Minä olen ~~tota~~ {A: kesämökillä}`)
@@ -150,7 +151,7 @@ fn Interview.is_read_another_way(self) -> Bool {
   said = Spellings(@speech.words().map(word => "{word}"))
   has_stand_ins = @wanted.all(
     word => heard.has(word) or heard.any(other => {
-      spans = [word, other].map(at => Span { from: at, to: at + 1 })
+      spans = [word, other].map(at => Span.single(at))
       not @wanted.has(other) and likeness.difference(said, spans[0], said, spans[1]) is not none
     })
   )

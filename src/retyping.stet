@@ -1,7 +1,8 @@
 // Finds the corrections that were made by striking a word and typing it again beside the strikeout.
 import ./align { max_compound }
-import ./likeness { Span, Spellings }
+import ./likeness { Spellings }
 import ./transcript { Transcript }
+import ./span { Span }
 
 pub type Resemblance = unlike | faint | alike
 
@@ -14,7 +15,7 @@ pub fn find(written: Spellings, marked: Transcript) -> List<Resemblance> {
     if marked.plays(run[0]) { continue }
 
     for (struck, typed) in possible_corrections(strikeout, marked.words.size) {
-      if not marked.words[typed.from..typed.to].all(word => marked.plays(word)) { continue }
+      if not typed.slice(marked.words).all(word => marked.plays(word)) { continue }
 
       if likeness.difference(written, struck, written, typed) is not none {
         for at in typed.from..typed.to { found[at] = :alike }

@@ -47,7 +47,7 @@ type Writer {
 fn Writer.add_match(edit self, edit_plan: Plan, at: Size) {
   marked = edit_plan.marked
   found = edit_plan.matches[at]
-  words = marked.words[found.written.from..found.written.to]
+  words = found.written.slice(marked.words)
   is_heard = found.timed.count() > 0 and edit_plan.plays(at)
   if not is_heard or writes_what_is_heard(marked, found) {
     return @add_words(marked, found, words, shows_speech: is_heard)

@@ -6,7 +6,7 @@ import ./transcript { Stretch, Transcript, WrittenWord }
 // The written words that stand for a match's sound. Unless they matched a timed word, speakers,
 // notes and punctuation stand for none.
 pub fn spoken_words(marked: Transcript, found: Match) -> List<WrittenWord> {
-  marked.words[found.written.from..found.written.to].filter(word => is_spoken(word, found))
+  found.written.slice(marked.words).filter(word => is_spoken(word, found))
 }
 
 pub fn is_spoken(word: WrittenWord, found: Match) -> Bool {
@@ -48,7 +48,7 @@ pub fn slot_of(marked: Transcript, matches: [Match], at: Size) -> Size? {
   claim if marked.removes_nothing() { result is not none }
 
   found = matches[at]
-  for word in marked.words[found.written.from..found.written.to] {
+  for word in found.written.slice(marked.words) {
     if is_spoken(word, found) and marked.plays(word) { return marked.stretches[word.stretch].slot }
   }
 

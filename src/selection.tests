@@ -165,8 +165,7 @@ test "a struck rewording doesn't take the sound of the kept word after it" {
 fn is_unmatched(speech: Str, text: Str, word: Str) -> Bool {
   timed = timed_words(speech)
   corrections.read_against(timed, transcript.parse(text)).matches.all(found => {
-    found.fit is :unmatched
-      or timed[found.timed.from..found.timed.to].all(said => said.text != word)
+    found.fit is :unmatched or found.timed.slice(timed).all(said => said.text != word)
   })
 }
 

@@ -2,9 +2,10 @@
 // copy is aligned, it tells names from speech that looks like them, and says who speaks each line.
 import unicode
 import ./align { Match, max_compound }
-import ./likeness { Span }
+import ./likeness
 import ./recording { TimedWord }
 import ./transcript { Transcript, WrittenWord }
+import ./span { Span }
 
 // Takes a line's words as far as a colon. If they're capitalized words, with notes and timestamps
 // before or after them, returns the name and the notes. Timestamps are left out, so that they can't
@@ -141,7 +142,7 @@ fn names(marked: Transcript, part: Span) -> List<Span> {
     if edit spans.last() is some(name) and name.to == at and continues(marked.words[at - 1], word) {
       name.to += 1
     } else {
-      spans.push(Span { from: at, to: at + 1 })
+      spans.push(Span.single(at))
     }
   }
 
@@ -229,7 +230,7 @@ fn is_retyped(marked: Transcript, matches: [Match], struck: [Span], typed: [Span
 }
 
 fn texts(marked: Transcript, written: Span) -> List<Text> {
-  marked.words[written.from..written.to].map(word => word.text)
+  written.slice(marked.words).map(word => word.text)
 }
 
 fn is_exact(matches: [Match], written: Span) -> Bool {

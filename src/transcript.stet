@@ -1,9 +1,10 @@
 // What the producer's marks ask for. The marks divide her copy into stretches, and this module
 // works out which stretches play, and in what order. It knows nothing of the recording.
 import unicode
-import ./likeness { Span }
+import ./likeness
 import ./marks { Mistake, Token }
 import ./speakers
+import ./span { Span }
 
 // The text between one mark and the next, which may have no words. `slot` is its place in the
 // running order, or none if it's struck or lies outside the kept passages. It's picked if it plays,
