@@ -5,8 +5,8 @@ import ./likeness { Spellings }
 import ./pins { Pin }
 import ./recording { TimedWord }
 import ./retyping { Resemblance }
-import ./transcript { Transcript, WrittenWord }
 import ./span { Span }
+import ./transcript { Transcript }
 
 // Unmatched words are all that's left between two other matches, and either side may be empty.
 pub type Fit = same | respelled | unmatched

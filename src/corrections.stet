@@ -131,14 +131,13 @@ fn respelled_words(marked: Transcript, spellings: Spellings, strikeout: Span) ->
 fn typed_beside(marked: Transcript, strikeout: Span) -> List<Span> {
   words = marked.words
   var spans = List<Span>()
-  if words[..strikeout.from].find_last_where(word => word.role is :speech | :speaker)
-      is some(last) {
+  if words[..strikeout.from].find_last_where(word => word.is_speech_or_name()) is some(last) {
     for count in 1..=min(Int(max_compound), last + 1) {
       spans.push(Span { from: last + 1 - count, to: last + 1 })
     }
   }
 
-  if words[strikeout.to..].find_where(word => word.role is :speech | :speaker) is some(skipped) {
+  if words[strikeout.to..].find_where(word => word.is_speech_or_name()) is some(skipped) {
     from = strikeout.to + skipped
     for to in from + 1..=min(from + max_compound, words.size) { spans.push(Span { from, to }) }
   }

@@ -1,8 +1,9 @@
 // The cheapest route isn't always the one that the marks mean. This finds the places where it's
 // known not to be, and pins words together there, so that the next search has to match them.
 import ./align { Match, Search, max_compound }
-import ./transcript { Transcript, WrittenWord }
 import ./span { Span }
+import ./transcript { Transcript }
+import ./written_word { WrittenWord }
 
 // Timed words and written words that are alike, and have to be one match.
 pub data Pin { timed: Span, written: Span }

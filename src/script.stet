@@ -4,7 +4,8 @@ import ./likeness
 import ./plan { Plan }
 import ./selection
 import ./speakers
-import ./transcript { Transcript, WrittenWord }
+import ./transcript { Transcript }
+import ./written_word { Role, WrittenWord }
 
 pub data Paragraph { speaker: Text?, text: Text }
 
@@ -69,7 +70,7 @@ fn Writer.add_words(
   shows_speech: Bool,
 ) {
   for word in words {
-    role: transcript.Role = if found.fit is :unmatched { word.role } else { :speech }
+    role: Role = if found.fit is :unmatched { word.role } else { :speech }
     passage = marked.stretches[word.stretch].passage
     @line = word.line
     match role {

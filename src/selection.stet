@@ -1,7 +1,8 @@
 // Carries the marks over from the written words to the timed ones. In any doubt, the sound stays.
 import ./align { Match }
 import ./rules
-import ./transcript { Stretch, Transcript, WrittenWord }
+import ./transcript { Stretch, Transcript }
+import ./written_word { WrittenWord }
 
 // The written words that stand for a match's sound. Unless they matched a timed word, speakers,
 // notes and punctuation stand for none.

@@ -1,86 +1,12 @@
-// Finds the speaker's name that begins a line, among the notes and timestamps around it. Once the
-// copy is aligned, it tells names from speech that looks like them, and says who speaks each line.
-import unicode
+// Once the copy is aligned, tells names from speech that looks like them, and says who speaks each
+// line.
 import ./align { Match, max_compound }
+import ./heading { is_capitalized }
 import ./likeness
 import ./recording { TimedWord }
-import ./transcript { Transcript, WrittenWord }
 import ./span { Span }
-
-// Takes a line's words as far as a colon. If they're capitalized words, with notes and timestamps
-// before or after them, returns the name and the notes. Timestamps are left out, so that they can't
-// sway the alignment.
-pub fn read_heading(
-  words: [WrittenWord],
-  begins_line: Bool,
-  is_struck: fn(WrittenWord) -> Bool,
-) -> List<WrittenWord>? {
-  var heading = List<WrittenWord>(), name_end: Size? = none, follows_name = false
-  for word in words {
-    // A strikeout may part a name's end from the rest of it, or from its colon.
-    touches_name = follows_name and not word.follows_space
-    if word.text == ":" and touches_name and is_struck(heading[heading.size - 1]) {
-      return heading + [word]
-    }
-
-    // Otherwise the colon may only stand alone after a note or a timestamp.
-    if word.text == ":" and (follows_name or name_end is none) { return none }
-
-    // A time that has no name beside it, as in "00:12: Joo", stands for one.
-    spelled = word.text.trim_suffix(":")
-    text = if begins_line and words.size == 1 and is_time(spelled) {
-      spelled
-    } else {
-      without_timestamps(spelled)
-    }
-
-    follows_name = word.role is :speech and not text.is_empty()
-    if text.is_empty() { continue }
-
-    if word.role is :note {
-      heading.push(word)
-      continue
-    }
-
-    is_parted = name_end is some(end) and end < heading.size
-    is_name = is_capitalized(text) or (touches_name and is_struck(word))
-    if word.role is not :speech or not is_name or is_parted { return none }
-    heading.push(WrittenWord { ..word, text, role: :speaker })
-    name_end = heading.size
-  }
-
-  heading[(try name_end) - 1].text += ":"
-  heading
-}
-
-// A number counts too, as in "Puhuja 2:".
-fn is_capitalized(word: Str) -> Bool {
-  word.chars.first() is some(c) and (unicode.is_upper(c) or c.is_digit())
-}
-
-// Nothing is left of a word that's just a timestamp. One in round brackets may also touch a name.
-fn without_timestamps(word: Str) -> Str {
-  if is_time(word) or is_time_in(word, "[", "]") { return "" }
-
-  var rest = word
-  if rest.find(')') is some(at) and is_time_in(rest[..at + 1], "(", ")") { rest = rest[at + 1..] }
-  if rest.find_last('(') is some(at) and is_time_in(rest[at..], "(", ")") { rest = rest[..at] }
-  rest
-}
-
-fn is_time_in(text: Str, open: Str, close: Str) -> Bool {
-  text.strip_prefix(open)?.strip_suffix(close) is some(inside) and is_time(inside.trim())
-}
-
-// Digits with colons, such as 00:12, and perhaps a fraction after a point or a comma.
-fn is_time(text: Str) -> Bool {
-  (whole, fraction) = text.cut(if text.has(',') { ',' } else { '.' })
-  whole.has(':') and whole.split(':').all(part => is_digits(part)) and is_digits(fraction else "0")
-}
-
-fn is_digits(text: Str) -> Bool {
-  not text.is_empty() and text.bytes.all(byte => byte.is_digit())
-}
+import ./transcript { Transcript }
+import ./written_word { WrittenWord }
 
 // Returns the speaker of each line that names one. Words that match timed ones are speech, and
 // struck ones only count if she typed no others.
@@ -109,12 +35,12 @@ fn is_replaced(marked: Transcript, matches: [Match], name: Span) -> Bool {
   for at in name.to..marked.words.size {
     word = marked.words[at]
     if word.line != marked.words[name.from].line { break }
-    if not marked.is_struck(at) and word.role is :speech | :speaker {
+    if not marked.is_struck(at) and word.is_speech_or_name() {
       if align.match_of(matches, at).fit is not :unmatched { break }
       if word.role is :speaker or not is_capitalized(word.text) { is_label = true }
     }
 
-    if is_label and word.text.ends_with(":") { return true }
+    if is_label and word.ends_in_colon() { return true }
   }
 
   false
@@ -126,8 +52,8 @@ pub fn old_names(marked: Transcript, soundless: Span) -> List<Size> {
   names(marked, soundless)
     .filter_map(name => struck_after(marked, name))
     .filter(struck => {
-      next = marked.words[struck.to..].first_where(word => word.role is :speech | :speaker)
-      is_retyped = next is some(word) and word.role is :speech and word.text.ends_with(":")
+      next = marked.words[struck.to..].first_where(word => word.is_speech_or_name())
+      is_retyped = next is some(word) and word.role is :speech and word.ends_in_colon()
       not is_retyped and texts(marked, struck).all(text => is_capitalized(text))
     })
     .flat_map(struck => struck.positions())
@@ -150,17 +76,17 @@ fn names(marked: Transcript, part: Span) -> List<Span> {
 }
 
 fn continues(earlier: WrittenWord, word: WrittenWord) -> Bool {
-  earlier.line == word.line and not earlier.text.ends_with(":")
+  earlier.line == word.line and not earlier.ends_in_colon()
 }
 
 // Struck speech that follows a name and has a colon of its own, as in "Ajattelin: ~~Aattelin:~~".
 fn struck_after(marked: Transcript, name: Span) -> Span? {
   words = marked.words
-  from = name.to + try words[name.to..].find_where(word => word.role is :speech | :speaker)
+  from = name.to + try words[name.to..].find_where(word => word.is_speech_or_name())
   for at in from..min(from + max_compound, words.size) {
     if words[at].line != words[name.from].line { break }
     if words[at].role is not :speech or not marked.is_struck(at) { break }
-    if words[at].text.ends_with(":") or words.get(at + 1)?.text == ":" {
+    if words[at].ends_in_colon() or words.get(at + 1)?.text == ":" {
       return Span { from, to: at + 1 }
     }
   }
@@ -171,7 +97,7 @@ fn struck_after(marked: Transcript, name: Span) -> Span? {
 // The struck name or speech that a second name on a line follows.
 fn struck_before(marked: Transcript, name: Span) -> Span? {
   words = marked.words[..name.from]
-  last = try words.find_last_where(word => word.role is :speech | :speaker)
+  last = try words.find_last_where(word => word.is_speech_or_name())
   line = marked.words[name.from].line
   if words[last].line != line { return none }
 

@@ -1,10 +1,11 @@
 // What the producer's marks ask for. The marks divide her copy into stretches, and this module
 // works out which stretches play, and in what order. It knows nothing of the recording.
 import unicode
+import ./heading
 import ./likeness
 import ./marks { Mistake, Token }
-import ./speakers
 import ./span { Span }
+import ./written_word { Role, WrittenWord }
 
 // The text between one mark and the next, which may have no words. `slot` is its place in the
 // running order, or none if it's struck or lies outside the kept passages. It's picked if it plays,
@@ -14,12 +15,6 @@ pub data Stretch { slot: Size?, is_picked: Bool, is_moved: Bool, strikeout: Size
   where slot is none or strikeout is none
 
 pub fn Stretch.plays(self) -> Bool { @slot is not none }
-
-// What a word looks like. Only speech is expected in the recording, though the others may be there:
-// "Sanoin:" at the start of a line looks like a speaker's name.
-pub type Role = speech | punctuation | note | speaker
-
-pub data WrittenWord { text: Text, role: Role, follows_space: Bool, line: Int, stretch: Size }
 
 // Words and stretches are in the order that they're written, which is that of the recording.
 pub data Transcript { words: List<WrittenWord>, stretches: List<Stretch> }
@@ -194,31 +189,10 @@ fn Reader.add_word(edit self, text: Str, role: Role, line: Int) {
 
   follows_space = replace(edit @has_space, false)
   @words.push(WrittenWord { text, role, follows_space, line, stretch: @stretches.size - 1 })
-  if text.ends_with(":") { @mark_speaker(line) }
-}
-
-fn Reader.mark_speaker(edit self, line: Int) {
-  first = @words.partition_point(word => word.line < line)
-  from = @after_struck_name(first) else first
-  stretches = @stretches
-  heading = speakers.read_heading(
-    @words[from..],
-    begins_line: from == first,
-    is_struck: word => stretches[word.stretch].strikeout is not none,
-  ) else return
-  @words.truncate(from)
-  @words.append(heading)
-}
-
-// If the line that begins at `first` opens with a struck name, returns where a new one could
-// follow.
-fn Reader.after_struck_name(self, first: Size) -> Size? {
-  words = @words[first..]
-  typed = try words.find_where(
-    word => word.role is :speech | :speaker and @stretches[word.stretch].strikeout is none
-  )
-  if not words[..typed].any(word => word.role is :speaker) { return none }
-  first + 1 + try words[..typed].find_last_where(word => word.role is not :note)
+  if text.ends_with(":") {
+    stretches = @stretches
+    heading.mark_name(edit @words, is_struck: word => stretches[word.stretch].strikeout is not none)
+  }
 }
 
 fn Reader.toggle_strike(edit self, token: Token) {

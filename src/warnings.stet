@@ -7,7 +7,8 @@ import ./rules
 import ./selection
 import ./speakers
 import ./times { Ms }
-import ./transcript { Transcript, WrittenWord }
+import ./transcript { Transcript }
+import ./written_word { WrittenWord }
 
 // How far inside a strikeout a difference still casts doubt on its edge, in written words.
 const near_words = 8
