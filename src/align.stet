@@ -1,7 +1,7 @@
 // Aligns the producer's copy with the timed words, as the cheapest route through a grid that has a
 // row for each timed word and a column for each written one.
 import ./corridor
-import ./likeness { Spellings }
+import ./likeness { Spellings, max_compound }
 import ./pins { Pin }
 import ./recording { TimedWord }
 import ./retyping { Resemblance }
@@ -36,9 +36,6 @@ pub spec fn follows(later: Match, earlier: Match) -> Bool {
 pub fn match_of(matches: [Match], written: Size) -> Match {
   matches[matches.partition_point(earlier => earlier.written.to <= written)]
 }
-
-// The most words that may be one word on the other side.
-pub const max_compound: u8 = 4
 
 // A match costs its `likeness.Difference`, and a word that has none costs one of these:
 // - A struck word is free to add, and a kept one costs more than any match. So the kept word gets

@@ -1,12 +1,12 @@
 // Decides which struck words are spelling corrections, where the alignment alone can't tell. In
 // "~~et~~ että en minä", it gives "emmä" to "että", so cutting "et" would leave "en minä" no sound.
-import ./align { Fit, Match, max_compound }
-import ./likeness { Spellings }
+import ./align { Fit, Match }
+import ./likeness { Spellings, max_compound }
 import ./recording { TimedWord }
 import ./selection
-import ./speakers
-import ./transcript { Transcript }
 import ./span { Span }
+import ./spoken_names
+import ./transcript { Transcript }
 
 // How many kept words on each side of a strikeout have to be sure of their sound.
 const neighbors_checked = 2
@@ -32,7 +32,7 @@ pub fn read_against(timed: [TimedWord], written: Transcript) -> Reading {
   loop {
     marked = written.with_speech(spoken).without(corrected)
     matches = align.align(timed, marked)
-    not_names = speakers.spoken_names(timed, marked, matches)
+    not_names = spoken_names.find(timed, marked, matches)
     if not not_names.is_empty() {
       for at in not_names { spoken.add(remaining[at]) }
       continue

@@ -3,6 +3,9 @@ import unicode
 import ./edit_distance
 import ./span { Span }
 
+// The most words that may be one word on the other side.
+pub const max_compound: u8 = 4
+
 // Signs such as % count as punctuation in Unicode, but they're read aloud.
 fn is_sounded(c: Char) -> Bool {
   unicode.is_letter(c)

@@ -1,6 +1,7 @@
 // The cheapest route isn't always the one that the marks mean. This finds the places where it's
 // known not to be, and pins words together there, so that the next search has to match them.
-import ./align { Match, Search, max_compound }
+import ./align { Match, Search }
+import ./likeness { max_compound }
 import ./span { Span }
 import ./transcript { Transcript }
 import ./written_word { WrittenWord }

@@ -1,8 +1,7 @@
 // Finds the corrections that were made by striking a word and typing it again beside the strikeout.
-import ./align { max_compound }
-import ./likeness { Spellings }
-import ./transcript { Transcript }
+import ./likeness { Spellings, max_compound }
 import ./span { Span }
+import ./transcript { Transcript }
 
 pub type Resemblance = unlike | faint | alike
 

@@ -1,6 +1,6 @@
 // The script of the edit: what each piece says, in the producer's spelling.
 import ./align { Match }
-import ./likeness
+import ./likeness { max_compound }
 import ./plan { Plan }
 import ./selection
 import ./speakers
@@ -93,7 +93,7 @@ fn passage_of(edit_plan: Plan, at: Size) -> Size {
 // The script follows the recording where the copy leaves out or strikes some of what's heard.
 fn writes_what_is_heard(marked: Transcript, found: Match) -> Bool {
   words = selection.spoken_words(marked, found)
-  words.all(word => marked.plays(word)) and found.timed.count() <= words.size * align.max_compound
+  words.all(word => marked.plays(word)) and found.timed.count() <= words.size * max_compound
 }
 
 fn Writer.place(self, passage: Size) -> Place { Place { line: @line, speaker: @speaker, passage } }

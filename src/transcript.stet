@@ -30,6 +30,17 @@ pub fn Transcript.strikeout_of(self, word: WrittenWord) -> Size? {
 
 pub fn Transcript.is_struck(self, at: Size) -> Bool { @strikeout_of(@words[at]) is not none }
 
+pub fn Transcript.texts(self, words: Span) -> List<Text> {
+  words.slice(@words).map(word => word.text)
+}
+
+pub fn Transcript.words_on(self, line: Int) -> Span {
+  Span {
+    from: @words.partition_point(word => word.line < line),
+    to: @words.partition_point(word => word.line <= line),
+  }
+}
+
 // The words of each strikeout that has any.
 pub fn Transcript.strikeouts(self) -> List<Span> {
   var spans = List<Span>(), from: Size = 0

@@ -2,10 +2,10 @@
 import json { Json }
 import ./align { Match }
 import ./cuts
+import ./names
 import ./plan { Plan }
 import ./rules
 import ./selection
-import ./speakers
 import ./times { Ms }
 import ./transcript { Transcript }
 import ./written_word { WrittenWord }
@@ -262,7 +262,7 @@ fn could_be_heard(marked: Transcript, found: Match, written_count: Size) -> Bool
 
 // A name that was replaced is left out, since a warning would tie it to its pseudonym.
 fn without_sound(marked: Transcript, found: Match) -> List<(Kind, Text)> {
-  old_names = speakers.old_names(marked, found.written)
+  old_names = names.replaced_in(marked, found.written)
   words = found.written.positions()
     .filter(at => selection.is_spoken(marked.words[at], found) and not old_names.has(at))
     .map(at => marked.words[at])
