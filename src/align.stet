@@ -4,7 +4,7 @@ import ./corridor
 import ./likeness { Spellings, max_compound }
 import ./pins { Pin }
 import ./recording { TimedWord }
-import ./retyping { Resemblance }
+import ./resemblance { Resemblance }
 import ./span { Span }
 import ./transcript { Transcript }
 
@@ -38,8 +38,8 @@ pub fn match_of(matches: [Match], written: Size) -> Match {
 }
 
 // A match costs its `likeness.Difference`, and a word that has none costs one of these:
-// - A struck word is free to add, and a kept one costs more than any match. So the kept word gets
-//   the sound in "~~Helsinkissä~~ Helsingissä".
+// - A removed word, which is struck or outside the kept passages, is free to add. A kept one costs
+//   more than any match, so it gets the sound in "~~Helsinkissä~~ Helsingissä".
 // - Replacing costs more than adding, so a new word doesn't take an unlike struck word's sound.
 // - Missing a timed word costs far less than replacing it, so that 25 can stand for several words
 //   without pulling its neighbors out of line.
@@ -52,10 +52,10 @@ const cost_of_replaced_word = cost_of_added_word + cost_of_missing_word
 // More than any match, and less than replacing, so "tuo" goes with "toi" and not with "kakskyt".
 const cost_of_faint_likeness = 12
 
-// A word that may be a retyped strikeout costs this much more to leave unmatched. Otherwise it
+// A word that may retype removed text costs this much more to leave unmatched. Otherwise it
 // could join a rewording beside it, as in "~~tota~~ tuota 25", and its sound would be cut. A faint
 // match costs more than others, so it takes more to outweigh one.
-table cost_of_ignoring(correction: Resemblance) -> Int {
+table cost_of_ignoring(resemblance: Resemblance) -> Int {
   :unlike => 0
   :alike  => 10
   :faint  => 15
@@ -68,7 +68,7 @@ table Run   | opening_cost: Int {
   matching  | 0
   replacing | 4
   adding    | 14
-  striking  | 14
+  removing  | 14
   missing   | 6
 }
 
@@ -89,8 +89,8 @@ type StepKind =
   | alike
   | faint  // Pairs two words that aren't alike, but look related, such as toi and tuo.
   | unmatched
-  | struck  // Passes a word that doesn't play, and gives it no sound.
-  | silent  // Passes a speaker, a note or punctuation, for free and without ending the run.
+  | removed  // Passes a word that doesn't play, and gives it no sound.
+  | silent   // Passes a speaker, a note or punctuation, for free and without ending the run.
 
 // One step of a route, and how many words of each side it covers.
 data Step { kind: StepKind, timed: u8, written: u8 }
@@ -102,7 +102,7 @@ fn Step.run_after(self, before: Run) -> Run {
       if before is :replacing or @timed == @written { return :replacing }
       if @timed == 0 { :adding } else { :missing }
     }
-    :struck => :striking
+    :removed => :removing
     :silent => before
   }
 }
@@ -118,15 +118,15 @@ pub type Search {
   timed: Spellings,
   written: Spellings,
   pub readonly marked: read Transcript,
-  pub readonly corrections: List<Resemblance>,
+  pub readonly resemblances: List<Resemblance>,
   rows: List<Row>,
 }
 
 fn Search.new(timed_words: [TimedWord], marked: Transcript) -> Search {
   timed = Spellings(timed_words.map(word => word.text))
   written = Spellings(marked.words.map(word => word.text))
-  corrections = retyping.find(written, marked)
-  Search { timed, written, marked, corrections, rows: [] }
+  resemblances = resemblance.to_removed_text(written, marked)
+  Search { timed, written, marked, resemblances, rows: [] }
 }
 
 // Finds the cheapest routes to the cells in these columns of each row.
@@ -165,7 +165,7 @@ fn Search.step_from(edit self, row: Size, column: Size) {
   @try_step(row, column, Step { kind: :unmatched, timed: 1, written: 1 })
   @try_step(row, column, Step { kind: :unmatched, timed: 1, written: 0 })
   @try_step(row, column, Step { kind: :unmatched, timed: 0, written: 1 })
-  @try_step(row, column, Step { kind: :struck, timed: 0, written: 1 })
+  @try_step(row, column, Step { kind: :removed, timed: 0, written: 1 })
   @try_step(row, column, Step { kind: :silent, timed: 0, written: 1 })
 }
 
@@ -215,9 +215,9 @@ fn Search.cost(self, kind: StepKind, timed: Span, written: Span) -> Int? {
       if words.is_empty() { return cost_of_missing_word }
       if not is_speech { return none }
       usual = if timed.count() == 1 { cost_of_replaced_word } else { cost_of_added_word }
-      usual + cost_of_ignoring(@corrections[written.from])
+      usual + cost_of_ignoring(@resemblances[written.from])
     }
-    :struck => if is_speech and not @marked.plays(words[0]) { 0 } else { none }
+    :removed => if is_speech and not @marked.plays(words[0]) { 0 } else { none }
     :silent => if is_speech { none } else { 0 }
   }
 }

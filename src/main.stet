@@ -167,8 +167,8 @@ fn run(options: Options) -> Text {
 
   audio = open_audio(options.audio)
   source = read_recording(options.words, parse_duration(options.duration), audio)
-  marked = read_transcript(options.transcript)
-  edit_plan = Plan(source, marked, options.padding, options.frame else 1) catch e {
+  written = read_transcript(options.transcript)
+  edit_plan = Plan(source, written, options.padding, options.frame else 1) catch e {
     fail mistakes_in(options.transcript, e.pauses.map(pause => describe_overlap(source, pause)))
   }
 

@@ -123,7 +123,7 @@ fn speech_in(marked: Transcript, written: Span) -> Size {
 fn spare_sound(search: Search, beside: Match?) -> Size {
   found = beside else return 0
   if found.fit is not :unmatched or found.timed.count() == 0 { return 0 }
-  if found.written.slice(search.corrections).any(typed => typed is not :unlike) { return 0 }
+  if found.written.slice(search.resemblances).any(typed => typed is not :unlike) { return 0 }
 
   words = found.written.slice(search.marked.words)
   is_reworded = words.any(word => is_kept(search.marked, word))

@@ -108,13 +108,13 @@ pub fn parse(text: Str) -> Transcript {
   for token in marks.tokenize(text) { reader.add(token) }
   reader.check_closed()
 
-  has_keeps = reader.stretches.any(marked => marked.is_kept)
-  var stretches = reader.stretches.map(marked => Stretch {
+  has_keeps = reader.stretches.any(open => open.is_kept)
+  var stretches = reader.stretches.map(open => Stretch {
     slot: none,
-    is_picked: marked.is_kept or marked.is_moved or not has_keeps,
-    is_moved: marked.is_moved,
-    strikeout: marked.strikeout,
-    passage: marked.passage,
+    is_picked: open.is_kept or open.is_moved or not has_keeps,
+    is_moved: open.is_moved,
+    strikeout: open.strikeout,
+    passage: open.passage,
   })
 
   for slot, at in reader.running_order() {
@@ -125,7 +125,7 @@ pub fn parse(text: Str) -> Transcript {
 }
 
 // The marks that are open around a stretch.
-data Marked { strikeout: Size?, is_kept: Bool, is_moved: Bool, passage: Size }
+data OpenMarks { strikeout: Size?, is_kept: Bool, is_moved: Bool, passage: Size }
 
 data Label { name: Text, line: Int }
 
@@ -141,7 +141,7 @@ data Passage { label: Label, first_stretch: Size, parts: List<Part> = [] }
 
 type Reader {
   words: List<WrittenWord> = [],
-  stretches: List<Marked> = [],
+  stretches: List<OpenMarks> = [],
   unmoved: List<Part> = [],
   passages: Map<Text, Passage> = Map(),
   placements: Map<Text, Label> = Map(),
@@ -236,7 +236,7 @@ fn Reader.place_passage(edit self, label: Label) {
 
 fn Reader.begin_stretch(edit self) {
   @add_part(:stretch(@stretches.size))
-  @stretches.push(Marked {
+  @stretches.push(OpenMarks {
     strikeout: if @strike_line is none { none } else { @closed_strikeouts },
     is_kept: @keep_line is not none,
     is_moved: not @open_passages.is_empty(),
