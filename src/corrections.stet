@@ -2,49 +2,12 @@
 // "~~et~~ että en minä", it gives "emmä" to "että", so cutting "et" would leave "en minä" no sound.
 import ./align { Fit, Match }
 import ./likeness { Spellings, max_compound }
-import ./recording { TimedWord }
 import ./selection
 import ./span { Span }
-import ./spoken_names
 import ./transcript { Transcript }
 
 // How many kept words on each side of a strikeout have to be sure of their sound.
 const neighbors_checked = 2
-
-// `corrected` has the positions in the producer's copy of the struck words that are corrections,
-// and `spoken` those of the words that only look like names. `marked` is her copy without the
-// first and with the second as speech, and is what the matches refer to.
-pub data Reading {
-  corrected: Set<Size>,
-  spoken: Set<Size>,
-  marked: Transcript,
-  matches: List<Match>,
-}
-
-pub fn read_against(timed: [TimedWord], written: Transcript) -> Reading {
-  claim align.cover(result.matches, timed.size, result.marked.words.size)
-  claim written.with_speech(result.spoken).lacks_only(result.corrected, result.marked)
-
-  var corrected = Set<Size>(), spoken = Set<Size>()
-  var remaining: List<Size> = List.filled_by(written.words.size, at => at)
-
-  // Deleting a word can pass its sound on to another struck word, which then has its turn.
-  loop {
-    marked = written.with_speech(spoken).without(corrected)
-    matches = align.align(timed, marked)
-    not_names = spoken_names.find(timed, marked, matches)
-    if not not_names.is_empty() {
-      for at in not_names { spoken.add(remaining[at]) }
-      continue
-    }
-
-    found = find(marked, matches)
-    if found.is_empty() { return Reading { corrected, spoken, marked, matches } }
-
-    for at in found { corrected.add(remaining[at]) }
-    remaining.retain(at => not corrected.has(at))
-  }
-}
 
 // What the matches make of a written word. One that plays is in doubt if it has no sound, or is
 // only taken to mean some.
@@ -72,7 +35,7 @@ table outcome_of(is_spoken: Bool, plays: Bool, fit: Fit, is_cut: Bool) -> Outcom
 }
 
 // Returns the positions of the struck words that these matches show to be corrections.
-fn find(marked: Transcript, matches: [Match]) -> List<Size> {
+pub fn find(marked: Transcript, matches: [Match]) -> List<Size> {
   spellings = Spellings(marked.words.map(word => word.text))
   outcomes = outcomes_of(marked, matches)
   var kept = List<Size>()

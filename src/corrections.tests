@@ -1,9 +1,10 @@
 import ./cut_list { CutList }
+import ./reading { Reading }
 import ./samples { plan_of, timed_words }
 
 fn corrected(speech: Str, text: Str) -> Text {
   written = transcript.parse(text)
-  positions = read_against(timed_words(speech), written).corrected.keys().sorted()
+  positions = Reading(timed_words(speech), written).corrected.keys().sorted()
   positions.map(at => written.words[at].text).join(" ")
 }
 

@@ -136,7 +136,7 @@ fn run(options: Options) -> Text {
       and planned.padding == options.padding
       and planned.frame == (options.frame else 1)
       and (any read_recording(_, _, _) returned recorded { identical(planned.source, recorded) })
-      and (any read_transcript(_) returned written { identical(planned.written, written) })
+      and (any read_transcript(_) returned written { identical(planned.reading.written, written) })
   }
 
   claim if succeeds {

@@ -1,7 +1,7 @@
 // The whole edit: from a recording and a marked transcript to the pieces that play.
 import ./align { Match }
-import ./corrections { Reading }
 import ./cuts { Piece }
+import ./reading { Reading }
 import ./recording { Recording }
 import ./rules
 import ./selection
@@ -10,28 +10,22 @@ import ./transcript { Transcript }
 
 pub type Plan {
   pub readonly source: Recording,
-  pub readonly written: Transcript,   // The producer's copy.
-  pub readonly corrected: Set<Size>,  // Where it has struck words that are corrections.
-  pub readonly spoken: Set<Size>,     // Where it has speech that only looks like a name.
-  pub readonly marked: Transcript,    // Her copy as those make it, which is what the edit follows.
+  pub readonly reading: Reading,
   pub readonly padding: Ms,
   pub readonly frame: Frame,
-  pub readonly matches: List<Match>,
   pub readonly padded: List<Piece>,  // The pieces before their cuts are moved to frames.
   pub readonly pieces: List<Piece>,
   pub readonly running_length: Ms,
 }
-  // Only struck words are left out as corrections, and every mark stays as it is.
-  claim @written.with_speech(@spoken).lacks_only(@corrected, @marked)
-  claim align.cover(@matches, @source.words.size, @marked.words.size)
+  claim align.cover(@reading.matches, @source.words.size, @reading.marked.words.size)
   // No cut falls inside a timed word.
   claim every piece in @pieces { cuts.cuts_no_word(piece, @source.words) }
   claim every piece in @pieces { cuts.is_cut_in_pauses(piece, @source) }
   // Padding never brings back any part of a word that a piece leaves out.
   claim every piece in @pieces { cuts.holds_just_its_words(piece, @source.words) }
   // No piece has any of a struck word's sound.
-  claim every found in @matches {
-    if rules.is_struck(@marked, found) {
+  claim every found in @reading.matches {
+    if rules.is_struck(@reading.marked, found) {
       every at, word in @source.words {
         if found.timed.from <= at < found.timed.to {
           every piece in @pieces { word.end <= piece.start or piece.end <= word.start }
@@ -40,8 +34,8 @@ pub type Plan {
     }
   }
   // Every kept word is heard whole, once, and in the order that the marks ask for.
-  claim every found in @matches {
-    if rules.is_kept(@marked, found) {
+  claim every found in @reading.matches {
+    if rules.is_kept(@reading.marked, found) {
       every at, word in @source.words {
         if found.timed.from <= at < found.timed.to {
           any piece in @pieces { piece.start <= word.start and word.end <= piece.end }
@@ -49,8 +43,8 @@ pub type Plan {
       }
     }
   }
-  claim rules.plays_kept_words_once(cuts.words_played(@pieces), @marked, @matches)
-  claim rules.is_in_asked_order(cuts.words_played(@pieces), @marked, @matches)
+  claim rules.plays_kept_words_once(cuts.words_played(@pieces), @reading.marked, @reading.matches)
+  claim rules.is_in_asked_order(cuts.words_played(@pieces), @reading.marked, @reading.matches)
   // A piece gets the padding that was asked for where there's room, and never more.
   claim every piece in @padded { cuts.keeps_to_padding(piece, @source, @padding) }
   claim every piece in @padded { cuts.has_its_padding(piece, @source, @padding) }
@@ -68,7 +62,7 @@ pub fn Plan.new(
   frame: Frame = 1,
 ) -> Plan {
   // Unless a mark removes something, every timed word is heard, whatever the written words are.
-  claim if succeeds and result.written.removes_nothing() {
+  claim if succeeds and result.reading.written.removes_nothing() {
     every word in result.source.words {
       any piece in result.pieces { piece.start <= word.start and word.end <= piece.end }
     }
@@ -76,7 +70,7 @@ pub fn Plan.new(
 
   claim if succeeds {
     identical(result.source, old source)
-      and identical(result.written, old written)
+      and identical(result.reading.written, old written)
       and result.padding == padding
       and result.frame == frame
   }
@@ -86,12 +80,12 @@ pub fn Plan.new(
     any pause in (old source).pauses { pause.to < pause.from }
   }
 
-  Reading { corrected, spoken, marked, matches } = corrections.read_against(source.words, written)
-  order = selection.running_order(marked, matches)
+  reading = Reading(source.words, written)
+  order = selection.running_order(reading.marked, reading.matches)
   padded = cuts.place(source, order, padding)
   pieces = cuts.move_to_frames(source, padded, frame)
-  prove every found in matches {
-    if rules.is_kept(marked, found) {
+  prove every found in reading.matches {
+    if rules.is_kept(reading.marked, found) {
       every word in found.timed.from..found.timed.to { order.has(word) }
     }
   }
@@ -103,23 +97,8 @@ pub fn Plan.new(
   }
 
   running_length = cuts.running_length(pieces)
-  Plan {
-    source,
-    written,
-    corrected,
-    spoken,
-    marked,
-    padding,
-    frame,
-    matches,
-    padded,
-    pieces,
-    running_length,
-  }
+  Plan { source, reading, padding, frame, padded, pieces, running_length }
 }
-
-// Whether the sound of the match at this position is in the edit.
-pub fn Plan.plays(self, at: Size) -> Bool { selection.slot_of(@marked, @matches, at) is not none }
 
 // A match's words, as the word list spells them.
 pub fn Plan.said(self, found: Match) -> Text {

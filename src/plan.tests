@@ -156,7 +156,7 @@ fn Interview.is_read_another_way(self) -> Bool {
     })
   )
 
-  has_stand_ins and not plan_of(@speech, @text).corrected.is_empty() and @is_warned_of()
+  has_stand_ins and not plan_of(@speech, @text).reading.corrected.is_empty() and @is_warned_of()
 }
 
 test "no rewording removes sound from any four phrases, unless a repeat is cut in its place" {

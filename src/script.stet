@@ -2,6 +2,7 @@
 import ./align { Match }
 import ./likeness { max_compound }
 import ./plan { Plan }
+import ./reading { Reading }
 import ./selection
 import ./speakers
 import ./transcript { Transcript }
@@ -11,13 +12,14 @@ pub data Paragraph { speaker: Text?, text: Text }
 
 // Returns the paragraphs of each piece. A new one begins with each line of the transcript.
 pub fn of_pieces(edit_plan: Plan) -> List<List<Paragraph>> {
+  reading = edit_plan.reading
   var writer = Writer {
     by_word: List.filled(edit_plan.source.words.size, []),
-    speaker_by_line: speakers.by_line(edit_plan.marked, edit_plan.matches),
-    line: edit_plan.marked.words.first()?.line else 1,
+    speaker_by_line: speakers.by_line(reading.marked, reading.matches),
+    line: reading.marked.words.first()?.line else 1,
   }
 
-  for at in 0..edit_plan.matches.size { writer.add_match(edit_plan, at) }
+  for at in 0..reading.matches.size { writer.add_match(edit_plan, at) }
   edit_plan.pieces.map(
     piece => paragraphs(writer.by_word[piece.from..piece.to].flat_map(shown => copy shown))
   )
@@ -46,10 +48,10 @@ type Writer {
 }
 
 fn Writer.add_match(edit self, edit_plan: Plan, at: Size) {
-  marked = edit_plan.marked
-  found = edit_plan.matches[at]
+  marked = edit_plan.reading.marked
+  found = edit_plan.reading.matches[at]
   words = found.written.slice(marked.words)
-  is_heard = found.timed.count() > 0 and edit_plan.plays(at)
+  is_heard = found.timed.count() > 0 and edit_plan.reading.plays(at)
   if not is_heard or writes_what_is_heard(marked, found) {
     return @add_words(marked, found, words, shows_speech: is_heard)
   }
@@ -58,7 +60,7 @@ fn Writer.add_match(edit self, edit_plan: Plan, at: Size) {
   end = words.find_last_where(word => selection.is_spoken(word, found)).map(last => last + 1)
     else words.size
   @add_words(marked, found, words[..end], shows_speech: false)
-  @add_speech(found.timed.from, edit_plan.said(found), passage_of(edit_plan, at))
+  @add_speech(found.timed.from, edit_plan.said(found), passage_of(edit_plan.reading, at))
   @add_words(marked, found, words[end..], shows_speech: false)
 }
 
@@ -83,9 +85,9 @@ fn Writer.add_words(
 }
 
 // The passage that a match's sound plays in.
-fn passage_of(edit_plan: Plan, at: Size) -> Size {
-  slot = selection.slot_of(edit_plan.marked, edit_plan.matches, at)
-  around = selection.stretches_around(edit_plan.marked, edit_plan.matches[at])
+fn passage_of(reading: Reading, at: Size) -> Size {
+  slot = selection.slot_of(reading.marked, reading.matches, at)
+  around = selection.stretches_around(reading.marked, reading.matches[at])
   around.first_where(stretch => stretch.slot == slot)?.passage
     else panic("sound takes the slot of a stretch in or beside its text")
 }

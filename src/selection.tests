@@ -1,8 +1,8 @@
-import ./corrections
+import ./reading { Reading }
 import ./samples { timed_words }
 
 fn order_of(speech: Str, text: Str) -> List<Size> {
-  reading = corrections.read_against(timed_words(speech), transcript.parse(text))
+  reading = Reading(timed_words(speech), transcript.parse(text))
   running_order(reading.marked, reading.matches)
 }
 
@@ -164,7 +164,7 @@ test "a struck rewording doesn't take the sound of the kept word after it" {
 
 fn is_unmatched(speech: Str, text: Str, word: Str) -> Bool {
   timed = timed_words(speech)
-  corrections.read_against(timed, transcript.parse(text)).matches.all(found => {
+  Reading(timed, transcript.parse(text)).matches.all(found => {
     found.fit is :unmatched or found.timed.slice(timed).all(said => said.text != word)
   })
 }

@@ -70,11 +70,11 @@ pub spec fn name_the_cuts_off_frame(all: [Warning], edit_plan: Plan) -> Bool {
 // Wherever a strikeout may cut three or more timed words in a row that the copy lacks, there's a
 // warning about them at the time of the first.
 pub spec fn name_the_unwritten_words(all: [Warning], edit_plan: Plan) -> Bool {
-  every found in edit_plan.matches { is_told_of(all, edit_plan, found) }
+  every found in edit_plan.reading.matches { is_told_of(all, edit_plan, found) }
 }
 
 spec fn is_told_of(all: [Warning], edit_plan: Plan, found: Match) -> Bool {
-  not rules.risks_unwritten_words(edit_plan.marked, found) or any warning in all {
+  not rules.risks_unwritten_words(edit_plan.reading.marked, found) or any warning in all {
     tells_of_sound(warning.kind) and warning.time == edit_plan.source.words[found.timed.from].start
   }
 }
@@ -131,26 +131,26 @@ fn of_matches(edit_plan: Plan) -> List<Warning> {
 
   corrections = corrections_by_match(edit_plan)
   var all = List<Warning>()
-  for at in 0..=edit_plan.matches.size {
-    invariant every found in edit_plan.matches[..at] { is_told_of(all, edit_plan, found) }
+  for at in 0..=edit_plan.reading.matches.size {
+    invariant every found in edit_plan.reading.matches[..at] { is_told_of(all, edit_plan, found) }
 
-    first_word = edit_plan.matches.get(at)?.timed.from else edit_plan.source.words.size
+    first_word = edit_plan.reading.matches.get(at)?.timed.from else edit_plan.source.words.size
     time = edit_plan.source.pauses[first_word].to
     if corrections.get(at) is some(words) {
       message = nothing_is_cut(words)
       all.push(Warning { kind: :mark_not_followed, time, line: words[0].line, message })
     }
 
-    found = edit_plan.matches.get(at) else break
+    found = edit_plan.reading.matches.get(at) else break
     told = cut_with_strikeout(edit_plan, at) + doubts(edit_plan, at)
-    prove if rules.risks_unwritten_words(edit_plan.marked, found) {
+    prove if rules.risks_unwritten_words(edit_plan.reading.marked, found) {
       told.size > 0 and tells_of_sound(told[0].0)
     }
 
     all += told.map(((kind, message)) => Warning {
       kind,
       time,
-      line: line_of(edit_plan.marked, found),
+      line: line_of(edit_plan.reading.marked, found),
       message,
     })
 
@@ -163,14 +163,15 @@ fn of_matches(edit_plan: Plan) -> List<Warning> {
 // Lists each correction under the match that it was written in or before, which is one past the
 // last at the end of the copy. It leaves out those that have nothing but removed text around them.
 fn corrections_by_match(edit_plan: Plan) -> Map<Size, List<WrittenWord>> {
-  matches = edit_plan.matches
+  matches = edit_plan.reading.matches
   var by_match = Map<Size, List<WrittenWord>>()
-  for earlier, position in edit_plan.corrected.keys().sorted() {
+  for earlier, position in edit_plan.reading.corrected.keys().sorted() {
     gap = position - earlier
     at = matches.partition_point(found => found.written.from < gap and found.written.to <= gap)
     nearest = matches[min(at, matches.size - 1)]
-    if selection.stretches_around(edit_plan.marked, nearest).any(stretch => stretch.plays()) {
-      by_match.get_or_insert(at, []).push(edit_plan.written.words[position])
+    if selection.stretches_around(edit_plan.reading.marked, nearest)
+        .any(stretch => stretch.plays()) {
+      by_match.get_or_insert(at, []).push(edit_plan.reading.written.words[position])
     }
   }
 
@@ -193,10 +194,10 @@ fn tight_cut(edit_plan: Plan, at: Size) -> Warning {
 
 // Words that a strikeout encloses, and the copy lacks, may have been deleted beside it.
 fn cut_with_strikeout(edit_plan: Plan, at: Size) -> List<(Kind, Text)> {
-  found = edit_plan.matches[at]
+  found = edit_plan.reading.matches[at]
   if found.fit is not :unmatched or found.timed.count() < fewest_unwritten_words { return [] }
 
-  around = selection.stretches_around(edit_plan.marked, found)
+  around = selection.stretches_around(edit_plan.reading.marked, found)
   if around.any(stretch => stretch.plays()) or not around.any(stretch => stretch.is_picked) {
     return []
   }
@@ -209,8 +210,8 @@ fn cut_with_strikeout(edit_plan: Plan, at: Size) -> List<(Kind, Text)> {
 fn doubts(edit_plan: Plan, at: Size) -> List<(Kind, Text)> {
   claim every doubt in result { doubt.0 is not :tight_cut | :off_frame }
 
-  marked = edit_plan.marked
-  found = edit_plan.matches[at]
+  marked = edit_plan.reading.marked
+  found = edit_plan.reading.matches[at]
   words = selection.spoken_words(marked, found)
   if not could_be_heard(marked, found, words.size) { return [] }
   if found.timed.count() == 0 { return without_sound(marked, found) }
@@ -225,7 +226,7 @@ fn doubts(edit_plan: Plan, at: Size) -> List<(Kind, Text)> {
     ]
   }
 
-  plays = edit_plan.plays(at)
+  plays = edit_plan.reading.plays(at)
   if plays and (words.any(word => not marked.plays(word)) or has_mark_among(edit_plan, words)) {
     return [
       (
@@ -245,7 +246,8 @@ fn has_mark_among(edit_plan: Plan, words: [WrittenWord]) -> Bool {
   (first, last) = (words[0].stretch, words[words.size - 1].stretch)
   if first == last { return false }
 
-  corrected = Set.of(edit_plan.corrected.map(at => edit_plan.written.words[at].stretch))
+  corrected =
+    Set.of(edit_plan.reading.corrected.map(at => edit_plan.reading.written.words[at].stretch))
   last - first > 2 * corrected.count(stretch => first < stretch < last)
 }
 
@@ -281,8 +283,8 @@ fn nothing_is_cut(words: [WrittenWord]) -> Text {
 }
 
 fn line_of_word(edit_plan: Plan, timed_word: Size) -> Int {
-  at = edit_plan.matches.partition_point(found => found.timed.to <= timed_word)
-  line_of(edit_plan.marked, edit_plan.matches[at])
+  at = edit_plan.reading.matches.partition_point(found => found.timed.to <= timed_word)
+  line_of(edit_plan.reading.marked, edit_plan.reading.matches[at])
 }
 
 // Sound that has no written word goes by the line of the word before it.
