@@ -6,6 +6,7 @@ import ./recording { TimedWord }
 import ./selection
 import ./spoken_names
 import ./transcript { Transcript }
+import ./written_word { WrittenWord }
 
 pub type Reading {
   pub readonly written: Transcript,   // The producer's own copy.
@@ -49,4 +50,29 @@ pub fn Reading.new(timed: [TimedWord], take written: Transcript) -> Reading {
 // Whether the sound of the match at this position is in the edit.
 pub fn Reading.plays(self, at: Size) -> Bool {
   selection.slot_of(@marked, @matches, at) is not none
+}
+
+// A struck word that `marked` leaves out, and how many of that copy's words come before its place.
+pub data Correction { word: WrittenWord, words_before: Size }
+
+// Returns them in the order that they're written.
+pub fn Reading.corrections(self) -> List<Correction> {
+  var found = List<Correction>()
+  for position in @corrected.keys().sorted() {
+    // `marked` has every word that's before this one in `written`, but for the earlier corrections.
+    found.push(Correction { word: @written.words[position], words_before: position - found.size })
+  }
+
+  found
+}
+
+// Whether a mark parts two words of `marked`. A correction counts as deleted, so the mark at each
+// end of its stretch does too, though `marked` still has them.
+pub fn Reading.has_mark_between(self, earlier: WrittenWord, later: WrittenWord) -> Bool {
+  marks = transcript.marks_between(earlier, later)
+  if marks == 0 { return false }
+
+  with_corrections = Set.of(@corrected.map(at => @written.words[at].stretch))
+  deleted_marks = 2 * with_corrections.count(stretch => earlier.stretch < stretch < later.stretch)
+  marks > deleted_marks
 }

@@ -24,6 +24,11 @@ pub data Transcript { words: List<WrittenWord>, stretches: List<Stretch> }
 
 pub fn Transcript.plays(self, word: WrittenWord) -> Bool { @stretches[word.stretch].plays() }
 
+// Each mark ends a stretch and begins the next.
+pub fn marks_between(earlier: WrittenWord, later: WrittenWord) -> Size {
+  later.stretch - earlier.stretch
+}
+
 pub fn Transcript.strikeout_of(self, word: WrittenWord) -> Size? {
   @stretches[word.stretch].strikeout
 }

@@ -2,6 +2,7 @@
 import json { Json }
 import ./align { Match }
 import ./cuts
+import ./doubts { Doubt }
 import ./names
 import ./plan { Plan }
 import ./rules
@@ -9,12 +10,6 @@ import ./selection
 import ./times { Ms }
 import ./transcript { Transcript }
 import ./written_word { WrittenWord }
-
-// How far inside a strikeout a difference still casts doubt on its edge, in written words.
-const near_words = 8
-
-// A strikeout may cut fewer words than this that the copy lacks, such as a filler, with no warning.
-const fewest_unwritten_words = 3
 
 pub type Kind =
   | tight_cut
@@ -106,6 +101,20 @@ pub fn find(edit_plan: Plan, min_pause: Ms) -> List<Warning> {
   all.sorted_by(warning => warning.time)
 }
 
+fn tight_cut(edit_plan: Plan, at: Size) -> Warning {
+  claim result.kind is :tight_cut and result.time == edit_plan.source.pauses[at].from
+
+  pause = edit_plan.source.pauses[at]
+  before = quote(edit_plan.source.words[at - 1].text)
+  after = quote(edit_plan.source.words[at].text)
+  Warning {
+    kind: :tight_cut,
+    time: pause.from,
+    line: line_of_word(edit_plan, at),
+    message: "Too tight to cut cleanly: {pause.length()} ms between {before} and {after}.",
+  }
+}
+
 fn of_frames(edit_plan: Plan) -> List<Warning> {
   claim every warning in result { warning.kind is :off_frame }
   claim name_the_cuts_off_frame(result, edit_plan)
@@ -125,145 +134,74 @@ fn of_frames(edit_plan: Plan) -> List<Warning> {
   })
 }
 
+// Warnings often share a time, and then stay in this order, which is that of the copy.
 fn of_matches(edit_plan: Plan) -> List<Warning> {
   claim every warning in result { warning.kind is not :tight_cut | :off_frame }
   claim name_the_unwritten_words(result, edit_plan)
 
-  corrections = corrections_by_match(edit_plan)
+  corrections = doubts.of_corrections(edit_plan.reading)
   var all = List<Warning>()
-  for at in 0..=edit_plan.reading.matches.size {
-    invariant every found in edit_plan.reading.matches[..at] { is_told_of(all, edit_plan, found) }
+  for at, found in edit_plan.reading.matches {
+    invariant every done in edit_plan.reading.matches[..at] { is_told_of(all, edit_plan, done) }
 
-    first_word = edit_plan.reading.matches.get(at)?.timed.from else edit_plan.source.words.size
-    time = edit_plan.source.pauses[first_word].to
-    if corrections.get(at) is some(words) {
-      message = nothing_is_cut(words)
-      all.push(Warning { kind: :mark_not_followed, time, line: words[0].line, message })
+    if corrections.by_match.get(at) is some(words) {
+      all.push(of_corrections(words, time_of(edit_plan, found.timed.from)))
     }
 
-    found = edit_plan.reading.matches.get(at) else break
-    told = cut_with_strikeout(edit_plan, at) + doubts(edit_plan, at)
-    prove if rules.risks_unwritten_words(edit_plan.reading.marked, found) {
-      told.size > 0 and tells_of_sound(told[0].0)
+    if doubts.cuts_unwritten_words(edit_plan.reading.marked, found) {
+      all.push(of_unwritten_words(edit_plan, found))
     }
 
-    all += told.map(((kind, message)) => Warning {
-      kind,
-      time,
-      line: line_of(edit_plan.reading.marked, found),
-      message,
-    })
+    if doubts.of_match(edit_plan.reading, at) is some(doubt) {
+      all += of_doubt(edit_plan, at, doubt)
+    }
+  }
 
-    prove is_told_of(all, edit_plan, found)
+  if not corrections.after_last_match.is_empty() {
+    end = time_of(edit_plan, edit_plan.source.words.size)
+    all.push(of_corrections(corrections.after_last_match, end))
   }
 
   all
 }
 
-// Lists each correction under the match that it was written in or before, which is one past the
-// last at the end of the copy. It leaves out those that have nothing but removed text around them.
-fn corrections_by_match(edit_plan: Plan) -> Map<Size, List<WrittenWord>> {
-  matches = edit_plan.reading.matches
-  var by_match = Map<Size, List<WrittenWord>>()
-  for earlier, position in edit_plan.reading.corrected.keys().sorted() {
-    gap = position - earlier
-    at = matches.partition_point(found => found.written.from < gap and found.written.to <= gap)
-    nearest = matches[min(at, matches.size - 1)]
-    if selection.stretches_around(edit_plan.reading.marked, nearest)
-        .any(stretch => stretch.plays()) {
-      by_match.get_or_insert(at, []).push(edit_plan.reading.written.words[position])
+fn of_corrections(words: [WrittenWord], time: Ms) -> Warning {
+  Warning { kind: :mark_not_followed, time, line: words[0].line, message: nothing_is_cut(words) }
+}
+
+fn of_unwritten_words(edit_plan: Plan, found: Match) -> Warning {
+  said = quote(edit_plan.said(found))
+  message = "{said} isn't in the transcript. It's cut with the strikeout around it."
+  warning_at(edit_plan, found, :cut_with_strikeout, message)
+}
+
+fn of_doubt(edit_plan: Plan, at: Size, doubt: Doubt) -> List<Warning> {
+  claim every warning in result { warning.kind is not :tight_cut | :off_frame }
+
+  found = edit_plan.reading.matches[at]
+  said = quote(edit_plan.said(found))
+  written = quote_words(selection.spoken_words(edit_plan.reading.marked, found))
+  match doubt {
+    :no_sound => without_sound(edit_plan, found)
+    :not_written => {
+      message = "{said} isn't in the transcript. It stays unless it's written in and struck."
+      [warning_at(edit_plan, found, :not_in_transcript, message)]
+    }
+    :marks_dont_fit => {
+      message = "{said} stays whole, since the marks on {written} don't fit it."
+      [warning_at(edit_plan, found, :mark_not_followed, message)]
+    }
+    :reworded => {
+      outcome = if edit_plan.reading.plays(at) { "stays" } else { "is cut" }
+      message = "{written} is taken to mean {said}, which {outcome}."
+      [warning_at(edit_plan, found, :reworded, message)]
     }
   }
-
-  by_match
-}
-
-fn tight_cut(edit_plan: Plan, at: Size) -> Warning {
-  claim result.kind is :tight_cut and result.time == edit_plan.source.pauses[at].from
-
-  pause = edit_plan.source.pauses[at]
-  before = quote(edit_plan.source.words[at - 1].text)
-  after = quote(edit_plan.source.words[at].text)
-  Warning {
-    kind: :tight_cut,
-    time: pause.from,
-    line: line_of_word(edit_plan, at),
-    message: "Too tight to cut cleanly: {pause.length()} ms between {before} and {after}.",
-  }
-}
-
-// Words that a strikeout encloses, and the copy lacks, may have been deleted beside it.
-fn cut_with_strikeout(edit_plan: Plan, at: Size) -> List<(Kind, Text)> {
-  found = edit_plan.reading.matches[at]
-  if found.fit is not :unmatched or found.timed.count() < fewest_unwritten_words { return [] }
-
-  around = selection.stretches_around(edit_plan.reading.marked, found)
-  if around.any(stretch => stretch.plays()) or not around.any(stretch => stretch.is_picked) {
-    return []
-  }
-
-  said = quote(edit_plan.said(found))
-  [(:cut_with_strikeout, "{said} isn't in the transcript. It's cut with the strikeout around it.")]
-}
-
-// Says how the edit may differ from what the transcript asks for at one match.
-fn doubts(edit_plan: Plan, at: Size) -> List<(Kind, Text)> {
-  claim every doubt in result { doubt.0 is not :tight_cut | :off_frame }
-
-  marked = edit_plan.reading.marked
-  found = edit_plan.reading.matches[at]
-  words = selection.spoken_words(marked, found)
-  if not could_be_heard(marked, found, words.size) { return [] }
-  if found.timed.count() == 0 { return without_sound(marked, found) }
-
-  said = quote(edit_plan.said(found))
-  if words.is_empty() {
-    return [
-      (
-        :not_in_transcript,
-        "{said} isn't in the transcript. It stays unless it's written in and struck.",
-      ),
-    ]
-  }
-
-  plays = edit_plan.reading.plays(at)
-  if plays and (words.any(word => not marked.plays(word)) or has_mark_among(edit_plan, words)) {
-    return [
-      (
-        :mark_not_followed,
-        "{said} stays whole, since the marks on {quote_words(words)} don't fit it.",
-      ),
-    ]
-  }
-
-  if found.fit is not :unmatched { return [] }
-  outcome = if plays { "stays" } else { "is cut" }
-  [(:reworded, "{quote_words(words)} is taken to mean {said}, which {outcome}.")]
-}
-
-// The two marks of a correction's strikeout don't count, since it's as if it had been deleted.
-fn has_mark_among(edit_plan: Plan, words: [WrittenWord]) -> Bool {
-  (first, last) = (words[0].stretch, words[words.size - 1].stretch)
-  if first == last { return false }
-
-  corrected =
-    Set.of(edit_plan.reading.corrected.map(at => edit_plan.reading.written.words[at].stretch))
-  last - first > 2 * corrected.count(stretch => first < stretch < last)
-}
-
-// A difference raises no doubt if everything around it is cut out. But if struck words are short of
-// sound near kept ones, those may have taken it and pushed the matches in between out of line.
-fn could_be_heard(marked: Transcript, found: Match, written_count: Size) -> Bool {
-  if selection.stretches_around(marked, found).any(stretch => stretch.plays()) { return true }
-  if found.fit is not :unmatched or found.timed.count() >= written_count { return false }
-
-  from = max(found.written.from - near_words, 0)
-  to = min(found.written.to + near_words, marked.words.size)
-  marked.words[from..to].any(word => word.role is :speech and marked.plays(word))
 }
 
 // A name that was replaced is left out, since a warning would tie it to its pseudonym.
-fn without_sound(marked: Transcript, found: Match) -> List<(Kind, Text)> {
+fn without_sound(edit_plan: Plan, found: Match) -> List<Warning> {
+  marked = edit_plan.reading.marked
   old_names = names.replaced_in(marked, found.written)
   words = found.written.positions()
     .filter(at => selection.is_spoken(marked.words[at], found) and not old_names.has(at))
@@ -271,9 +209,10 @@ fn without_sound(marked: Transcript, found: Match) -> List<(Kind, Text)> {
 
   words.chunks_by(word => marked.plays(word)).map(run => {
     if marked.plays(run[0]) {
-      (Kind.not_in_recording, "{quote_words(run)} isn't among the timed words.")
+      message = "{quote_words(run)} isn't among the timed words."
+      warning_at(edit_plan, found, :not_in_recording, message)
     } else {
-      (Kind.mark_not_followed, nothing_is_cut(run))
+      warning_at(edit_plan, found, :mark_not_followed, nothing_is_cut(run))
     }
   })
 }
@@ -281,6 +220,14 @@ fn without_sound(marked: Transcript, found: Match) -> List<(Kind, Text)> {
 fn nothing_is_cut(words: [WrittenWord]) -> Text {
   "Nothing is cut for {quote_words(words)}, which was retyped or has no timed word."
 }
+
+fn warning_at(edit_plan: Plan, found: Match, kind: Kind, take message: Text) -> Warning {
+  time = time_of(edit_plan, found.timed.from)
+  Warning { kind, time, line: line_of(edit_plan.reading.marked, found), message }
+}
+
+// When a timed word starts, or when the recording ends if that's past the last one.
+fn time_of(edit_plan: Plan, timed_word: Size) -> Ms { edit_plan.source.pauses[timed_word].to }
 
 fn line_of_word(edit_plan: Plan, timed_word: Size) -> Int {
   at = edit_plan.reading.matches.partition_point(found => found.timed.to <= timed_word)
