@@ -1,6 +1,6 @@
 // Decides which struck words are spelling corrections, where the alignment alone can't tell. In
 // "~~et~~ että en minä", it gives "emmä" to "että", so cutting "et" would leave "en minä" no sound.
-import ./align { Fit, Match }
+import ./alignment { Fit, Match }
 import ./likeness { Spellings, max_compound }
 import ./selection
 import ./span { Span }
@@ -69,7 +69,7 @@ pub fn find(marked: Transcript, matches: [Match]) -> List<Size> {
 
 // The words that spell one timed word together, as "niin kuin" does "niinku", stay or go together.
 fn sharing_sound(matches: [Match], at: Size) -> Span {
-  found = align.match_of(matches, at)
+  found = alignment.match_of(matches, at)
   if found.fit is :unmatched { Span.single(at) } else { found.written }
 }
 

@@ -1,5 +1,5 @@
 // Decides where the edit may differ from what the copy asks for. warnings.stet puts that in words.
-import ./align { Match }
+import ./alignment { Match }
 import ./reading { Reading }
 import ./selection
 import ./transcript { Transcript }

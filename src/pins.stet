@@ -1,6 +1,7 @@
 // The cheapest route isn't always the one that the marks mean. This finds the places where it's
 // known not to be, and pins words together there, so that the next search has to match them.
-import ./align { Match, Search }
+import ./alignment { Match }
+import ./costs { Costs }
 import ./likeness { max_compound }
 import ./span { Span }
 import ./transcript { Transcript }
@@ -14,13 +15,13 @@ fn Pin.is_before(self, later: Pin) -> Bool {
 }
 
 // Adds the pins that these matches call for, keeping `pinned` in order. Returns whether it grew.
-pub fn add_missing(edit pinned: List<Pin>, search: Search, matches: [Match]) -> Bool {
+pub fn add_missing(edit pinned: List<Pin>, costs: Costs, matches: [Match]) -> Bool {
   size_before = pinned.size
   for at, found in matches {
     if found.fit is not :respelled { continue }
     for direction in [-1, 1] {
-      kept = rival(search.marked, matches, at, direction)
-      pin = sound_owed(search, found.timed, found.written, kept) else continue
+      kept = rival(costs.marked, matches, at, direction)
+      pin = sound_owed(costs, found.timed, found.written, kept) else continue
       add_if_clear(edit pinned, [pin])
     }
   }
@@ -28,8 +29,8 @@ pub fn add_missing(edit pinned: List<Pin>, search: Search, matches: [Match]) -> 
   // A run has to leave kept words their sound, so it waits until they have it.
   if pinned.size > size_before { return true }
 
-  for strikeout in search.marked.strikeouts() {
-    if unbroken_run(search, matches, strikeout) is some(run) { add_if_clear(edit pinned, run) }
+  for strikeout in costs.marked.strikeouts() {
+    if unbroken_run(costs, matches, strikeout) is some(run) { add_if_clear(edit pinned, run) }
   }
 
   pinned.size > size_before
@@ -71,15 +72,15 @@ fn is_kept(marked: Transcript, word: WrittenWord) -> Bool {
 }
 
 // If removed words only resemble their sound, a kept rival that's spelled just like it wins it.
-fn sound_owed(search: Search, timed: Span, written: Span, kept: Size?) -> Pin? {
+fn sound_owed(costs: Costs, timed: Span, written: Span, kept: Size?) -> Pin? {
   column = try kept
-  marked = search.marked
+  marked = costs.marked
   if written.slice(marked.words).any(word => marked.plays(word)) { return none }
-  if search.cost_of_match(timed, written) == 0 { return none }
+  if costs.of_match(timed, written) == 0 { return none }
 
   for row in timed.from..timed.to {
     pin = Pin { timed: Span.single(row), written: Span.single(column) }
-    if search.cost_of_match(pin.timed, pin.written) == 0 { return pin }
+    if costs.of_match(pin.timed, pin.written) == 0 { return pin }
   }
 
   none
@@ -87,23 +88,23 @@ fn sound_owed(search: Search, timed: Span, written: Span, kept: Size?) -> Pin? {
 
 // A strikeout that doesn't fit its sound may have reached into words that were deleted beside it.
 // So this looks for a run that it does fit, in the sound that its neighbors don't need.
-fn unbroken_run(search: Search, matches: [Match], strikeout: Span) -> List<Pin>? {
+fn unbroken_run(costs: Costs, matches: [Match], strikeout: Span) -> List<Pin>? {
   from = matches.partition_point(found => found.written.from < strikeout.from)
   to = matches.partition_point(found => found.written.to <= strikeout.to)
   if from >= to { return none }
 
   first = from + try matches[from..to].find_where(found => found.fit is not :unmatched)
   last = from + try matches[from..to].find_last_where(found => found.fit is not :unmatched)
-  if is_unbroken(search.marked, matches[first..last + 1], strikeout) { return none }
+  if is_unbroken(costs.marked, matches[first..last + 1], strikeout) { return none }
 
   room = Span {
-    from: matches[first].timed.from - spare_sound(search, matches.get(first - 1)),
-    to: matches[last].timed.to + spare_sound(search, matches.get(last + 1)),
+    from: matches[first].timed.from - spare_sound(costs, matches.get(first - 1)),
+    to: matches[last].timed.to + spare_sound(costs, matches.get(last + 1)),
   }
 
-  before = rival(search.marked, matches, first, direction: -1)
-  after = rival(search.marked, matches, last, direction: 1)
-  closest_run(search, room, strikeout, before, after)
+  before = rival(costs.marked, matches, first, direction: -1)
+  after = rival(costs.marked, matches, last, direction: 1)
+  closest_run(costs, room, strikeout, before, after)
 }
 
 // Whether these matches give like sound to all the speech in a strikeout, and hold no other sound.
@@ -120,13 +121,13 @@ fn speech_in(marked: Transcript, written: Span) -> Size {
 
 // How many of a match's timed words a strikeout beside it may have. A rewording needs at least one,
 // and a word that may be a retyping could need any of them.
-fn spare_sound(search: Search, beside: Match?) -> Size {
+fn spare_sound(costs: Costs, beside: Match?) -> Size {
   found = beside else return 0
   if found.fit is not :unmatched or found.timed.count() == 0 { return 0 }
-  if found.written.slice(search.resemblances).any(typed => typed is not :unlike) { return 0 }
+  if found.written.slice(costs.resemblances).any(typed => typed is not :unlike) { return 0 }
 
-  words = found.written.slice(search.marked.words)
-  is_reworded = words.any(word => is_kept(search.marked, word))
+  words = found.written.slice(costs.marked.words)
+  is_reworded = words.any(word => is_kept(costs.marked, word))
   found.timed.count() - if is_reworded { 1 } else { 0 }
 }
 
@@ -137,13 +138,13 @@ data Rest { cost: Int, first: Pin? }
 // Matches all the speech in a strikeout with like words in `room`, and skips no timed word between.
 // `before` and `after` are the rivals of its first and last words.
 fn closest_run(
-  search: Search,
+  costs: Costs,
   room: Span,
   strikeout: Span,
   before: Size?,
   after: Size?,
 ) -> List<Pin>? {
-  words = strikeout.slice(search.marked.words)
+  words = strikeout.slice(costs.marked.words)
   first_speech = try words.find_where(word => word.role is :speech)
 
   // These go by the written word, from the strikeout's first, and then by the timed word.
@@ -162,13 +163,13 @@ fn closest_run(
       for row, rest in rests[at + written_count] {
         for timed_count in 1..=min(longest, row - room.from) {
           timed = Span { from: row - timed_count, to: row }
-          cost = rest.cost + (search.cost_of_match(timed, written) else continue)
+          cost = rest.cost + (costs.of_match(timed, written) else continue)
           if best.get(timed.from) is some(other) and other.cost <= cost { continue }
-          if at == first_speech and sound_owed(search, timed, written, before) is not none {
+          if at == first_speech and sound_owed(costs, timed, written, before) is not none {
             continue
           }
 
-          if rest.first is none and sound_owed(search, timed, written, after) is not none {
+          if rest.first is none and sound_owed(costs, timed, written, after) is not none {
             continue
           }
 

@@ -1,5 +1,5 @@
 // The whole edit: from a recording and a marked transcript to the pieces that play.
-import ./align { Match }
+import ./alignment { Match }
 import ./cuts { Piece }
 import ./reading { Reading }
 import ./recording { Recording }
@@ -17,7 +17,7 @@ pub type Plan {
   pub readonly pieces: List<Piece>,
   pub readonly running_length: Ms,
 }
-  claim align.cover(@reading.matches, @source.words.size, @reading.marked.words.size)
+  claim alignment.cover(@reading.matches, @source.words.size, @reading.marked.words.size)
   // No cut falls inside a timed word.
   claim every piece in @pieces { cuts.cuts_no_word(piece, @source.words) }
   claim every piece in @pieces { cuts.is_cut_in_pauses(piece, @source) }

@@ -1,6 +1,7 @@
 // Reads the producer's copy against the timed words. The alignment may show that a name is speech,
 // or that a struck word is a correction, and then the copy is amended and aligned again.
-import ./align { Match }
+import ./align
+import ./alignment { Match }
 import ./corrections
 import ./recording { TimedWord }
 import ./selection
@@ -20,7 +21,7 @@ pub type Reading {
 
 pub fn Reading.new(timed: [TimedWord], take written: Transcript) -> Reading {
   claim identical(result.written, old written)
-  claim align.cover(result.matches, timed.size, result.marked.words.size)
+  claim alignment.cover(result.matches, timed.size, result.marked.words.size)
 
   var corrected = Set<Size>(), spoken = Set<Size>()
 

@@ -1,6 +1,6 @@
 // What the marks ask of the timed words, given the matches. Only claims use this. It shares no code
 // with selection.stet, which it checks, and it says nothing of the sound that's in doubt.
-import ./align { Match }
+import ./alignment { Match }
 import ./transcript { Transcript }
 
 // The slot of the written word at this position, or none if a mark removes it.

@@ -1,5 +1,5 @@
 // The script of the edit: what each piece says, in the producer's spelling.
-import ./align { Match }
+import ./alignment { Match }
 import ./likeness { max_compound }
 import ./plan { Plan }
 import ./reading { Reading }

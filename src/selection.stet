@@ -1,5 +1,5 @@
 // Carries the marks over from the written words to the timed ones. In any doubt, the sound stays.
-import ./align { Match }
+import ./alignment { Match }
 import ./rules
 import ./transcript { Stretch, Transcript }
 import ./written_word { WrittenWord }

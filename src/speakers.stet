@@ -1,5 +1,5 @@
 // Says who speaks each line, once the copy is aligned.
-import ./align { Match }
+import ./alignment { Match }
 import ./names { Name }
 import ./transcript { Transcript }
 
@@ -25,5 +25,5 @@ fn is_replaced(name: Name, matches: [Match]) -> Bool {
 }
 
 fn is_unmatched(matches: [Match], at: Size) -> Bool {
-  align.match_of(matches, at).fit is :unmatched
+  alignment.match_of(matches, at).fit is :unmatched
 }

@@ -1,5 +1,5 @@
 // Once the copy is aligned, tells speakers' names from speech that only looks like them.
-import ./align { Match }
+import ./alignment { Match }
 import ./likeness { max_compound }
 import ./names { Name }
 import ./recording { TimedWord }
@@ -72,7 +72,7 @@ fn is_retyping(marked: Transcript, matches: [Match], struck: Span, typed: Span) 
 }
 
 fn is_exact(matches: [Match], written: Span) -> Bool {
-  written.positions().all(at => align.match_of(matches, at).fit is :same)
+  written.positions().all(at => alignment.match_of(matches, at).fit is :same)
 }
 
 // "~~Ajattelin~~:" and "~~Aino: No~~ Ajattelin:" may as well be speech that she corrected.
@@ -82,7 +82,7 @@ fn is_doubtful(name: Name) -> Bool {
 
 // Whether a written word is like the first timed word that's left unmatched in its place.
 fn has_like_sound(timed: [TimedWord], marked: Transcript, matches: [Match], at: Size) -> Bool {
-  found = align.match_of(matches, at)
+  found = alignment.match_of(matches, at)
   found.fit is :unmatched
     and found.timed.count() > 0
     and likeness.between([timed[found.timed.from].text], [marked.words[at].text]) is not none

@@ -1,6 +1,6 @@
 // The places in an edit that the producer should listen to before she trusts it.
 import json { Json }
-import ./align { Match }
+import ./alignment { Match }
 import ./cuts
 import ./doubts { Doubt }
 import ./names
