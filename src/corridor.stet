@@ -44,6 +44,9 @@ pub fn through(columns_by_row: [Span], pinned: [Pin]) -> List<Span> {
     (behind, ahead) = (pinned.get(next - 1), pinned.get(next))
     lowest = behind?.written.to else 0
     highest = ahead?.written.from else Int.max_value()
+
+    // A pin of several timed words is one step over these rows. A route that could stop in one of
+    // them might match those words some other way, so they have no cells.
     if ahead is some(pin) and pin.timed.from < row { return Span { from: 0, to: 0 } }
 
     Span { from, to } = columns_by_row[row]
@@ -58,7 +61,7 @@ pub fn through(columns_by_row: [Span], pinned: [Pin]) -> List<Span> {
 fn corners(timed: [[Char]], written: [[Char]], marked: Transcript) -> List<Landmark> {
   var kept = List<Size>()
   for column, word in marked.words {
-    if word.role is :speech and marked.plays(word) { kept.push(column) }
+    if marked.is_playing_speech(word) { kept.push(column) }
   }
 
   end = Landmark { row: timed.size, column: written.size }

@@ -48,7 +48,7 @@ fn may_have_lost_sound(marked: Transcript, found: Match, written_count: Size) ->
 
   from = max(found.written.from - near_words, 0)
   to = min(found.written.to + near_words, marked.words.size)
-  marked.words[from..to].any(word => word.role is :speech and marked.plays(word))
+  marked.words[from..to].any(word => marked.is_playing_speech(word))
 }
 
 // Whether the marks ask for all of these words, and keep them together.

@@ -5,7 +5,6 @@ import ./costs { Costs }
 import ./likeness { max_compound }
 import ./span { Span }
 import ./transcript { Transcript }
-import ./written_word { WrittenWord }
 
 // Timed words and written words that are alike, and have to be one match.
 pub data Pin { timed: Span, written: Span }
@@ -54,9 +53,9 @@ fn rival(marked: Transcript, matches: [Match], at: Size, direction: Int) -> Size
   while matches.get(next) is some(found) and found.fit is not :same {
     words = found.written.slice(marked.words)
     nearest = if direction < 0 {
-      words.find_last_where(word => is_kept(marked, word))
+      words.find_last_where(word => marked.is_playing_speech(word))
     } else {
-      words.find_where(word => is_kept(marked, word))
+      words.find_where(word => marked.is_playing_speech(word))
     }
 
     if nearest is some(offset) { return found.written.from + offset }
@@ -65,10 +64,6 @@ fn rival(marked: Transcript, matches: [Match], at: Size, direction: Int) -> Size
   }
 
   none
-}
-
-fn is_kept(marked: Transcript, word: WrittenWord) -> Bool {
-  word.role is :speech and marked.plays(word)
 }
 
 // If removed words only resemble their sound, a kept rival that's spelled just like it wins it.
@@ -97,14 +92,17 @@ fn unbroken_run(costs: Costs, matches: [Match], strikeout: Span) -> List<Pin>? {
   last = from + try matches[from..to].find_last_where(found => found.fit is not :unmatched)
   if is_unbroken(costs.marked, matches[first..last + 1], strikeout) { return none }
 
-  room = Span {
-    from: matches[first].timed.from - spare_sound(costs, matches.get(first - 1)),
-    to: matches[last].timed.to + spare_sound(costs, matches.get(last + 1)),
-  }
-
-  before = rival(costs.marked, matches, first, direction: -1)
-  after = rival(costs.marked, matches, last, direction: 1)
-  closest_run(costs, room, strikeout, before, after)
+  speech = try strikeout.slice(costs.marked.words).find_where(word => word.role is :speech)
+  closest_run(costs, Room {
+    timed: Span {
+      from: matches[first].timed.from - spare_sound(costs, matches.get(first - 1)),
+      to: matches[last].timed.to + spare_sound(costs, matches.get(last + 1)),
+    },
+    strikeout,
+    first_speech: strikeout.from + speech,
+    rival_before: rival(costs.marked, matches, first, direction: -1),
+    rival_after: rival(costs.marked, matches, last, direction: 1),
+  })
 }
 
 // Whether these matches give like sound to all the speech in a strikeout, and hold no other sound.
@@ -127,66 +125,82 @@ fn spare_sound(costs: Costs, beside: Match?) -> Size {
   if found.written.slice(costs.resemblances).any(typed => typed is not :unlike) { return 0 }
 
   words = found.written.slice(costs.marked.words)
-  is_reworded = words.any(word => is_kept(costs.marked, word))
+  is_reworded = words.any(word => costs.marked.is_playing_speech(word))
   found.timed.count() - if is_reworded { 1 } else { 0 }
+}
+
+// The timed words that a strikeout's run may be among, and the kept words beside it.
+data Room {
+  timed: Span,
+  strikeout: Span,
+  first_speech: Size,
+  rival_before: Size?,
+  rival_after: Size?,
 }
 
 // The cheapest way to match the rest of a strikeout from some timed word on. `first` is none where
 // no speech is left.
 data Rest { cost: Int, first: Pin? }
 
-// Matches all the speech in a strikeout with like words in `room`, and skips no timed word between.
-// `before` and `after` are the rivals of its first and last words.
-fn closest_run(
-  costs: Costs,
-  room: Span,
-  strikeout: Span,
-  before: Size?,
-  after: Size?,
-) -> List<Pin>? {
-  words = strikeout.slice(costs.marked.words)
-  first_speech = try words.find_where(word => word.role is :speech)
+// The ways on from one written word, by the timed word that each begins at.
+type Rests = Map<Size, Rest>
 
-  // These go by the written word, from the strikeout's first, and then by the timed word.
-  var rests = List.filled(strikeout.count() + 1, Map<Size, Rest>())
-  for row in room.from..=room.to {
-    rests[strikeout.count()][row] = Rest { cost: 0, first: none }
-  }
+// Matches all the speech in a strikeout with like words in its room, and skips no timed word
+// between. Of several such runs, returns the cheapest, and then the earliest.
+fn closest_run(costs: Costs, room: Room) -> List<Pin>? {
+  rests = all_rests(costs, room)
+  start = try rests[0].entry_list().min_by(entry => (entry.value.cost, entry.key))
 
-  for at in reverse 0..strikeout.count() {
-    column = strikeout.from + at
-    var best = Map<Size, Rest>()
-    if words[at].role is not :speech { best = rests[at + 1] }
-    for written_count in 1..=min(Int(max_compound), strikeout.count() - at) {
-      written = Span { from: column, to: column + written_count }
-      longest = if written_count == 1 { Int(max_compound) } else { 1 }
-      for row, rest in rests[at + written_count] {
-        for timed_count in 1..=min(longest, row - room.from) {
-          timed = Span { from: row - timed_count, to: row }
-          cost = rest.cost + (costs.of_match(timed, written) else continue)
-          if best.get(timed.from) is some(other) and other.cost <= cost { continue }
-          if at == first_speech and sound_owed(costs, timed, written, before) is not none {
-            continue
-          }
-
-          if rest.first is none and sound_owed(costs, timed, written, after) is not none {
-            continue
-          }
-
-          best[timed.from] = Rest { cost, first: Pin { timed, written } }
-        }
-      }
-    }
-
-    rests[at] = best
-  }
-
-  var run = List<Pin>()
-  var next = (try rests[0].entry_list().min_by(entry => (entry.value.cost, entry.key))).value.first
+  var run = List<Pin>(), next = start.value.first
   while next is some(pin) {
     run.push(pin)
-    next = rests[pin.written.to - strikeout.from][pin.timed.to].first
+    next = rests[pin.written.to - room.strikeout.from][pin.timed.to].first
   }
 
   run
+}
+
+// Returns the ways on from each word of the strikeout, and then from its end, where a run may stop
+// at any timed word. Each builds on the later ones.
+fn all_rests(costs: Costs, room: Room) -> List<Rests> {
+  size = room.strikeout.count()
+  var rests = List.filled(size + 1, Map<Size, Rest>())
+  for row in room.timed.from..=room.timed.to { rests[size][row] = Rest { cost: 0, first: none } }
+  for at in reverse 0..size {
+    rests[at] = rests_from(costs, room, room.strikeout.from + at, later: rests[at + 1..])
+  }
+
+  rests
+}
+
+// `later` has the ways on from each word after the one in this column.
+fn rests_from(costs: Costs, room: Room, column: Size, later: [Rests]) -> Rests {
+  var best = Map<Size, Rest>()
+  if costs.marked.words[column].role is not :speech { best = later[0] }
+
+  for count in 1..=min(Int(max_compound), later.size) {
+    written = Span { from: column, to: column + count }
+    for row, rest in later[count - 1] { lead_into(edit best, costs, room, written, row, rest) }
+  }
+
+  best
+}
+
+// Tries each match of these written words that ends at `row`, where `rest` begins.
+fn lead_into(edit best: Rests, costs: Costs, room: Room, written: Span, row: Size, rest: Rest) {
+  longest = if written.count() == 1 { Int(max_compound) } else { 1 }
+  for count in 1..=min(longest, row - room.timed.from) {
+    pin = Pin { timed: Span { from: row - count, to: row }, written }
+    cost = rest.cost + (costs.of_match(pin.timed, written) else continue)
+    if best.get(pin.timed.from) is some(other) and other.cost <= cost { continue }
+    if takes_rivals_sound(costs, room, pin, is_last: rest.first is none) { continue }
+    best[pin.timed.from] = Rest { cost, first: pin }
+  }
+}
+
+// Neither end of a run may take sound that's owed to the kept word beside it.
+fn takes_rivals_sound(costs: Costs, room: Room, pin: Pin, is_last: Bool) -> Bool {
+  is_first = pin.written.from == room.first_speech
+  (is_first and sound_owed(costs, pin.timed, pin.written, room.rival_before) is not none)
+    or (is_last and sound_owed(costs, pin.timed, pin.written, room.rival_after) is not none)
 }

@@ -24,6 +24,10 @@ pub data Transcript { words: List<WrittenWord>, stretches: List<Stretch> }
 
 pub fn Transcript.plays(self, word: WrittenWord) -> Bool { @stretches[word.stretch].plays() }
 
+pub fn Transcript.is_playing_speech(self, word: WrittenWord) -> Bool {
+  word.role is :speech and @plays(word)
+}
+
 // Each mark ends a stretch and begins the next.
 pub fn marks_between(earlier: WrittenWord, later: WrittenWord) -> Size {
   later.stretch - earlier.stretch
