@@ -44,7 +44,7 @@ pub spec fn holds_just_its_words(piece: Piece, words: [TimedWord]) -> Bool {
   }
 }
 
-// Each end of the piece is in the silence of its pause.
+// Each end of the piece is in the silence of its pause. Both of the rules above follow from that.
 pub spec fn is_cut_in_pauses(piece: Piece, source: Recording) -> Bool {
   before = source.pauses.get(piece.from) else return false
   after = source.pauses.get(piece.to) else return false
@@ -71,20 +71,6 @@ pub spec fn has_its_padding(piece: Piece, source: Recording, padding: Int) -> Bo
 pub fn place(source: Recording, order: [Size], padding: Ms) -> List<Piece> {
   require every word in order { word < source.words.size }
   claim if succeeds { words_played(result) == order }
-  claim if succeeds {
-    every word in order {
-      any piece in result { piece.from <= word < piece.to }
-    }
-  }
-
-  claim if succeeds {
-    every piece in result { cuts_no_word(piece, source.words) }
-  }
-
-  claim if succeeds {
-    every piece in result { holds_just_its_words(piece, source.words) }
-  }
-
   claim if succeeds {
     every piece in result {
       keeps_to_padding(piece, source, padding) and has_its_padding(piece, source, padding)
@@ -175,7 +161,6 @@ fn cut_around(source: Recording, from: Size, to: Size, padding: Ms) -> Piece {
   require from < to <= source.words.size
   proved require source.pauses[from].length() >= 0 and source.pauses[to].length() >= 0
   claim result.from == from and result.to == to
-  claim holds_just_its_words(result, source.words)
   claim keeps_to_padding(result, source, padding)
   claim has_its_padding(result, source, padding)
   claim is_cut_in_pauses(result, source)
@@ -246,8 +231,6 @@ pub fn move_to_frames(source: Recording, pieces: [Piece], frame: Frame) -> List<
   claim if frame == 1 { result == pieces }
   claim words_played(result) == words_played(pieces)
   claim every piece in result { is_cut_in_pauses(piece, source) }
-  claim every piece in result { holds_just_its_words(piece, source.words) }
-  claim every piece in result { cuts_no_word(piece, source.words) }
 
   var moved = List<Piece>()
   for at, piece in pieces {

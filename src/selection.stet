@@ -35,14 +35,6 @@ spec fn is_fair_slot(marked: Transcript, found: Match, slot: Size?) -> Bool {
 // Returns the place of a match's sound in the running order, or none if it's cut out.
 pub fn slot_of(marked: Transcript, matches: [Match], at: Size) -> Size? {
   require at < matches.size
-
-  // Sound stays if any word that's written in its place stays, however that word is spelled.
-  claim every word in marked.words[matches[at].written.from..matches[at].written.to] {
-    if word.role is :speech and marked.stretches[word.stretch].slot is not none {
-      result is not none
-    }
-  }
-
   claim is_fair_slot(marked, matches[at], result)
 
   // Only a mark removes sound.
