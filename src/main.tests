@@ -1,15 +1,9 @@
-// These tests run the real main on a simulated machine.
-import file_details
+// Tests of the command's options, files and output. They run the real main on a simulated machine,
+// by helpers that the other tests of the whole program share.
 import json
 import tasks
-import server/scenarios {
-  CommandResult, check_all_or_nothing, check_concurrent, main_host, read_file_bytes, run_command,
-  start_command, write_file,
-}
-import ./model { Fate, Model, ShortFrame, Speech, Spoken, Tape, unlike_words, words_in }
-import ./wav_samples {
-  Kind, chunk_of, chunks_in, cue_chunks, extensible_header, letters, little, plain_header, wav_of,
-}
+import server/scenarios { CommandResult, main_host, run_command, start_command, write_file }
+import ./model { Model, Speech, unlike_words }
 
 const word_table = """
   start,end,word
@@ -22,13 +16,23 @@ const word_table = """
 
 const marked_copy = "Minä olen ~~tota~~ kesämökillä."
 
-fn with_tool(scene: fn()) {
+pub fn with_tool(scene: fn()) {
   files = [("words", word_table), ("copy", marked_copy)]
   scenarios.run(main, autostart: false, files: files.map(x => (x.0, x.1.bytes)), scene)
 }
 
-fn refused(exit_code: u8, message: Str) -> CommandResult {
+pub fn refused(exit_code: u8, message: Str) -> CommandResult {
   CommandResult { exit_code, stderr: "radio-edit: {message}\n" }
+}
+
+fn all_files() -> Map<Text, List<u8>> { main_host().edit_disk(disk => copy disk.files) }
+
+// Runs a command that mustn't print a list, or make or change any file.
+pub fn expect_refusal(command: Str, exit_code: Int, message: Str) {
+  before = all_files()
+  ran = run_command(command)
+  expect ran.exit_code == exit_code and ran.stdout == "" and ran.stderr.contains(message)
+  expect all_files() == before
 }
 
 // A word starts every half second, and lasts 300 ms.
@@ -69,7 +73,7 @@ test "an edit is printed" with scenarios {
   with_tool(() => { expect run_command("words copy") == CommandResult { stdout } })
 }
 
-test "--json prints the same edit" with scenarios {
+test "--json prints the edit as JSON" with scenarios {
   expected = `{"pieces":[`
     + `{"source_in_ms":400,"source_out_ms":1200,"length_ms":800,"plays_at_ms":0,`
     + `"script":[{"text":"Minä olen"}]},`
@@ -654,552 +658,4 @@ test "a speaker's name that was replaced or shortened isn't printed" with scenar
     """
   words = table_of("miksi muutit mä kaipasin merta entä talvi se oli pitkä no oliko kylmä", 1000)
   expect_edit(words, text, CommandResult { stdout })
-}
-
-// A 16-bit mono recording. At 1,025 samples a second, few times fall right on a sample.
-fn tape_of(samples: Int) -> List<u8> {
-  wav_of([chunk_of("fmt ", plain_header(1, 16, 1, 1025)), chunk_of("data", letters(2 * samples))])
-}
-
-// The speech ends at 640 ms, which is 656 of `tape_of`'s samples.
-fn with_tape(tape: [u8], scene: fn()) {
-  with_tool(() => {
-    write_file("words", "start,end,word\n0.050,0.200,no\n0.400,0.640,joo\n")
-    write_file("copy", "~~No~~ joo.\n")
-    write_file("tape.wav", tape)
-    scene()
-  })
-}
-
-test "a recording's length, rounded down, serves as --duration" with scenarios {
-  (samples, seconds) = each((656, "0.640"), (657, "0.640"), (686, "0.669"), (2050, "2"))
-  with_tape(tape_of(samples), () => {
-    printed = run_command("words copy --audio tape.wav")
-    expect printed.exit_code == 0 and printed == run_command("words copy --duration {seconds}")
-  })
-}
-
-test "a recording that won't do is refused, with its name and the reason" with scenarios {
-  with_tape(tape_of(655), () => {
-    command = "words copy --audio"
-    expect run_command("{command} tape.wav")
-      == refused(1, "tape.wav: it ends at 0:00:00.639, but speech goes on until 0:00:00.640")
-
-    write_file("part.wav", tape_of(680)[..1384])
-    expect run_command("{command} part.wav") == refused(1, "part.wav: it's cut short")
-
-    write_file("tape.mp3", "ID3, and then an MP3")
-    expect run_command("{command} tape.mp3") == refused(1, "tape.mp3: it isn't a WAV file")
-    expect run_command("{command} lost.wav") == refused(2, "lost.wav: no such file or folder")
-
-    write_file("tapes/one.wav", tape_of(656))
-    expect run_command("{command} tapes") == refused(2, "tapes: it's a folder")
-  })
-}
-
-test "--audio doesn't go with --duration" with scenarios {
-  with_tape(tape_of(656), () => {
-    ran = run_command("words copy --audio tape.wav --duration 0.64")
-    expect ran.exit_code == 2 and ran.stdout == "" and ran.stderr.contains("leave out --duration")
-  })
-}
-
-const write_edit = "words copy --audio tape.wav --out edit.wav"
-
-fn written_edit() -> Map<Text, List<u8>> {
-  chunks_in(read_file_bytes("edit.wav") else panic("no edit was written"))
-}
-
-fn expect_markers(markers: [(Int, Text)]) {
-  chunks = written_edit()
-  expect (chunks["cue "], chunks["LIST"]) == cue_chunks(markers)
-}
-
-fn all_files() -> Map<Text, List<u8>> { main_host().edit_disk(disk => copy disk.files) }
-
-// Runs a command that mustn't print a list, or make or change any file.
-fn expect_refusal(command: Str, exit_code: Int, message: Str) {
-  before = all_files()
-  ran = run_command(command)
-  expect ran.exit_code == exit_code and ran.stdout == "" and ran.stderr.contains(message)
-  expect all_files() == before
-}
-
-test "--out writes the pieces back to back, and the list is printed too" with scenarios {
-  words = """
-    start,end,word
-    0.200,0.500,se
-    0.700,1.000,oli
-    1.030,1.300,tota
-    1.600,2.000,hyvä
-    2.400,2.960,kesä
-
-    """
-  stdout = """
-    Piece  Source in    Source out   Length       Plays at
-        1  0:00:02.300  0:00:03.009  0:00:00.709  0:00:00.000
-        2  0:00:00.100  0:00:01.015  0:00:00.915  0:00:00.709
-        3  0:00:01.500  0:00:02.100  0:00:00.600  0:00:01.624
-
-    Script
-        1  Aino: Kesä.
-        2  Aino: Se oli
-        3  Aino: hyvä.
-
-    Running length 0:00:02.224 (2224 ms)
-
-    Warnings
-      0:00:01.000  line 1  Too tight to cut cleanly: 30 ms between "oli" and "tota".
-
-    """
-  played_whole = """
-    Piece  Source in    Source out   Length       Plays at
-        1  0:00:00.000  0:00:02.222  0:00:02.222  0:00:00.000
-
-    Script
-        1  Kesä
-
-    Running length 0:00:02.222 (2222 ms)
-
-    No warnings
-
-    """
-  with_tape(tape_of(3085), () => {
-    write_file("words", words)
-    write_file("copy", "Aino: \{A} Se oli ~~tota~~ hyvä. \{A: Kesä.}\n")
-    expect run_command(write_edit) == CommandResult { stdout }
-    expect written_edit()["data"].size == 2 * 2278
-    expect_markers([(0, "1"), (726, "2"), (1663, "3 tight"), (2278, "end")])
-
-    write_file("words", "start,end,word\n0.000,0.100,kesä\n")
-    write_file("copy", "Kesä\n")
-    expect run_command("words copy --audio edit.wav --padding 9000")
-      == CommandResult { stdout: played_whole }
-  })
-}
-
-test "a field recorder's file is cut to the sample" with scenarios {
-  (header, recorded) = (plain_header(1, 24, 2, 1025), letters(6 * 686))
-  tape = wav_of([
-    chunk_of("bext", "Haastattelu"),
-    chunk_of("fmt ", header),
-    chunk_of("data", recorded),
-    chunk_of("iXML", "<BWFXML/>"),
-  ])
-  expected = `{"pieces":[{"source_in_ms":300,"source_out_ms":669,"length_ms":369,"plays_at_ms":0,`
-    + `"script":[{"text":"joo."}]}],"running_length_ms":369,"warnings":[]}`
-  with_tape(tape, () => {
-    expect run_command("{write_edit} --fade 0 --json")
-      == CommandResult { stdout: json.pretty(expected) + "\n" }
-    expect written_edit()["fmt "] == header and written_edit()["data"] == recorded[6 * 308..]
-  })
-}
-
-test "an edit with no pieces has no samples" with scenarios {
-  with_tape(tape_of(656), () => {
-    write_file("copy", "~~No joo.~~")
-    expect run_command(write_edit).exit_code == 0
-    expect written_edit()["data"].is_empty()
-    expect_markers([(0, "end")])
-  })
-}
-
-test "--out can't be an input, by any path or link" with scenarios {
-  path: Path = each("words", "copy", "tape.wav")
-  input = path.display()
-  with_tape(tape_of(656), () => {
-    write_file("folder/other", "")
-    main_host().run_function(() => file_details.make_symlink(path, "link"))
-    for out in ["{input}", "./{input}", "folder/../{input}", "link"] {
-      expect_refusal("words copy --audio tape.wav --out {out}", 2, "overwrite the input {input}")
-    }
-  })
-}
-
-test "a run that's refused or can't write leaves every file as it was" with scenarios {
-  has_older_edit = each(false, true)
-  with_tape(tape_of(655), () => {
-    if has_older_edit { write_file("edit.wav", "older") }
-    expect_refusal(write_edit, 1, "tape.wav: it ends at")
-    write_file("tape.wav", tape_of(680)[..1384])
-    expect_refusal(write_edit, 1, "tape.wav: it's cut short")
-
-    write_file("tape.wav", tape_of(656))
-    write_file("folder/other", "")
-    expect_refusal("words copy --out edit.wav", 2, "--out needs --audio")
-    for out in ["missing/edit.wav", "words/edit.wav", "folder"] {
-      expect_refusal("words copy --audio tape.wav --out {out}", 3, "{out}: ")
-    }
-
-    main_host().edit_disk(disk => disk.free_bytes = 100)
-    expect_refusal(write_edit, 3, "edit.wav: ")
-  })
-}
-
-test "--out never holds part of an edit, whatever fails" with scenarios {
-  with_tape(tape_of(656), () => {
-    write_file("edit.wav", "older")
-    check_all_or_nothing(write_edit)
-  })
-}
-
-test "two runs that write one file don't mix their edits" with scenarios {
-  with_tape(tape_of(656), () => check_concurrent(write_edit, "{write_edit} --padding 0"))
-}
-
-// Returns the samples of the edit, for a recording whose every millisecond is one sample of 100.
-fn faded_edit(words: Str, options: Str) -> List<Int> {
-  recorded = List.filled(99, 100).flat_map(value => little(value, 2))
-  write_file("tape.wav", wav_of([
-    chunk_of("fmt ", plain_header(1, 16, 1, 1000)),
-    chunk_of("data", recorded),
-  ]))
-  write_file("words", "start,end,word\n{words}")
-  write_file("copy", "no joo")
-  expect run_command("{write_edit} {options}").exit_code == 0
-  written_edit()["data"].chunks(2).map(bytes => Int(bytes.load_le16(0)))
-}
-
-test "a fade lasts 10 ms or as asked, and is shortened to the padding" with scenarios {
-  words = "0.003,0.004,no\n0.004,0.005,joo"
-  with_tool(() => {
-    expect faded_edit(words, "--padding 11")
-      == [0, 33, 66, 100, 100, 100, 90, 80, 70, 60, 50, 40, 30, 20, 10, 0]
-    expect faded_edit(words, "--padding 3 --fade 2") == [0, 50, 100, 100, 100, 100, 50, 0]
-    expect faded_edit(words, "--padding 4 --fade {Int.max_value()}")
-      == [0, 33, 66, 100, 100, 75, 50, 25, 0]
-    expect faded_edit(words, "--padding 0") == [100, 100]
-    expect faded_edit(words, "--padding 1 --fade 0") == [100, 100, 100, 100]
-    expect_refusal("{write_edit} --fade -1", 2, "--fade")
-  })
-}
-
-test "a word that outlasts the piece's last word isn't faded" with scenarios {
-  with_tool(() => {
-    expect faded_edit("0.002,0.006,no\n0.003,0.004,joo", "--padding 2")
-      == [0, 50, 100, 100, 100, 100, 50, 0]
-  })
-}
-
-test "both sides of a tight pause that a move parts are marked, even at the ends" with scenarios {
-  with_tape(tape_of(656), () => {
-    write_file("copy", "\{A} No \{A: joo}")
-    expect run_command("{write_edit} --min-pause 201").exit_code == 0
-    expect_markers([(0, "1 tight"), (348, "2"), (656, "end tight")])
-  })
-}
-
-test "a strikeout that makes no cut has no fade and no marker" with scenarios {
-  with_tape(tape_of(205), () => {
-    write_file("words", "start,end,word\n0,0.1,no\n0.1,0.1,tota\n0.1,0.2,joo\n")
-    write_file("copy", "no ~~tota~~ joo")
-    expect run_command(write_edit).stdout.contains("Too tight")
-    expect written_edit()["data"] == letters(2 * 205)
-    expect_markers([(0, "1"), (205, "end")])
-  })
-}
-
-test "the written file is a plain version's of the printed list" (
-  speech: Speech,
-  tape: Tape,
-  spare_samples: u8,
-  padding: u8,
-  min_pause: u8,
-  fade: u8,
-  frame: ShortFrame?,
-) with scenarios {
-  model = Model(speech)
-  samples = (model.end_before(speech.size) * tape.rate).ceil_div(1000) + spare_samples
-  with_tape(tape.file(samples), () => {
-    model.write_files()
-    var options = "--json --padding {padding} --min-pause {min_pause}"
-    if frame is some(length) { options += " --frame {length}" }
-    ran = run_command("{write_edit} {options} --fade {fade}")
-    expect ran == run_command("words copy {options} --duration {samples * 1000 / tape.rate}e-3")
-    if ran.exit_code != 0 {
-      expect ran.stderr.contains("overlaps") and read_file_bytes("edit.wav") is none
-      return
-    }
-
-    var played = List<u8>(), markers = List<(Int, Text)>(), elapsed = 0, suffix = ""
-    for at, piece in json.decode<CutList>(ran.stdout).pieces {
-      words = words_in(piece)
-      if model.is_tight_before(words[0], min_pause) { suffix = " tight" }
-      markers.push((elapsed, "{at + 1}{suffix}"))
-      suffix = if model.is_tight_before(words[words.size - 1] + 1, min_pause) {
-        " tight"
-      } else {
-        ""
-      }
-
-      played += model.sound_of(piece, tape, fade)
-      elapsed = played.size / tape.sample(0).size
-    }
-
-    expect written_edit()["data"] == played
-    expect_markers(markers + [(elapsed, "end{suffix}")])
-  })
-}
-
-test "--frame moves each cut to the nearest frame" with scenarios {
-  words = """
-    start,end,word
-    0.530,0.860,miksi
-    0.900,1.315,muutit
-    1.700,1.900,no
-    2.120,2.610,meri
-    2.650,3.033,veti
-    3.600,3.900,se
-    3.950,4.410,riitti
-
-    """
-  stdout = """
-    Piece  Source in    Source out   Length       Plays at
-        1  0:00:03.520  0:00:04.520  0:00:01.000  0:00:00.000
-        2  0:00:00.440  0:00:01.400  0:00:00.960  0:00:01.000
-        3  0:00:02.040  0:00:03.120  0:00:01.080  0:00:01.960
-
-    Script
-        1  Aino: Se riitti.
-        2  Toimittaja: Miksi muutit?
-        3  Aino: Meri veti.
-
-    Running length 0:00:03.040 (3040 ms)
-
-    No warnings
-
-    """
-  text = "\{A}\nToimittaja: Miksi muutit?\nAino: ~~No~~ Meri veti. \{A: Se riitti.}\n"
-  expect_edit(words, text, CommandResult { stdout }, "--duration 6 --frame 40")
-}
-
-test "the JSON has the moved times too" with scenarios {
-  words = """
-    start,end,word
-    0.250,0.600,se
-    0.700,1.000,oli
-    1.400,1.700,tota
-    2.119,2.601,hyvä
-
-    """
-  expected = `{"pieces":[`
-    + `{"source_in_ms":160,"source_out_ms":1120,"length_ms":960,"plays_at_ms":0,`
-    + `"script":[{"speaker":"Aino","text":"Se oli"}]},`
-    + `{"source_in_ms":2000,"source_out_ms":2720,"length_ms":720,"plays_at_ms":960,`
-    + `"script":[{"speaker":"Aino","text":"hyvä."}]}],`
-    + `"running_length_ms":1680,"warnings":[]}`
-  result = CommandResult { stdout: json.pretty(expected) + "\n" }
-  expect_edit(words, "Aino: Se oli ~~tota~~ hyvä.\n", result, "--duration 4 --json --frame 40")
-}
-
-test "no cut moves past the recording's end" with scenarios {
-  words = "start,end,word\n0.100,0.400,no\n0.810,1.490,hiljaista\n"
-  stdout = """
-    Piece  Source in    Source out   Length       Plays at
-        1  0:00:00.720  0:00:01.560  0:00:00.840  0:00:00.000
-
-    Script
-        1  Hiljaista.
-
-    Running length 0:00:00.840 (840 ms)
-
-    No warnings
-
-    """
-  text = "~~No~~ Hiljaista.\n"
-  expect_edit(words, text, CommandResult { stdout }, "--duration 1.59 --frame 40")
-}
-
-test "a tight cut that's moved keeps its warning" with scenarios {
-  words =
-    "start,end,word\n3600.455,3600.800,vene\n3600.870,3601.200,niinku\n3601.700,3602.113,upposi\n"
-  stdout = """
-    Piece  Source in    Source out   Length       Plays at
-        1  1:00:00.300  1:00:00.840  0:00:00.540  0:00:00.000
-        2  1:00:01.560  1:00:02.260  0:00:00.700  0:00:00.540
-
-    Script
-        1  Aino: Vene
-        2  Aino: upposi.
-
-    Running length 0:00:01.240 (1240 ms)
-
-    Warnings
-      1:00:00.800  line 1  Too tight to cut cleanly: 70 ms between "vene" and "niinku".
-
-    """
-  text = "Aino: Vene ~~niinku~~ upposi.\n"
-  expect_edit(words, text, CommandResult { stdout }, "--duration 3700 --padding 150 --frame 20")
-}
-
-test "the sound and its markers go by the moved pieces" with scenarios {
-  words = """
-    start,end,word
-    0.200,0.500,se
-    0.700,0.950,oli
-    1.200,1.300,tota
-    1.600,2.000,hyvä
-    2.400,2.900,kesä
-
-    """
-  stdout = """
-    Piece  Source in    Source out   Length       Plays at
-        1  0:00:02.320  0:00:03.000  0:00:00.680  0:00:00.000
-        2  0:00:00.120  0:00:01.040  0:00:00.920  0:00:00.680
-        3  0:00:01.520  0:00:02.120  0:00:00.600  0:00:01.600
-
-    Script
-        1  Aino: Kesä.
-        2  Aino: Se oli
-        3  Aino: hyvä.
-
-    Running length 0:00:02.200 (2200 ms)
-
-    No warnings
-
-    """
-  played_whole = """
-    Piece  Source in    Source out   Length       Plays at
-        1  0:00:00.000  0:00:02.200  0:00:02.200  0:00:00.000
-
-    Script
-        1  Kesä
-
-    Running length 0:00:02.200 (2200 ms)
-
-    No warnings
-
-    """
-  with_tape(tape_of(3085), () => {
-    write_file("words", words)
-    write_file("copy", "Aino: \{A} Se oli ~~tota~~ hyvä. \{A: Kesä.}\n")
-    expect run_command("{write_edit} --frame 40") == CommandResult { stdout }
-    expect written_edit()["data"].size == 2 * 2255
-    expect_markers([(0, "1"), (697, "2"), (1640, "3"), (2255, "end")])
-
-    write_file("words", "start,end,word\n0.000,0.100,kesä\n")
-    write_file("copy", "Kesä\n")
-    expect run_command("words copy --audio edit.wav --padding 9000")
-      == CommandResult { stdout: played_whole }
-  })
-}
-
-test "--frame needs the recording's length, and a whole number of at least 1" with scenarios {
-  with_tool(() => {
-    for frame in [1, 40] {
-      expect_refusal("words copy --frame {frame}", 2, "--frame needs --duration or --audio")
-    }
-
-    for frame in ["0", "-40", "33.3", "40ms"] {
-      expect_refusal("words copy --duration 3 --frame {frame}", 2, "--frame")
-    }
-  })
-}
-
-test "--frame 1 moves nothing" with scenarios {
-  with_tool(() => {
-    printed = run_command("words copy --duration 2.651 --frame 1")
-    expect printed.exit_code == 0 and printed == run_command("words copy --duration 2.651")
-  })
-}
-
-test "pieces that meet on a frame are one piece" with scenarios {
-  with_tool(() => {
-    write_file("words", "start,end,word\n0,0.99,no\n1,1,tota\n1.01,2,joo\n")
-    write_file("copy", "no ~~tota~~ joo")
-    list = json.decode<CutList>(run_command("words copy --json --duration 2 --frame 40").stdout)
-    expect list.pieces.map(piece => (piece.source_in_ms, piece.source_out_ms)) == [(0, 2000)]
-  })
-}
-
-test "a cut whose pause has no frame stays out of the words, with a warning" with scenarios {
-  words = "start,end,word\n0.200,1.005,oli\n1.035,1.300,tota\n1.600,2.010,hyvä\n"
-  stdout = """
-    Piece  Source in    Source out   Length       Plays at
-        1  0:00:00.120  0:00:01.020  0:00:00.900  0:00:00.000
-        2  0:00:01.520  0:00:02.030  0:00:00.510  0:00:00.900
-
-    Script
-        1  Oli
-        2  hyvä.
-
-    Running length 0:00:01.410 (1410 ms)
-
-    Warnings
-      0:00:01.005  line 2  Too tight to cut cleanly: 30 ms between "oli" and "tota".
-      0:00:01.020  line 2  This cut isn't on a frame, since none begins between "oli" and "tota".
-      0:00:02.030  line 3  This cut isn't on a frame, since none begins between "hyvä" and the recording's end.
-
-    """
-  text = "Oli\n~~tota~~\nhyvä.\n"
-  expect_edit(words, text, CommandResult { stdout }, "--duration 2.03 --frame 40")
-}
-
-test "a cut that's off its frame leaves the later cuts on theirs" with scenarios {
-  words = "start,end,word\n0.500,1.005,vene\n1.035,1.300,tota\n1.700,2.200,upposi\n"
-  text = "Aino: Vene ~~tota~~ upposi.\n"
-  stdout = """
-    Piece  Source in    Source out   Length       Plays at
-        1  0:00:00.400  0:00:01.020  0:00:00.620  0:00:00.000
-        2  0:00:01.600  0:00:02.320  0:00:00.720  0:00:00.620
-
-    Script
-        1  Aino: Vene
-        2  Aino: upposi.
-
-    Running length 0:00:01.340 (1340 ms)
-
-    Warnings
-      0:00:01.005  line 1  Too tight to cut cleanly: 30 ms between "vene" and "tota".
-      0:00:01.020  line 1  This cut isn't on a frame, since none begins between "vene" and "tota".
-
-    """
-  expect_edit(words, text, CommandResult { stdout }, "--duration 3 --frame 40")
-}
-
-test "a strikeout that makes no cut needs no frame" with scenarios {
-  with_tool(() => {
-    write_file("words", "start,end,word\n0,1.01,no\n1.01,1.01,tota\n1.01,2,joo\n")
-    write_file("copy", "no ~~tota~~ joo")
-    expect run_command("words copy --duration 2 --frame 40") == run_command("words copy")
-  })
-}
-
-fn expect_moved_list(speech: Speech, padding: u8, frame: ShortFrame, spare_ms: u8) {
-  model = Model(speech)
-  duration = model.end_before(speech.size) + spare_ms
-  with_tool(() => {
-    model.write_files()
-    command = "words copy --json --padding {padding} --duration {duration}e-3"
-    (plain, framed) = (run_command(command), run_command("{command} --frame {frame}"))
-    if plain.exit_code != 0 {
-      expect framed == plain
-      return
-    }
-
-    (before, list) = (json.decode<CutList>(plain.stdout), json.decode<CutList>(framed.stdout))
-    pieces = model.on_frames(before, frame, duration)
-    expect list.pieces.map(piece => (piece.source_in_ms, piece.source_out_ms, words_in(piece)))
-      == pieces
-    expect list.running_length_ms == pieces.sum(piece => piece.1 - piece.0)
-
-    cuts = Set.of(pieces.map(piece => piece.0) + pieces.map(piece => piece.1)).keys().sorted()
-    expect list.warnings.filter(warning => warning.kind is not :off_frame) == before.warnings
-    expect list.warnings.filter(warning => warning.kind is :off_frame).map(warning => warning.time)
-      == cuts.filter(time => time % frame != 0)
-  })
-}
-
-test "--frame moves the list's times as a plain version does, and changes nothing else" (
-  speech: Speech,
-  padding: u8,
-  frame: ShortFrame,
-  spare_ms: u8,
-) with scenarios {
-  expect_moved_list(speech, padding, frame, spare_ms)
-}
-
-test "--frame does so for any edit of three words that take no time" with scenarios {
-  speech = List.filled_by(3, _ => Spoken { pause: each(0, 9), length: 0, fate: each(Fate.all) })
-  expect_moved_list(speech, padding: each(0, 100), frame: 8, spare_ms: 9)
 }
