@@ -1,5 +1,5 @@
 import random
-import ./samples { timed_words }
+import ./samples { Word, timed_words }
 
 // Shows each match as timed=written, or as timed/written if the two aren't alike.
 fn aligned(speech: Str, text: Str) -> Text {
@@ -72,8 +72,6 @@ test "the narrow search agrees with a full one across a long deletion or inserti
   marked = transcript.parse(text)
   expect align(timed, marked) == align(timed, marked, reach: 120)
 }
-
-type Word = se | sen | on | rauta | tie | rautatie
 
 test "the matches cover both sides in order" (said: List<Word>, written: List<Word>) {
   timed = timed_words(said.map(word => word.name).join(" "))

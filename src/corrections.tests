@@ -1,11 +1,7 @@
-import ./cut_list { CutList }
-import ./reading { Reading }
-import ./samples { plan_of, timed_words }
+import ./samples { list_of, reading_of }
 
 fn corrected(speech: Str, text: Str) -> Text {
-  written = transcript.parse(text)
-  positions = Reading(timed_words(speech), written).corrected.keys().sorted()
-  positions.map(at => written.words[at].text).join(" ")
+  reading_of(speech, text).corrections().map(correction => correction.word.text).join(" ")
 }
 
 test "a struck word is a correction if a like word is beside it and a kept one is in doubt" {
@@ -16,7 +12,7 @@ test "a struck word is a correction if a like word is beside it and a kept one i
   expect corrected("linja auto 2", "~~linja auto~~ linja-auto kaksi") == "linja auto"
 }
 
-test "just two kept words on each side are looked at" {
+test "just two kept words on each side of a strikeout can make it a correction" {
   expect corrected("mä mä kaksi", "~~mä~~ minä 2") == "mä"
   expect corrected("mä mä tota kaksi", "~~mä~~ minä ~~tota~~ [yskii] – 2") == "mä"
   expect corrected("kaksi joo mä mä", "2 joo ~~mä~~ minä") == "mä"
@@ -47,8 +43,8 @@ test "the edit is as if the correction had been deleted, but for one warning" {
     ("no et emmä joo", `{A} ~~No~~ {A: `, "et", "että en minä} joo"),
   )
 
-  retyped = CutList(plan_of(speech, "{before} ~~{struck}~~ {after}"), min_pause: 80)
-  deleted = CutList(plan_of(speech, "{before} {after}"), min_pause: 80)
+  retyped = list_of(speech, "{before} ~~{struck}~~ {after}")
+  deleted = list_of(speech, "{before} {after}")
   extra = "Nothing is cut for \"{struck}\", which was retyped or has no timed word."
   expect retyped.pieces == deleted.pieces
   expect retyped.warnings.filter(warning => warning.message != extra) == deleted.warnings
@@ -56,7 +52,7 @@ test "the edit is as if the correction had been deleted, but for one warning" {
 }
 
 test "a like word that's still cut, deep in its strikeout, isn't said to stay" {
-  list = CutList(plan_of("no mä siis tota mä kaksi", "~~No mä siis tota~~ minä 2"), min_pause: 80)
+  list = list_of("no mä siis tota mä kaksi", "~~No mä siis tota~~ minä 2")
   expect list.pieces.map(piece => piece.source_in_ms) == [4900]
   expect list.warnings.map(warning => warning.kind) == [:reworded]
 }

@@ -1,7 +1,6 @@
 import random
 import ./align
-import ./reading { Reading }
-import ./samples { timed_words }
+import ./samples { order_of, timed_words }
 import ./selection
 import ./transcript
 
@@ -105,7 +104,6 @@ test "passages of any length get the edit that their marks ask for" {
   expect (lost, heard.size) == (0, interview.wanted.size)
 
   // Narration has no sound, so a struck word that's like its neighbor can pass for a correction.
-  reading = Reading(timed, marked)
-  in_the_end = Set.of(selection.running_order(reading.marked, reading.matches))
+  in_the_end = Set.of(order_of(interview.speech.join(" "), interview.text))
   expect in_the_end == heard or (interview.is_narrated and in_the_end.has_all(heard))
 }

@@ -1,4 +1,4 @@
-import ./samples { plan_of }
+import ./samples { list_of }
 
 table Name | written: Str {
   one_word | "Aino"
@@ -51,13 +51,13 @@ test "timestamps beside speakers' names change nothing in the edit" (turns: Turn
   speech = turns.map(turn => turn.utterance.said).join(" ")
   plain = turns.map(turn => "{turn.name.written}: {turn.utterance.written}").join("\n")
   stamped = turns.map(turn => "{turn.stamped_name()}: {turn.utterance.written}").join("\n")
-  expect CutList(plan_of(speech, stamped), 501) == CutList(plan_of(speech, plain), 501)
+  expect list_of(speech, stamped, min_pause: 501) == list_of(speech, plain, min_pause: 501)
 }
 
 test "notes beside a speaker's name leave it a name" {
   before = each("", "[nauraa] ", "[nauraa]", "00:12 [nauraa] [puhelimessa] ")
   after = each("", " [nauraa]", "[nauraa]", " [nauraa] ", " [nauraa] (00:12)")
   name = each(Name.all).written
-  expect CutList(plan_of("no joo", "{before}{name}{after}: ~~No~~ joo"), 80)
-    == CutList(plan_of("no joo", "{name}: ~~No~~ joo"), 80)
+  expect list_of("no joo", "{before}{name}{after}: ~~No~~ joo")
+    == list_of("no joo", "{name}: ~~No~~ joo")
 }

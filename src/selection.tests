@@ -1,15 +1,4 @@
-import ./reading { Reading }
-import ./samples { timed_words }
-
-fn order_of(speech: Str, text: Str) -> List<Size> {
-  reading = Reading(timed_words(speech), transcript.parse(text))
-  running_order(reading.marked, reading.matches)
-}
-
-fn heard(speech: Str, text: Str) -> Text {
-  words = speech.words().list()
-  order_of(speech, text).map(word => words[word]).join(" ")
-}
+import ./samples { heard, order_of, reading_of }
 
 test "marks carry over to corrected words" {
   expect heard("no mä oon tota täällä", "No, minä olen ~~tuota~~ täällä.") == "no mä oon täällä"
@@ -163,10 +152,9 @@ test "a struck rewording doesn't take the sound of the kept word after it" {
 }
 
 fn is_unmatched(speech: Str, text: Str, word: Str) -> Bool {
-  timed = timed_words(speech)
-  Reading(timed, transcript.parse(text)).matches.all(found => {
-    found.fit is :unmatched or found.timed.slice(timed).all(said => said.text != word)
-  })
+  said = speech.words().list()
+  reading_of(speech, text).matches
+    .all(found => found.fit is :unmatched or not found.timed.slice(said).has(word))
 }
 
 test "a kept word that's spelled as it was said is heard, whatever lookalike is removed beside it" {

@@ -1,5 +1,5 @@
 import system { FakeDisk }
-import ./samples { plan_of }
+import ./samples { list_of }
 import ./wav_samples { chunk_of, letters, plain_header, wav_of }
 
 with Fs, Disk, FileInfo, FileControl = FakeDisk.new()
@@ -11,6 +11,6 @@ test "a recording that shrinks once it's open leaves the older edit, and nothing
   tape = wav.open("tape.wav")
   io.open_to_write("tape.wav").resize(whole.size - 1)
 
-  expect write("edit.wav", tape, CutList(plan_of("joo", "joo"), 80), 10) fails Unreadable { .. }
+  expect write("edit.wav", tape, list_of("joo", "joo"), 10) fails Unreadable { .. }
   expect io.read_text("edit.wav") == "older" and io.list_names(".") == ["edit.wav", "tape.wav"]
 }

@@ -1,9 +1,7 @@
 import server/scenarios { CommandResult }
 import ./cut_list { CutList }
 import ./main { expect_edit, table_of }
-import ./samples { plan_of }
-
-fn list_of(speech: Str, text: Str) -> CutList { CutList(plan_of(speech, text), min_pause: 80) }
+import ./samples { list_of }
 
 // A line that begins with a retyping, in which # stands for a colon or a comma.
 fn each_retyping(struck: Str, typed: Str) -> Text {

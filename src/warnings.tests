@@ -1,7 +1,7 @@
 import server/scenarios { CommandResult }
 import ./main { expect_edit, table_of }
 import ./recording { Recording, TimedWord }
-import ./samples { plan_of }
+import ./samples { Word, plan_of }
 import ./script
 
 fn messages(speech: Str, text: Str) -> List<Text> {
@@ -69,8 +69,6 @@ test "a partly struck word, a struck number and an added word each get their war
     """
   expect_edit(words, text, CommandResult { stdout })
 }
-
-type Word = se | sen | on | rauta | tie | rautatie
 
 test "with no warning, the script is just what the marks kept" (
   said: List<Word>,
