@@ -322,44 +322,6 @@ test "a struck word that takes no time begins a new line of the script" with sce
   expect_edit(words, text, CommandResult { stdout })
 }
 
-test "a retyped word keeps its sound, though it looks like the next word too" with scenarios {
-  stdout = """
-    Piece  Source in    Source out   Length       Plays at
-        1  0:00:00.000  0:00:01.800  0:00:01.800  0:00:00.000
-
-    Script
-        1  Sanoin että en minä tiedä
-
-    Running length 0:00:01.800 (1800 ms)
-
-    Warnings
-      0:00:00.500  line 1  Nothing is cut for "et", which was retyped or has no timed word.
-      0:00:01.000  line 1  "en minä" is taken to mean "emmä", which stays.
-
-    """
-  text = "Sanoin ~~et~~ että en minä tiedä\n"
-  expect_edit(table_of("sanoin et emmä tiedä"), text, CommandResult { stdout })
-}
-
-test "a struck repeat is cut if the words around it are sure of their sound" with scenarios {
-  stdout = """
-    Piece  Source in    Source out   Length       Plays at
-        1  0:00:00.000  0:00:00.400  0:00:00.400  0:00:00.000
-        2  0:00:00.900  0:00:02.800  0:00:01.900  0:00:00.400
-
-    Script
-        1  No
-        2  minä lähdin ~20 metriä.
-
-    Running length 0:00:02.300 (2300 ms)
-
-    No warnings
-
-    """
-  text = "No ~~mä~~ minä lähdin [~5 s] ~20 metriä.\n"
-  expect_edit(table_of("no mä mä lähin 20 metriä"), text, CommandResult { stdout })
-}
-
 test "a timestamp beside a speaker's name keeps no struck word in" with scenarios {
   text = """
     [00:00] Aino: ~~No~~ joo.

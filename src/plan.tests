@@ -15,21 +15,21 @@ test "marks that leave neighbors together make no cut" {
 }
 
 // Spoken Finnish, and how a producer would correct it. Many of these resemble each other.
-table Phrase    | said: Str      | corrected: Str {
-  i             | "mä"           | "minä"
-  formal_i      | "minä"         | "Minä,"
-  am            | "oon"          | "olen"
-  be            | "on"           | "On."
-  that          | "et"           | "että"
-  formal_that   | "että"         | "että"
-  yonder        | "toi"          | "tuo"
-  formal_yonder | "tuo"          | "tuo"
-  filler        | "tota"         | "tuota"
-  like          | "niinku"       | "niin kuin"
-  so            | "niin"         | "niin"
-  summer        | "kesä"         | "kesä"
-  cottage       | "kesä mökki"   | "kesämökki"
-  number        | "kakskyt viis" | "25"
+pub table Phrase | said: Str      | corrected: Str {
+  i              | "mä"           | "minä"
+  formal_i       | "minä"         | "Minä,"
+  am             | "oon"          | "olen"
+  be             | "on"           | "On."
+  that           | "et"           | "että"
+  formal_that    | "että"         | "että"
+  yonder         | "toi"          | "tuo"
+  formal_yonder  | "tuo"          | "tuo"
+  filler         | "tota"         | "tuota"
+  like           | "niinku"       | "niin kuin"
+  so             | "niin"         | "niin"
+  summer         | "kesä"         | "kesä"
+  cottage        | "kesä mökki"   | "kesämökki"
+  number         | "kakskyt viis" | "25"
 }
 
 type Fate = plain | struck | moved | kept
@@ -53,7 +53,7 @@ fn choices_with(fates: [Fate]) -> List<Choice> {
 }
 
 // What was said, the marked copy, and the timed words that its marks ask for, in their order.
-data Interview { speech: Text, text: Text, wanted: List<Size> }
+pub data Interview { speech: Text, text: Text, wanted: List<Size> }
 
 fn Interview.new(choices: [Choice]) -> Interview {
   has_keeps = choices.any(choice => choice.fate is :kept)
@@ -84,12 +84,12 @@ fn Interview.new(choices: [Choice]) -> Interview {
   Interview { speech, text: placements + text, wanted: moved + unmoved }
 }
 
-fn Interview.heard(self) -> List<Size> {
+pub fn Interview.heard(self) -> List<Size> {
   plan_of(@speech, @text).pieces
     .flat_map(piece => List.filled_by(piece.to - piece.from, offset => Size(piece.from + offset)))
 }
 
-fn Interview.is_warned_of(self) -> Bool {
+pub fn Interview.is_warned_of(self) -> Bool {
   not warnings.find(plan_of(@speech, @text), min_pause: 0).is_empty()
 }
 
@@ -180,102 +180,4 @@ test "no rewording removes sound from any four phrases, unless a repeat is cut i
 
   expect losses.filter(loss => not ambiguous_texts.has(loss.text.trim())) == []
   for loss in losses { expect loss.heard().size == 6 and loss.is_warned_of() }
-}
-
-// Every way to write a phrase that keeps it: as it was said, corrected, or struck and retyped. A
-// number isn't a spelling, so it can't be retyped.
-fn ways_to_keep(said: Str, corrected: Str) -> List<Text> {
-  if corrected.to_int() is not none { return ["{said}", "{corrected}"] }
-  ["{said}", "{corrected}", "~~{said}~~ {corrected}", "{corrected} ~~{said}~~"]
-}
-
-// The first one's correction is only faintly like it, and looks as much like the second. That's
-// past README.md's limit, so it may take the wrong sound, but it mustn't do that quietly.
-const lookalikes: List<(Text, Text)> = [
-  ("toi", "auto"),
-  ("toi", "mut"),
-  ("toi", "oo"),
-  ("toi", "tota"),
-  ("oo", "oon"),
-]
-
-test "retyping removes no sound from any three different phrases" {
-  set_time_limit(120s)
-  usual: List<Phrase> = [:i, :am, :that, :yonder, :filler, :like, :cottage, :number]
-  var phrases: List<(Str, Str)> = [("linja auto", "linja-auto"), ("mut", "mutta"), ("oo", "ole")]
-  for phrase in usual { phrases.push((phrase.said, phrase.corrected)) }
-  three = [each(phrases), each(phrases), each(phrases)]
-  if Set.of(three.map(phrase => "{phrase.0}")).size < 3 { return }
-
-  speech = three.map(phrase => phrase.0).join(" ")
-  everything: List<Size> = List.filled_by(speech.words().count(), at => at)
-  is_in_doubt =
-    lookalikes.any(((one, other)) => speech.words().has(one) and speech.words().has(other))
-  ways = three.map(((said, corrected)) => ways_to_keep(said, corrected))
-  for first in ways[0] {
-    for second in ways[1] {
-      for third in ways[2] {
-        interview = Interview { speech, text: "{first} {second} {third}", wanted: everything }
-        if is_in_doubt and interview.is_warned_of() { continue }
-        expect (interview.text, interview.heard()) == (interview.text, everything)
-      }
-    }
-  }
-}
-
-// These words are alike to their corrections. Some of those also look like the rewordings below.
-const respellings: List<(Text, Text)> = [
-  ("mä", "minä"),
-  ("et", "että"),
-  ("tääl", "täällä"),
-  ("sil", "sillä"),
-  ("niinku", "niin kuin"),
-  ("linja auto", "linja-auto"),
-]
-
-const rewordings: List<(Text, Text)> = [
-  ("emmä", "en minä"),
-  ("sillai", "sillä lailla"),
-  ("kakskyt viis", "25"),
-]
-
-// Whether a retyping at one end of three phrases has two kept words between it and a rewording at
-// the other end. README.md gives that as the limit.
-fn is_past_limit(first: Str, second: Str, third: Str) -> Bool {
-  // Here the second of the two is the rewording's own "minä", which finds the sound of "mä".
-  if [first, second, third] == ["minä", "en minä", "että ~~et~~"] { return true }
-
-  (is_reworded(third)
-      and first.contains("~~")
-      and kept_count(first.split_text("~~")[2], second) >= 2)
-    or (is_reworded(first)
-      and third.contains("~~")
-      and kept_count(third.split_text("~~")[0], second) >= 2)
-}
-
-fn is_reworded(phrase: Str) -> Bool { rewordings.any(((_, reworded)) => reworded == phrase) }
-
-fn kept_count(plain: Str, phrase: Str) -> Int {
-  parts = phrase.split_text("~~")
-  plain.words().count() + parts[0].words().count() + (parts.get(2)?.words().count() else 0)
-}
-
-test "retyping a like word removes no sound from any three phrases, within the limit" {
-  set_time_limit(120s)
-  var phrases = List<(Text, Text)>()
-  for (said, corrected) in respellings {
-    for written in ways_to_keep(said, corrected) { phrases.push((said, written)) }
-  }
-
-  for (said, reworded) in rewordings { phrases += [(said, said), (said, reworded)] }
-  first = each(phrases)
-  for second in phrases {
-    for third in phrases {
-      speech = "{first.0} {second.0} {third.0}"
-      wanted: List<Size> = List.filled_by(speech.words().count(), at => at)
-      interview = Interview { speech, text: "{first.1} {second.1} {third.1}", wanted }
-      if is_past_limit(first.1, second.1, third.1) and interview.is_warned_of() { continue }
-      expect (interview.text, interview.heard()) == (interview.text, wanted)
-    }
-  }
 }

@@ -15,18 +15,6 @@ test "a word that's only partly struck stays whole" {
   expect heard("kesä mökki", "~~kesä~~mökki") == "mökki"
 }
 
-test "a correction that's made by striking removes nothing" {
-  expect heard("helsinkissä", each("Helsin~~k~~gissä", "~~helsinkissä~~ Helsingissä"))
-    == "helsinkissä"
-}
-
-test "a long sentence that's struck and retyped with corrections keeps its sound" {
-  words = List.filled_by(40, at => "{(at + 100).pow(5)}")
-  speech = words.join(" ")
-  retyped = words.map(word => "{word}x").join(" ")
-  expect heard(speech, each("~~{speech}~~ {retyped}", "{retyped} ~~{speech}~~")) == speech
-}
-
 test "words that the copy lacks stay, unless one strikeout encloses them" {
   expect heard("no ei ole", "ole") == "no ei ole"
   expect heard("no ei ole", "~~ei~~") == "no ole"
@@ -78,28 +66,6 @@ test "a mark is followed beside words that only one side has" {
 test "a reworded word goes with the sound that it looks like, and not with a struck repeat's" {
   expect order_of("toi toi toi kakskyt viis", "tuo ~~toi~~ tuo 25") == [0, 2, 3, 4]
   expect order_of("toi toi tuo kakskyt viis", "tuo ~~tuo~~ tuo 25") == [0, 1, 2, 3, 4]
-}
-
-test "a retyped word keeps its sound beside another one, or beside a rewording" {
-  expect heard("et oon", each("~~et~~ että ~~oon~~ olen", "~~et~~ että olen ~~oon~~")) == "et oon"
-  expect heard("vuonna ysi kasi", "~~vuonna~~ Vuonna 98") == "vuonna ysi kasi"
-  expect heard("mä oon kakskyt viis", "~~mä oon~~ minä olen 25") == "mä oon kakskyt viis"
-}
-
-test "a whole paragraph that's struck and retyped with corrections keeps its sound" {
-  words = List.filled_by(150, at => "{(at + 100).pow(5)}")
-  speech = words.join(" ")
-  retyped = List.filled_by(150, at => if at % 4 == 0 { "{words[at]}x" } else { words[at] })
-  text = each("~~{speech}~~ {retyped.join(" ")}", "{retyped.join(" ")} ~~{speech}~~")
-  expect order_of(speech, text).size == 150
-}
-
-test "a retyped strikeout doesn't take the sound of the word before it" {
-  expect heard("linja auto mut ei", "linja-auto ~~mut~~ mutta ei") == "linja auto mut ei"
-}
-
-test "a short word keeps its sound if it's retyped with most of its letters changed" {
-  expect heard("oo kakskyt viis", "~~oo~~ ole 25") == "oo kakskyt viis"
 }
 
 test "a speaker's name after a lone CR doesn't take a struck word's sound" {
