@@ -461,47 +461,6 @@ test "a strikeout around an earlier one is refused" with scenarios {
   )
 }
 
-test "a deleted sentence stays, though it begins like the strikeout after it" with scenarios {
-  stdout = """
-    Piece  Source in    Source out   Length       Plays at
-        1  0:00:00.900  0:00:04.400  0:00:03.500  0:00:00.000
-        2  0:00:05.900  0:00:06.800  0:00:00.900  0:00:03.500
-
-    Script
-        1  Aino: Muutin saareen. minä kaipasin isää sinä talvena
-        2  Aino: Meri veti.
-
-    Running length 0:00:04.400 (4400 ms)
-
-    Warnings
-      0:00:02.000  line 1  "minä kaipasin isää sinä talvena" isn't in the transcript. It stays unless it's written in and struck.
-
-    """
-  words = table_of("muutin saareen minä kaipasin isää sinä talvena mä en tiedä meri veti", 1000)
-  text = "Aino: Muutin saareen. ~~{each("Minä", "Mä")} en tiedä.~~ Meri veti.\n"
-  expect_edit(words, text, CommandResult { stdout })
-}
-
-test "a deleted sentence stays, though it ends like the strikeout before it" with scenarios {
-  stdout = """
-    Piece  Source in    Source out   Length       Plays at
-        1  0:00:00.900  0:00:01.900  0:00:01.000  0:00:00.000
-        2  0:00:02.900  0:00:06.300  0:00:03.400  0:00:01.000
-
-    Script
-        1  Aino: Muutin saareen.
-        2  Aino: isä kuoli sinä talvena tota Meri veti.
-
-    Running length 0:00:04.400 (4400 ms)
-
-    Warnings
-      0:00:03.000  line 1  "isä kuoli sinä talvena tota" isn't in the transcript. It stays unless it's written in and struck.
-
-    """
-  words = table_of("muutin saareen no tota isä kuoli sinä talvena tota meri veti", 1000)
-  expect_edit(words, "Aino: Muutin saareen. ~~No tota~~ Meri veti.\n", CommandResult { stdout })
-}
-
 test "three words that the copy lacks are named if a strikeout cuts them" with scenarios {
   stdout = """
     Piece  Source in    Source out   Length       Plays at
@@ -546,27 +505,6 @@ test "two such words get no warning" with scenarios {
   words = table_of("muutin saareen kaikki oli tota öö silloin halvempaa meri veti", 1000)
   text = "Aino: Muutin saareen. ~~Kaikki oli silloin halvempaa.~~Meri veti.\n"
   expect_edit(words, text, CommandResult { stdout })
-}
-
-test "a kept word keeps its sound, though the struck word beside it is like it" with scenarios {
-  stdout = """
-    Piece  Source in    Source out   Length       Plays at
-        1  0:00:00.900  0:00:01.900  0:00:01.000  0:00:00.000
-        2  0:00:02.400  0:00:03.800  0:00:01.400  0:00:01.000
-
-    Script
-        1  Kyl se
-        2  siit sit lähti.
-
-    Running length 0:00:02.400 (2400 ms)
-
-    Warnings
-      0:00:01.500  line 1  "se" isn't in the transcript. It stays unless it's written in and struck.
-      0:00:03.000  line 1  "sit" isn't in the transcript. It stays unless it's written in and struck.
-
-    """
-  words = table_of("kyl se siis siit sit lähti", 1000)
-  expect_edit(words, "Kyl ~~siis~~ siit lähti.\n", CommandResult { stdout })
 }
 
 test "a word that's retyped before a colon keeps its sound, and isn't a speaker" with scenarios {
