@@ -1,63 +1,33 @@
-import ./samples { list_of }
+import server/scenarios { CommandResult, run_command, write_file }
+import ./main { expect_edit, with_tool }
 
-table Name | written: Str {
-  one_word | "Aino"
-  numbered | "Puhuja 2"
+test "striking a word that takes no time doesn't make a cut" with scenarios {
+  with_tool(() => {
+    write_file("words", "start,end,word\n0,1,no\n1,1,tota\n1,2,joo\n")
+    write_file("copy", "no ~~tota~~ joo")
+    list = json.decode<CutList>(run_command("words copy --json").stdout)
+    expect list.pieces.map(piece => (piece.source_in_ms, piece.source_out_ms)) == [(0, 2000)]
+    expect list.warnings.map(warning => warning.kind) == [:tight_cut, :tight_cut]
+  })
 }
 
-// Some of these are hard to align, so that anything extra in the copy could tip the result.
-table Utterance | said: Str      | written: Str {
-  plain         | "miksi muutit" | "Miksi muutit?"
-  struck        | "no joo"       | "~~No~~, joo."
-  retyped       | "et emmä"      | "~~et~~ että en minä"
-  reworded      | "kakskyt viis" | "~~25~~"
-  deleted       | "se ei ole"    | "– ei"
-  added         | ""             | "Niin ~~kai~~"
-  number        | "0012"         | ""
-}
+test "a struck word that takes no time begins a new line of the script" with scenarios {
+  words = "start,end,word\n0.500,1.000,vene\n1.000,1.000,tota\n1.000,1.600,upposi\n"
+  text = "Vene ~~tota~~ upposi.\n"
+  stdout = """
+    Piece  Source in    Source out   Length       Plays at
+        1  0:00:00.400  0:00:01.600  0:00:01.200  0:00:00.000
 
-table Time   | written: Str {
-  short      | "00:12"
-  long       | "1:02:03.5"
-  with_comma | "00:00:12,345"
-}
+    Script
+        1  Vene
+           upposi.
 
-type Brackets = bare | round | square
-type Position = before | after | touching_before | touching_after | on_both_sides
+    Running length 0:00:01.200 (1200 ms)
 
-data Turn { name: Name, utterance: Utterance, time: Time, brackets: Brackets, position: Position }
+    Warnings
+      0:00:01.000  line 1  Too tight to cut cleanly: 0 ms between "vene" and "tota".
+      0:00:01.000  line 1  Too tight to cut cleanly: 0 ms between "tota" and "upposi".
 
-type Turns = List<Turn> where it.size <= 16
-
-fn Turn.stamped_name(self) -> Text {
-  (name, time) = (@name.written, @time.written)
-  stamp = match @brackets {
-    :bare => "{time}"
-    :round => "({time})"
-    :square => "[{time}]"
-  }
-
-  least_space = if @brackets is :bare { " " } else { "" }
-  match @position {
-    :before => "{stamp} {name}"
-    :after => "{name} {stamp}"
-    :touching_before => "{stamp}{least_space}{name}"
-    :touching_after => "{name}{least_space}{stamp}"
-    :on_both_sides => "{stamp} {name} {stamp}"
-  }
-}
-
-test "timestamps beside speakers' names change nothing in the edit" (turns: Turns) {
-  speech = turns.map(turn => turn.utterance.said).join(" ")
-  plain = turns.map(turn => "{turn.name.written}: {turn.utterance.written}").join("\n")
-  stamped = turns.map(turn => "{turn.stamped_name()}: {turn.utterance.written}").join("\n")
-  expect list_of(speech, stamped, min_pause: 501) == list_of(speech, plain, min_pause: 501)
-}
-
-test "notes beside a speaker's name leave it a name" {
-  before = each("", "[nauraa] ", "[nauraa]", "00:12 [nauraa] [puhelimessa] ")
-  after = each("", " [nauraa]", "[nauraa]", " [nauraa] ", " [nauraa] (00:12)")
-  name = each(Name.all).written
-  expect list_of("no joo", "{before}{name}{after}: ~~No~~ joo")
-    == list_of("no joo", "{name}: ~~No~~ joo")
+    """
+  expect_edit(words, text, CommandResult { stdout })
 }

@@ -1,3 +1,6 @@
+import server/scenarios { CommandResult }
+import ./main { expect_edit }
+
 fn recording_of(spans: [(Ms, Ms)], duration: Ms? = none) -> Recording {
   Recording(spans.map(((start, end)) => TimedWord { text: "joo", start, end }), duration)
 }
@@ -44,6 +47,26 @@ test "words that overlap are kept or struck together" {
   expect place(crosstalk, [0], 20) fails NoRoomToCut { pauses: [1] }
   expect place(crosstalk, [2, 3], 20) fails NoRoomToCut { pauses: [2] }
   expect place(crosstalk, [2, 3, 1, 0], 20) fails NoRoomToCut { pauses: [1, 2] }
+}
+
+test "every overlap at a cut is named in one run" with scenarios {
+  words = """
+    start,end,word
+    0.000,0.300,se
+    0.500,1.010,oli
+    1.000,1.300,tota
+    1.500,1.820,hyvä
+    1.800,2.100,niinku
+    2.300,2.600,vene
+
+    """
+  stderr = """
+    radio-edit: copy: can't cut at 0:00:01.000, where "oli" overlaps "tota": keep, strike or move them together
+    radio-edit: copy: can't cut at 0:00:01.800, where "hyvä" overlaps "niinku": keep, strike or move them together
+
+    """
+  text = "Se oli ~~tota~~ hyvä ~~niinku~~ vene.\n"
+  expect_edit(words, text, CommandResult { exit_code: 1, stderr })
 }
 
 fn framed_times(source: Recording, order: [Size], padding: Ms, frame: Frame) -> List<(Ms, Ms)> {

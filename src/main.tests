@@ -88,76 +88,6 @@ test "--json prints the edit as JSON" with scenarios {
   })
 }
 
-test "a kept passage is cut from a word list in Whisper's segments" with scenarios {
-  words = """
-    \{"segments": [
-      \{"words": [
-        \{"word": " miksi", "start": 1.0, "end": 1.3},
-        \{"word": " muutit", "start": 1.5, "end": 1.8}
-      ]},
-      \{"words": [
-        \{"word": " no", "start": 2.0, "end": 2.3},
-        \{"word": " mä", "start": 2.5, "end": 2.8},
-        \{"word": " kaipasin", "start": 3.0, "end": 3.3},
-        \{"word": " merta", "start": 3.5, "end": 3.8},
-        \{"word": " se", "start": 4.0, "end": 4.3},
-        \{"word": " riitti", "start": 4.5, "end": 4.8}
-      ]}
-    ]}
-
-    """
-  text = "Toimittaja: Miksi muutit?\nAino: [[~~No~~ Minä kaipasin merta.]] Se riitti.\n"
-  stdout = """
-    Piece  Source in    Source out   Length       Plays at
-        1  0:00:02.400  0:00:03.900  0:00:01.500  0:00:00.000
-
-    Script
-        1  Aino: Minä kaipasin merta.
-
-    Running length 0:00:01.500 (1500 ms)
-
-    No warnings
-
-    """
-  expect_edit(words, text, CommandResult { stdout })
-}
-
-test "a passage moves out of another, by a word list with decimal commas" with scenarios {
-  words = """
-    start;end;word
-    1,000;1,300;miksi
-    1,500;1,800;muutit
-    2,000;2,300;meri
-    2,500;2,800;veti
-    3,000;3,300;aina
-    3,500;3,800;se
-    4,000;4,300;riitti
-
-    """
-  text = "\{b}\nToimittaja: Miksi muutit?\nAino: \{A: Meri \{B: veti} aina.} Se riitti. \{A}\n"
-  stdout = """
-    Piece  Source in    Source out   Length       Plays at
-        1  0:00:02.400  0:00:02.900  0:00:00.500  0:00:00.000
-        2  0:00:00.900  0:00:01.900  0:00:01.000  0:00:00.500
-        3  0:00:03.400  0:00:04.300  0:00:00.900  0:00:01.500
-        4  0:00:01.900  0:00:02.400  0:00:00.500  0:00:02.400
-        5  0:00:02.900  0:00:03.400  0:00:00.500  0:00:02.900
-
-    Script
-        1  Aino: veti
-        2  Toimittaja: Miksi muutit?
-        3  Aino: Se riitti.
-        4  Aino: Meri
-        5  Aino: aina.
-
-    Running length 0:00:03.400 (3400 ms)
-
-    No warnings
-
-    """
-  expect_edit(words, text, CommandResult { stdout })
-}
-
 test "options set the padding, the shortest clean pause and the recording's end" with scenarios {
   with_tool(() => {
     expect run_command("words copy --padding 0").stdout.contains("(1470 ms)")
@@ -289,273 +219,4 @@ test "the text and the JSON have a plain version's times and tight cuts" (
           + "between \"{unlike_words[at - 1]}\" and \"{unlike_words[at]}\"."
       )
   })
-}
-
-test "striking a word that takes no time doesn't make a cut" with scenarios {
-  with_tool(() => {
-    write_file("words", "start,end,word\n0,1,no\n1,1,tota\n1,2,joo\n")
-    write_file("copy", "no ~~tota~~ joo")
-    list = json.decode<CutList>(run_command("words copy --json").stdout)
-    expect list.pieces.map(piece => (piece.source_in_ms, piece.source_out_ms)) == [(0, 2000)]
-    expect list.warnings.map(warning => warning.kind) == [:tight_cut, :tight_cut]
-  })
-}
-
-test "a struck word that takes no time begins a new line of the script" with scenarios {
-  words = "start,end,word\n0.500,1.000,vene\n1.000,1.000,tota\n1.000,1.600,upposi\n"
-  text = "Vene ~~tota~~ upposi.\n"
-  stdout = """
-    Piece  Source in    Source out   Length       Plays at
-        1  0:00:00.400  0:00:01.600  0:00:01.200  0:00:00.000
-
-    Script
-        1  Vene
-           upposi.
-
-    Running length 0:00:01.200 (1200 ms)
-
-    Warnings
-      0:00:01.000  line 1  Too tight to cut cleanly: 0 ms between "vene" and "tota".
-      0:00:01.000  line 1  Too tight to cut cleanly: 0 ms between "tota" and "upposi".
-
-    """
-  expect_edit(words, text, CommandResult { stdout })
-}
-
-test "a timestamp beside a speaker's name keeps no struck word in" with scenarios {
-  text = """
-    [00:00] Aino: ~~No~~ joo.
-    00:01 Toimittaja: Miksi muutit?
-    Aino [0:00:02.0]: ~~Tota~~ meri veti.
-    Toimittaja (00:03): ~~Niinku~~ selvä.
-
-    """
-  stdout = """
-    Piece  Source in    Source out   Length       Plays at
-        1  0:00:00.400  0:00:01.900  0:00:01.500  0:00:00.000
-        2  0:00:02.400  0:00:03.400  0:00:01.000  0:00:01.500
-        3  0:00:03.900  0:00:04.300  0:00:00.400  0:00:02.500
-
-    Script
-        1  Aino: joo.
-           Toimittaja: Miksi muutit?
-        2  Aino: meri veti.
-        3  Toimittaja: selvä.
-
-    Running length 0:00:02.900 (2900 ms)
-
-    No warnings
-
-    """
-  words = table_of("no joo miksi muutit tota meri veti niinku selvä")
-  expect_edit(words, text, CommandResult { stdout })
-}
-
-test "a word between single tildes is refused, and not played" with scenarios {
-  expect_edit(
-    table_of("miksi muutit se oli tota hyvä"),
-    "Toimittaja: Miksi muutit?\nAino: Se oli ~tota~ hyvä.\n",
-    refused(1, "copy: line 2: a lone ~ strikes nothing, so write ~~ on each side of the words"),
-  )
-}
-
-test "rows for spaces and periods leave the pauses to cut in" with scenarios {
-  words = """
-    start,end,word
-    0.000,0.300,se
-    0.300,0.500,
-    0.500,0.800,oli
-    0.800,0.800,.
-    0.800,1.000,
-    1.000,1.300,tota
-    1.300,1.500,
-    1.500,1.800,hyvä
-    1.800,1.900,.
-
-    """
-  stdout = """
-    Piece  Source in    Source out   Length       Plays at
-        1  0:00:00.000  0:00:00.900  0:00:00.900  0:00:00.000
-        2  0:00:01.400  0:00:01.800  0:00:00.400  0:00:00.900
-
-    Script
-        1  Se oli.
-        2  hyvä.
-
-    Running length 0:00:01.300 (1300 ms)
-
-    No warnings
-
-    """
-  expect_edit(words, "Se oli. ~~Tota~~ hyvä.\n", CommandResult { stdout })
-}
-
-test "a comma after a struck word doesn't go to the speaker before" with scenarios {
-  stdout = """
-    Piece  Source in    Source out   Length       Plays at
-        1  0:00:00.000  0:00:00.900  0:00:00.900  0:00:00.000
-        2  0:00:01.400  0:00:02.300  0:00:00.900  0:00:00.900
-
-    Script
-        1  Toimittaja: Miksi muutit
-        2  Aino: meri veti.
-
-    Running length 0:00:01.800 (1800 ms)
-
-    No warnings
-
-    """
-  text = "Toimittaja: Miksi muutit\nAino: ~~No~~, meri veti.\n"
-  expect_edit(table_of("miksi muutit no meri veti"), text, CommandResult { stdout })
-}
-
-test "a question mark doesn't move with the answer" with scenarios {
-  stdout = """
-    Piece  Source in    Source out   Length       Plays at
-        1  0:00:00.900  0:00:02.300  0:00:01.400  0:00:00.000
-        2  0:00:00.000  0:00:00.900  0:00:00.900  0:00:01.400
-
-    Script
-        1  Aino: – No meri veti.
-        2  Toimittaja: Miksi muutit ?
-
-    Running length 0:00:02.300 (2300 ms)
-
-    No warnings
-
-    """
-  text = "\{A}\nToimittaja: Miksi muutit ?\nAino: \{A: – No meri veti.}\n"
-  expect_edit(table_of("miksi muutit no meri veti"), text, CommandResult { stdout })
-}
-
-test "every overlap at a cut is named in one run" with scenarios {
-  words = """
-    start,end,word
-    0.000,0.300,se
-    0.500,1.010,oli
-    1.000,1.300,tota
-    1.500,1.820,hyvä
-    1.800,2.100,niinku
-    2.300,2.600,vene
-
-    """
-  stderr = """
-    radio-edit: copy: can't cut at 0:00:01.000, where "oli" overlaps "tota": keep, strike or move them together
-    radio-edit: copy: can't cut at 0:00:01.800, where "hyvä" overlaps "niinku": keep, strike or move them together
-
-    """
-  text = "Se oli ~~tota~~ hyvä ~~niinku~~ vene.\n"
-  expect_edit(words, text, CommandResult { exit_code: 1, stderr })
-}
-
-test "a strikeout around an earlier one is refused" with scenarios {
-  answer = each(
-    "~~Mun naapuri ~~Matti Virtanen~~ varasti sen veneen.~~",
-    "~~~~Mun~~ naapuri~~ Matti Virtanen varasti sen veneen.",
-    "~~Mun ~~naapuri Matti Virtanen varasti sen veneen.",
-  )
-  expect_edit(
-    table_of("miksi muutit mun naapuri matti virtanen varasti sen veneen meri veti", 1000),
-    "Toimittaja: Miksi muutit?\nAino: {answer} Meri veti.\n",
-    refused(1, "copy: line 2: a strikeout has no closing ~~"),
-  )
-}
-
-test "three words that the copy lacks are named if a strikeout cuts them" with scenarios {
-  stdout = """
-    Piece  Source in    Source out   Length       Plays at
-        1  0:00:00.900  0:00:01.900  0:00:01.000  0:00:00.000
-        2  0:00:05.400  0:00:06.300  0:00:00.900  0:00:01.000
-
-    Script
-        1  Aino: Muutin saareen.
-        2  Aino: Meri veti.
-
-    Running length 0:00:01.900 (1900 ms)
-
-    Warnings
-      0:00:03.000  line 1  "niinku tota öö" isn't in the transcript. It's cut with the strikeout around it.
-
-    """
-  words = table_of("muutin saareen kaikki oli niinku tota öö silloin halvempaa meri veti", 1000)
-  text = "Aino: Muutin saareen. ~~Kaikki oli silloin halvempaa.~~ Meri veti.\n"
-  with_tool(() => {
-    write_file("words", words)
-    write_file("copy", text)
-    expect run_command("words copy") == CommandResult { stdout }
-    expect run_command("words copy --json").stdout.contains(`"kind": "cut_with_strikeout"`)
-  })
-}
-
-test "two such words get no warning" with scenarios {
-  stdout = """
-    Piece  Source in    Source out   Length       Plays at
-        1  0:00:00.900  0:00:01.900  0:00:01.000  0:00:00.000
-        2  0:00:04.900  0:00:05.800  0:00:00.900  0:00:01.000
-
-    Script
-        1  Aino: Muutin saareen.
-        2  Aino: Meri veti.
-
-    Running length 0:00:01.900 (1900 ms)
-
-    No warnings
-
-    """
-  words = table_of("muutin saareen kaikki oli tota öö silloin halvempaa meri veti", 1000)
-  text = "Aino: Muutin saareen. ~~Kaikki oli silloin halvempaa.~~Meri veti.\n"
-  expect_edit(words, text, CommandResult { stdout })
-}
-
-test "a word that's retyped before a colon keeps its sound, and isn't a speaker" with scenarios {
-  (retyping, struck) =
-    each(("~~Aattelin~~ Ajattelin:", "Aattelin"), ("Ajattelin: ~~Aattelin:~~", "Aattelin:"))
-  stdout = """
-    Piece  Source in    Source out   Length       Plays at
-        1  0:00:00.900  0:00:03.800  0:00:02.900  0:00:00.000
-
-    Script
-        1  Aino: Minä kaipasin merta.
-           Aino: Ajattelin: nyt riittää.
-
-    Running length 0:00:02.900 (2900 ms)
-
-    Warnings
-      0:00:0{if struck == "Aattelin" { "2.500" } else { "3.000" }}  line 2  Nothing is cut for "{struck}", which was retyped or has no timed word.
-
-    """
-  text = "Aino: Minä kaipasin merta.\n{retyping} nyt riittää.\n"
-  expect_edit(table_of("mä kaipasin merta aattelin nyt riittää", 1000), text, CommandResult {
-    stdout,
-  })
-}
-
-test "a speaker's name that was replaced or shortened isn't printed" with scenarios {
-  text = """
-    Toimittaja: Miksi muutit?
-    ~~Aino Virtanen~~ Tyyne: Minä kaipasin merta.
-    ~~Aino:~~ Toimittaja: Entä talvi?
-    Tyyne ~~Virtanen~~: Se oli pitkä.
-    ~~Toimittaja: No~~ Oliko kylmä?
-
-    """
-  stdout = """
-    Piece  Source in    Source out   Length       Plays at
-        1  0:00:00.900  0:00:05.900  0:00:05.000  0:00:00.000
-        2  0:00:06.400  0:00:07.300  0:00:00.900  0:00:05.000
-
-    Script
-        1  Toimittaja: Miksi muutit?
-           Tyyne: Minä kaipasin merta.
-           Toimittaja: Entä talvi?
-           Tyyne: Se oli pitkä.
-        2  Toimittaja: Oliko kylmä?
-
-    Running length 0:00:05.900 (5900 ms)
-
-    No warnings
-
-    """
-  words = table_of("miksi muutit mä kaipasin merta entä talvi se oli pitkä no oliko kylmä", 1000)
-  expect_edit(words, text, CommandResult { stdout })
 }

@@ -1,3 +1,6 @@
+import server/scenarios
+import ./main { expect_edit, refused, table_of }
+
 fn marks_of(text: Str) -> List<Mark> { tokenize(text).map(token => token.mark) }
 
 test "every kind of mark is found, with or without spaces around it" {
@@ -79,4 +82,12 @@ test "a tilde strikes, is in a note or is before a digit, and is refused anywher
   } else {
     expect tokenize(text) succeeds
   }
+}
+
+test "a word between single tildes is refused, and not played" with scenarios {
+  expect_edit(
+    table_of("miksi muutit se oli tota hyvä"),
+    "Toimittaja: Miksi muutit?\nAino: Se oli ~tota~ hyvä.\n",
+    refused(1, "copy: line 2: a lone ~ strikes nothing, so write ~~ on each side of the words"),
+  )
 }

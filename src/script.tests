@@ -1,3 +1,5 @@
+import server/scenarios { CommandResult }
+import ./main { expect_edit, table_of }
 import ./samples { plan_of }
 
 // Puts | between pieces, and / between the paragraphs of one.
@@ -38,6 +40,44 @@ test "punctuation stays on its side of a passage's mark" {
 test "punctuation follows a struck word that stays" {
   expect script_of("noin kakskyt viis joo", "Eero: Noin ~~25~~?\nAino: Joo")
     == "<Eero> Noin kakskyt viis? / <Aino> Joo"
+}
+
+test "a comma after a struck word doesn't go to the speaker before" with scenarios {
+  stdout = """
+    Piece  Source in    Source out   Length       Plays at
+        1  0:00:00.000  0:00:00.900  0:00:00.900  0:00:00.000
+        2  0:00:01.400  0:00:02.300  0:00:00.900  0:00:00.900
+
+    Script
+        1  Toimittaja: Miksi muutit
+        2  Aino: meri veti.
+
+    Running length 0:00:01.800 (1800 ms)
+
+    No warnings
+
+    """
+  text = "Toimittaja: Miksi muutit\nAino: ~~No~~, meri veti.\n"
+  expect_edit(table_of("miksi muutit no meri veti"), text, CommandResult { stdout })
+}
+
+test "a question mark doesn't move with the answer" with scenarios {
+  stdout = """
+    Piece  Source in    Source out   Length       Plays at
+        1  0:00:00.900  0:00:02.300  0:00:01.400  0:00:00.000
+        2  0:00:00.000  0:00:00.900  0:00:00.900  0:00:01.400
+
+    Script
+        1  Aino: – No meri veti.
+        2  Toimittaja: Miksi muutit ?
+
+    Running length 0:00:02.300 (2300 ms)
+
+    No warnings
+
+    """
+  text = "\{A}\nToimittaja: Miksi muutit ?\nAino: \{A: – No meri veti.}\n"
+  expect_edit(table_of("miksi muutit no meri veti"), text, CommandResult { stdout })
 }
 
 test "a passage keeps its speaker when it moves or the name is struck" {

@@ -67,7 +67,3 @@ test "a reworded word goes with the sound that it looks like, and not with a str
   expect order_of("toi toi toi kakskyt viis", "tuo ~~toi~~ tuo 25") == [0, 2, 3, 4]
   expect order_of("toi toi tuo kakskyt viis", "tuo ~~tuo~~ tuo 25") == [0, 1, 2, 3, 4]
 }
-
-test "a speaker's name after a lone CR doesn't take a struck word's sound" {
-  expect heard("miksi no joo", "Toimittaja: Miksi?\rAino: ~~No~~ joo") == "miksi joo"
-}

@@ -35,6 +35,29 @@ test "a retyping at the start of a line goes the same with a colon as with a com
   expect with_colon.replace(":", ",") == with_comma.replace(":", ",")
 }
 
+test "a word that's retyped before a colon keeps its sound, and isn't a speaker" with scenarios {
+  (retyping, struck) =
+    each(("~~Aattelin~~ Ajattelin:", "Aattelin"), ("Ajattelin: ~~Aattelin:~~", "Aattelin:"))
+  stdout = """
+    Piece  Source in    Source out   Length       Plays at
+        1  0:00:00.900  0:00:03.800  0:00:02.900  0:00:00.000
+
+    Script
+        1  Aino: Minä kaipasin merta.
+           Aino: Ajattelin: nyt riittää.
+
+    Running length 0:00:02.900 (2900 ms)
+
+    Warnings
+      0:00:0{if struck == "Aattelin" { "2.500" } else { "3.000" }}  line 2  Nothing is cut for "{struck}", which was retyped or has no timed word.
+
+    """
+  text = "Aino: Minä kaipasin merta.\n{retyping} nyt riittää.\n"
+  expect_edit(table_of("mä kaipasin merta aattelin nyt riittää", 1000), text, CommandResult {
+    stdout,
+  })
+}
+
 fn speakers_in(list: CutList) -> List<Text> {
   list.pieces.flat_map(piece => piece.script.map(paragraph => paragraph.speaker else ""))
 }
@@ -90,6 +113,36 @@ test "however a name is replaced or shortened, the edit is as if the new one had
   speech = "miksi mä kaipasin merta"
   renamed = list_of(speech, "Eero: Miksi?\n{before}{each(renamings)} {answer}")
   expect renamed.as_json() == list_of(speech, "Eero: Miksi?\n{before}Tyyne: {answer}").as_json()
+}
+
+test "a speaker's name that was replaced or shortened isn't printed" with scenarios {
+  text = """
+    Toimittaja: Miksi muutit?
+    ~~Aino Virtanen~~ Tyyne: Minä kaipasin merta.
+    ~~Aino:~~ Toimittaja: Entä talvi?
+    Tyyne ~~Virtanen~~: Se oli pitkä.
+    ~~Toimittaja: No~~ Oliko kylmä?
+
+    """
+  stdout = """
+    Piece  Source in    Source out   Length       Plays at
+        1  0:00:00.900  0:00:05.900  0:00:05.000  0:00:00.000
+        2  0:00:06.400  0:00:07.300  0:00:00.900  0:00:05.000
+
+    Script
+        1  Toimittaja: Miksi muutit?
+           Tyyne: Minä kaipasin merta.
+           Toimittaja: Entä talvi?
+           Tyyne: Se oli pitkä.
+        2  Toimittaja: Oliko kylmä?
+
+    Running length 0:00:05.900 (5900 ms)
+
+    No warnings
+
+    """
+  words = table_of("miksi muutit mä kaipasin merta entä talvi se oli pitkä no oliko kylmä", 1000)
+  expect_edit(words, text, CommandResult { stdout })
 }
 
 test "the struck part of a name labels nothing, whatever was said in its place" {

@@ -1,3 +1,6 @@
+import server/scenarios
+import ./main { expect_edit, refused, table_of }
+
 // The written words that play, in their running order.
 fn edited(text: Str) -> Text {
   transcript = parse(text)
@@ -73,6 +76,44 @@ test "a ~~ directly before a word only closes a strikeout whose text touches it"
   expect edited(each("~~a~~b", "~~c\na.~~b", "~~a [hm]~~b", "~~a~~~~c~~b", "[[~~a]]~~[[b]]")) == "b"
   expect edited(`{x} ~~{x: a}~~b`) == "b"
   expect edited("~~a ~~, b") == ", b"
+}
+
+test "a strikeout around an earlier one is refused" with scenarios {
+  answer = each(
+    "~~Mun naapuri ~~Matti Virtanen~~ varasti sen veneen.~~",
+    "~~~~Mun~~ naapuri~~ Matti Virtanen varasti sen veneen.",
+    "~~Mun ~~naapuri Matti Virtanen varasti sen veneen.",
+  )
+  expect_edit(
+    table_of("miksi muutit mun naapuri matti virtanen varasti sen veneen meri veti", 1000),
+    "Toimittaja: Miksi muutit?\nAino: {answer} Meri veti.\n",
+    refused(1, "copy: line 2: a strikeout has no closing ~~"),
+  )
+}
+
+test "a strikeout that ends inside a note doesn't run on" {
+  expect refusal("~~no [nauraa~~] hyvä asia [~~yskii] tota~~ joo")
+    == "1: a note can't hold a mark, so put the mark outside its brackets"
+}
+
+test "however three runs of words are struck, none of them plays unless the copy is refused" {
+  runs = List.filled_by(3, _ => each((0, 1), (0, 2), (0, 3), (1, 2), (1, 3), (2, 3), (3, 4)))
+  space = each(" ", ", ", "\n", " [yskii] ")
+  words = ["a", "”B”", "25", "ö"]
+  text = List
+    .filled_by(words.size, at => {
+      (opened, closed) = (runs.count(run => run.0 == at), runs.count(run => run.1 == at + 1))
+      "~~".repeat(opened) + words[at] + "~~".repeat(closed)
+    })
+    .join(space)
+
+  times_struck = List.filled_by(words.size, at => runs.count(run => run.0 <= at < run.1))
+  if times_struck.any(times => times > 1) and refusal(text).ends_with("no closing ~~") { return }
+
+  played = edited(text)
+  for at, word in words {
+    expect (text, word, played.contains(word)) == (text, word, times_struck[at] == 0)
+  }
 }
 
 test "a move that would lose or repeat a passage is refused" {
@@ -164,29 +205,4 @@ test "any mix of marks plays what a plain version does" (strokes: List<Stroke>) 
   })
 
   expect edited(draft.text) == played.map(item => item.word).join(" ")
-}
-
-test "a strikeout that ends inside a note doesn't run on" {
-  expect refusal("~~no [nauraa~~] hyvä asia [~~yskii] tota~~ joo")
-    == "1: a note can't hold a mark, so put the mark outside its brackets"
-}
-
-test "however three runs of words are struck, none of them plays unless the copy is refused" {
-  runs = List.filled_by(3, _ => each((0, 1), (0, 2), (0, 3), (1, 2), (1, 3), (2, 3), (3, 4)))
-  space = each(" ", ", ", "\n", " [yskii] ")
-  words = ["a", "”B”", "25", "ö"]
-  text = List
-    .filled_by(words.size, at => {
-      (opened, closed) = (runs.count(run => run.0 == at), runs.count(run => run.1 == at + 1))
-      "~~".repeat(opened) + words[at] + "~~".repeat(closed)
-    })
-    .join(space)
-
-  times_struck = List.filled_by(words.size, at => runs.count(run => run.0 <= at < run.1))
-  if times_struck.any(times => times > 1) and refusal(text).ends_with("no closing ~~") { return }
-
-  played = edited(text)
-  for at, word in words {
-    expect (text, word, played.contains(word)) == (text, word, times_struck[at] == 0)
-  }
 }

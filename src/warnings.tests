@@ -1,5 +1,5 @@
-import server/scenarios { CommandResult }
-import ./main { expect_edit, table_of }
+import server/scenarios { CommandResult, run_command, write_file }
+import ./main { expect_edit, table_of, with_tool }
 import ./recording { Recording, TimedWord }
 import ./samples { Word, plan_of }
 import ./script
@@ -181,6 +181,52 @@ test "three or more cut words that the copy lacks are named, unless they wouldn'
   } else {
     expect all.all(warning => warning.kind is not :cut_with_strikeout)
   }
+}
+
+test "three words that the copy lacks are named if a strikeout cuts them" with scenarios {
+  stdout = """
+    Piece  Source in    Source out   Length       Plays at
+        1  0:00:00.900  0:00:01.900  0:00:01.000  0:00:00.000
+        2  0:00:05.400  0:00:06.300  0:00:00.900  0:00:01.000
+
+    Script
+        1  Aino: Muutin saareen.
+        2  Aino: Meri veti.
+
+    Running length 0:00:01.900 (1900 ms)
+
+    Warnings
+      0:00:03.000  line 1  "niinku tota öö" isn't in the transcript. It's cut with the strikeout around it.
+
+    """
+  words = table_of("muutin saareen kaikki oli niinku tota öö silloin halvempaa meri veti", 1000)
+  text = "Aino: Muutin saareen. ~~Kaikki oli silloin halvempaa.~~ Meri veti.\n"
+  with_tool(() => {
+    write_file("words", words)
+    write_file("copy", text)
+    expect run_command("words copy") == CommandResult { stdout }
+    expect run_command("words copy --json").stdout.contains(`"kind": "cut_with_strikeout"`)
+  })
+}
+
+test "two words that the copy lacks get no warning if a strikeout cuts them" with scenarios {
+  stdout = """
+    Piece  Source in    Source out   Length       Plays at
+        1  0:00:00.900  0:00:01.900  0:00:01.000  0:00:00.000
+        2  0:00:04.900  0:00:05.800  0:00:00.900  0:00:01.000
+
+    Script
+        1  Aino: Muutin saareen.
+        2  Aino: Meri veti.
+
+    Running length 0:00:01.900 (1900 ms)
+
+    No warnings
+
+    """
+  words = table_of("muutin saareen kaikki oli tota öö silloin halvempaa meri veti", 1000)
+  text = "Aino: Muutin saareen. ~~Kaikki oli silloin halvempaa.~~Meri veti.\n"
+  expect_edit(words, text, CommandResult { stdout })
 }
 
 test "the warning for a long run that a strikeout cuts quotes just its ends" with scenarios {

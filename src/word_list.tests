@@ -1,3 +1,6 @@
+import server/scenarios { CommandResult }
+import ./main { expect_edit }
+
 test "each format gives the same words" {
   first = `{"word": " Hyvää", "start": 0.5, "end": 1.2000000000000002, "probability": 0.9}`
   second = `{"word": "päivää,", "start": 1.25, "end": 2}`
@@ -117,4 +120,105 @@ test "a list gives just its words, whatever other entries it has" (
   } else {
     expect parse(written_as(format, rows)) == words
   }
+}
+
+test "rows for spaces and periods leave the pauses to cut in" with scenarios {
+  words = """
+    start,end,word
+    0.000,0.300,se
+    0.300,0.500,
+    0.500,0.800,oli
+    0.800,0.800,.
+    0.800,1.000,
+    1.000,1.300,tota
+    1.300,1.500,
+    1.500,1.800,hyvä
+    1.800,1.900,.
+
+    """
+  stdout = """
+    Piece  Source in    Source out   Length       Plays at
+        1  0:00:00.000  0:00:00.900  0:00:00.900  0:00:00.000
+        2  0:00:01.400  0:00:01.800  0:00:00.400  0:00:00.900
+
+    Script
+        1  Se oli.
+        2  hyvä.
+
+    Running length 0:00:01.300 (1300 ms)
+
+    No warnings
+
+    """
+  expect_edit(words, "Se oli. ~~Tota~~ hyvä.\n", CommandResult { stdout })
+}
+
+test "a kept passage is cut from a word list in Whisper's segments" with scenarios {
+  words = """
+    \{"segments": [
+      \{"words": [
+        \{"word": " miksi", "start": 1.0, "end": 1.3},
+        \{"word": " muutit", "start": 1.5, "end": 1.8}
+      ]},
+      \{"words": [
+        \{"word": " no", "start": 2.0, "end": 2.3},
+        \{"word": " mä", "start": 2.5, "end": 2.8},
+        \{"word": " kaipasin", "start": 3.0, "end": 3.3},
+        \{"word": " merta", "start": 3.5, "end": 3.8},
+        \{"word": " se", "start": 4.0, "end": 4.3},
+        \{"word": " riitti", "start": 4.5, "end": 4.8}
+      ]}
+    ]}
+
+    """
+  text = "Toimittaja: Miksi muutit?\nAino: [[~~No~~ Minä kaipasin merta.]] Se riitti.\n"
+  stdout = """
+    Piece  Source in    Source out   Length       Plays at
+        1  0:00:02.400  0:00:03.900  0:00:01.500  0:00:00.000
+
+    Script
+        1  Aino: Minä kaipasin merta.
+
+    Running length 0:00:01.500 (1500 ms)
+
+    No warnings
+
+    """
+  expect_edit(words, text, CommandResult { stdout })
+}
+
+test "a passage moves out of another, by a word list with decimal commas" with scenarios {
+  words = """
+    start;end;word
+    1,000;1,300;miksi
+    1,500;1,800;muutit
+    2,000;2,300;meri
+    2,500;2,800;veti
+    3,000;3,300;aina
+    3,500;3,800;se
+    4,000;4,300;riitti
+
+    """
+  text = "\{b}\nToimittaja: Miksi muutit?\nAino: \{A: Meri \{B: veti} aina.} Se riitti. \{A}\n"
+  stdout = """
+    Piece  Source in    Source out   Length       Plays at
+        1  0:00:02.400  0:00:02.900  0:00:00.500  0:00:00.000
+        2  0:00:00.900  0:00:01.900  0:00:01.000  0:00:00.500
+        3  0:00:03.400  0:00:04.300  0:00:00.900  0:00:01.500
+        4  0:00:01.900  0:00:02.400  0:00:00.500  0:00:02.400
+        5  0:00:02.900  0:00:03.400  0:00:00.500  0:00:02.900
+
+    Script
+        1  Aino: veti
+        2  Toimittaja: Miksi muutit?
+        3  Aino: Se riitti.
+        4  Aino: Meri
+        5  Aino: aina.
+
+    Running length 0:00:03.400 (3400 ms)
+
+    No warnings
+
+    """
+  expect_edit(words, text, CommandResult { stdout })
 }
