@@ -2,46 +2,32 @@
 # Edits an interview of 30,000 words in which every line needs a second look. It has a pseudonym, a
 # strikeout beside a deleted lookalike, one around deleted words, and one that's like a kept word.
 set -e
+. "$(dirname "$0")/interviews.sh"
 
-awk '
-  function random(n) { seed = (seed * 16807) % 2147483647; return seed % n }
-  function say(speech,  words, count, i) {
-    count = split(speech, words)
-    for (i = 1; i <= count; i++) {
-      printf "%de-3,%de-3,%s\n", now, now + 300, words[i] > "words.csv"
-      now += 500
-    }
-  }
+generate '
   function say_struck(speech) {
-    print now - 100 > "expected"
+    expect_cut(now - 100)
     say(speech)
-    print now - 100 > "expected"
-  }
-  function say_rare(  word) {
-    word = 10000000 + random(89999999)
-    say(word)
-    return word
+    expect_cut(now - 100)
   }
   BEGIN {
-    seed = 1
-    print "start,end,word" > "words.csv"
-    print 0 > "expected"
+    expect_cut(0)
     for (line = 0; line < 1500; line++) {
-      text = "~~Aino Virtanen~~ Tyyne: " say_rare() " ~~Minä en tiedä.~~ "
+      write("~~Aino Virtanen~~ Tyyne: " say_rare() " ~~Minä en tiedä.~~ ")
       say("minä kaipasin")
       say_struck("mä en tiedä")
-      text = text say_rare() " ~~Kaikki halvempaa.~~ "
+      write(say_rare() " ~~Kaikki halvempaa.~~ ")
       say_struck("kaikki niinku tota öö halvempaa")
-      text = text say_rare() " kyl ~~siis~~ siit lähti "
+      write(say_rare() " kyl ~~siis~~ siit lähti ")
       say("kyl se")
       say_struck("siis")
       say("siit sit lähti")
-      print text say_rare() > "transcript.txt"
+      write(say_rare() "\n")
     }
-    print now - 200 > "expected"
+    expect_cut(now - 200)
   }'
 
 "$PROGRAM" words.csv transcript.txt --json > edit.json
-grep -E '"source_(in|out)_ms"' edit.json | tr -cd '0-9\n' | diff expected -
+check_cuts expected
 test "$(grep -c '"cut_with_strikeout"' edit.json)" = 1500
 test "$(grep '"speaker"' edit.json | sort -u | tr -d ' ')" = '"speaker":"Tyyne",'
