@@ -1,10 +1,19 @@
 # Radio Edit on Paper
 
-`radio-edit` turns the marks on an interview's transcript into an exact list of cuts. It aligns
-your copy with a list of timed words, whatever spellings you've fixed, and cuts in the pauses.
-Given the recording, it also writes the edit as a WAV file.
+`radio-edit` lets you edit a recorded interview by marking up its transcript. You strike phrases,
+keep passages and move them, and it gives you an exact list of cuts. It aligns your copy with a list
+of timed words, whatever spellings you've fixed, and cuts in the pauses. Given the recording, it also
+writes the edit as a WAV file.
 
-Build it with `stet release -o out/radio-edit`, and try the example:
+## Making an edit
+Build the program with `stet release -o out/radio-edit`. It takes two files: the timed words, such
+as a speech recognizer writes, and your marked copy of the transcript. Here is an example of each.
+
+    $ head -4 example/words.csv
+    start,end,word
+    0.52,0.86,miksi
+    0.90,1.34,muutit
+    1.38,1.92,saareen
 
     $ cat example/transcript.txt
     {A}
@@ -32,129 +41,42 @@ Build it with `stet release -o out/radio-edit`, and try the example:
       0:00:06.100  line 3  Too tight to cut cleanly: 30 ms between "niinku" and "kakskyt".
       0:00:06.130  line 3  "25" is taken to mean "kakskyt viis", which stays.
 
-## Marking the transcript
-Leave the text in the order that it was spoken, and add marks. They may span lines and be combined.
+The table gives each piece's place in the recording and in the edit, and the script shows what it
+says. Each warning has a time in the recording and a line of your copy. Listen to those places before
+you trust the edit, and to any that fall under the [limits](#limits).
 
-| Mark | Meaning |
-|-|-|
-| `~~words~~` | Strike these words. Deleting them cuts nothing. |
-| `[[words]]` | Keep this passage. Once you use this mark, only kept and moved passages play. |
-| `{A: words}` | Move this passage. Its label is any one word. |
-| `{A}` | Play passage A here. |
-| `[huokaa]` | A note, on one line, with no marks inside it. |
-| `Aino:` | A speaker's name, at the start of a line. |
-
-A note or a timestamp may stand before a name, or between the name and its colon, as in
-`[00:12] Aino:` or `Aino (1:02:03.5):`. A timestamp is digits with colons, bare or in round or square
-brackets, and changes nothing in the edit.
-
-To replace or shorten a name, strike it there, as in `~~Aino Virtanen~~ Tyyne:`, `~~Aino:~~ Tyyne:` or
-`Tyyne ~~Virtanen~~:`. The struck part then never labels that speech. A name that's struck whole and
-not replaced, as in `~~Aino: No~~ joo`, still names the speaker.
-
-That's the limit: if the word list has the new name at that very place, it's speech, and the struck
-name labels the line, since `~~Aino:~~ Sanoin: ei` looks just the same. After struck speech, as in
-`~~Aino: No~~ Tyyne:`, a timed word that's merely like the new name does it too.
-
-Put narration and other text of your own in a note. Typed beside a strikeout, it can pass for a
-correction and keep struck words in.
-
-A lone `~` is refused, unless it's inside a note or directly before a digit, as in `~20`.
-
-Strikeouts don't nest, so take out the inner marks when you strike around one. A `~~` directly before
-a word closes a strikeout only if struck text from that line is directly before it too, as in
-`~~kesä~~mökki`. Otherwise it's refused as a strikeout left open. That's the limit: an inner
-strikeout still plays, with no warning, if it opens against other text, as in `~~se (~~Matti~~) oli~~`,
-or before a space, a note or loose punctuation.
-
-Change case, punctuation and spelling freely, and join or split compounds. Where a mark doesn't fit
-the timed words, the sound stays and you get a warning. To cut it, strike it as the warning spells it.
-
-Where two neighbors could stand for one timed word, a kept one that's spelled just like it wins over
-a struck one that only resembles it. So it does over one that's outside the kept passages.
-
-### Deleting beside a strikeout
-Where a strikeout's words fit an unbroken run of like timed words that no kept word needs, it cuts
-just that run. Otherwise it may cut what it encloses, which can be words that you deleted beside it.
-If that's three or more timed words in a row for which your copy has no like words, you're warned,
-unless they wouldn't play anyway:
-
-    "niinku tota öö" isn't in the transcript. It's cut with the strikeout around it.
-
-Its kind in the JSON is `cut_with_strikeout`. One or two such words in a row are cut with no warning.
-
-### Correcting by retyping
-You can also strike a word and type it again, as in `~~et~~ että`. That can look just like striking
-a repeat, so one rule decides. If a like but differently spelled word is directly beside the
-strikeout, the two kept words on each side are looked at. If the cut would leave any of them with no
-sound, or only "taken to mean" something, the struck word is a correction. The edit is then as if
-you had deleted it, with the warning "Nothing is cut for".
-
-That's the limit. A retyped word can still be cut, with a warning, if:
-- over half of its letters were changed, as in `~~toi~~ tuo`
-- another word comes between the strikeout and the new spelling, as in `minä olen ~~mä oon~~`
-- the two kept words on each side all find like sound, as can happen in a run of similar words.
-
-If the rule keeps a repeat that you meant to cut, as in `~~mä~~ minä 25`, spell the word beside it
-the same: `~~mä~~ mä 25`.
-
-A retyping at the start of a line can look like a name, as in `~~Aattelin~~ Ajattelin: nyt` or
-`Ajattelin: ~~Aattelin:~~ nyt`. If the struck word is in the word list there, and the new one is like
-it, it's a retyping. It then goes as it would with a comma for the colon, and the speaker stays.
-
-That's the limit. If over half of the letters were changed, or the struck word comes after the colon
-with none of its own, as in `Ajattelin: ~~Aattelin~~ nyt`, it's cut with no warning and the new word
-is a speaker. The other way round, a real name in `~~No~~ Aino:` or `Aino: ~~No:~~` passes for a
-retyping, so "no" plays, with a warning, and the speaker doesn't change.
-
-### Other limits
-Listen to the edit where your copy has any of these. REVIEWS.md has an input for most of them.
-
-These can lose sound:
-- A strikeout can take a deleted word that's like one of its own, or that passes for part of a
-  compound, as "ku no" does for "kun". That's cut with no warning, and its own word may stay. So can
-  a struck name, as in `~~Aino: No~~`, if the name was spoken there and your copy lacks it.
-- Deleting hundreds of words within about 50 of a mark can put the words between out of line. A
-  strikeout may then cut kept words, or struck ones may play. So can deleting one of two long, equal
-  takes. Strike such passages instead.
-- An unlike retyping is cut, as in `~~emmä~~ en minä` or `~~kaksi~~ 2`, with a warning. For a sign, as
-  in `~~astetta~~ °`, there may be none.
-- A retyping can take the sound of a like struck word beside it. In `~~ni~~ niin ~~niinku~~`, "ni" is
-  cut and "niinku" plays, and only the second is warned of.
-- A retyped passage of over 50 words can lose its sound, with a warning, unless about half of its
-  words are unchanged.
-- Two strikeouts that are both left open cut all that's between them, if the second `~~` passes for
-  a closing one by the rule above.
-
-These can play a struck word:
-- A struck name that's like the word beside it passes for a correction, with a warning, as in
-  `~~Matti Virtanen~~ mutta 20`. With `~~Virtanen~~ Lahtinen`, the real name plays and the script
-  shows only the pseudonym.
-- A rewording beside a strikeout can take some of its sound, as in `tuo ~~naapurin ukko~~` for "toi
-  naapurin ukko". The warnings show that, but the script doesn't.
-- A masked word, such as `***` in the word list, is silence. Striking it does nothing, with no warning.
-- A faint retyping at the edge of a kept passage, as in `[[Ei ~~oo~~ ole.]]`, can lose its sound and
-  pull in speech from outside the passage, with warnings.
-
-These can name the wrong speaker:
-- If a name was spoken just before its own label, and your copy lacks it, the label counts as that
-  speech. What follows goes to the speaker before, with no warning. Initials such as `MM:` do it too.
-- A label with a lowercase word isn't a name, as in `Ainon äiti:`, `Aino von Essen:` or
-  `Aino (haastateltava):`. What follows goes to the speaker before, and there's only a warning if the
-  label is in or near text that plays. That warning quotes the label, even if it's struck.
-- A corrected word with a colon is taken for a new name if it directly follows a struck one, as in
-  `~~Aino:~~ Ajattelin:` for "aattelin". Its sound stays, with a warning.
-
-## The timed words
-A table needs a first line that names the columns `start`, `end` and `word`, separated by commas,
-semicolons or tabs. JSON needs objects with those three names, in an array, in `words`, or in each
-of `segments` as Whisper writes them. Times are in seconds, and a table may use decimal commas.
+### The timed words
+The word list is a table or JSON. A table needs a first line that names the columns `start`, `end`
+and `word`, separated by commas, semicolons or tabs. JSON needs objects with those three names, in an
+array, in `words`, or in each of `segments` as Whisper writes them. Times are in seconds, and a table
+may use decimal commas. Both this file and your copy have to be in UTF-8.
 
 An entry whose word is empty, blank or only punctuation is silence, just as if it weren't listed.
 Signs that are read aloud, such as %, are words.
 
+### Marking the transcript
+Leave the text in the order that it was spoken, and add marks. They may span lines and be combined.
+
+| Mark | Meaning |
+|-|-|
+| `~~words~~` | Strike these words. If you only delete them, they stay, with a warning. |
+| `[[words]]` | Keep this passage. Once you use this mark, only kept and moved passages play. Without it, all that isn't struck plays. |
+| `{A: words}` | Move this passage. Its label is any one word. |
+| `{A}` | Play passage A here. |
+| `[huokaa]` | This is a note. It stays on one line, and has no marks inside it. |
+| `Aino:` | This is a speaker's name, at the start of a line. |
+
+Change case, punctuation and spelling freely, and join or split compounds. Put narration and other
+text of your own in a note. Strikeouts don't nest, so take out the inner marks when you strike around
+one.
+
+Where a mark doesn't fit the timed words, the sound stays and you get a warning. To cut it, strike it
+as the warning spells it.
+
 ## Hearing the edit
-    $ out/radio-edit words.csv transcript.txt --audio tape.wav --out edit.wav
+Give your recording with `--audio`, and a name for the edit with `--out`:
+
+    out/radio-edit words.csv transcript.txt --audio tape.wav --out edit.wav
 
 This prints the list, and writes its pieces back to back, with the recording's rate, channels and
 kind of sample. The recording is a WAV of 16-, 24- or 32-bit whole numbers or 32-bit floats, with a
@@ -174,17 +96,18 @@ An older file at `--out` is replaced only once the new one is complete. A run th
 can't write the sound, prints no list and leaves nothing new behind.
 
 ## Cutting on whole frames
-    $ out/radio-edit words.csv transcript.txt --audio tape.wav --frame 40
+If video is cut from the same list, give a frame's length, which is 40 ms for 25 frames a second, or
+20 for 50:
 
-If video is cut from the same list, give a frame's length: 40 ms for 25 frames a second, or 20 for
-50. Each source in and out then moves to the nearest multiple of it, with a half going up, so a piece
-may get a little more or less padding. Lengths, "plays at" times and the written sound follow.
+    out/radio-edit example/words.csv example/transcript.txt --duration 13 --frame 40
+
+Each source in and out then moves to the nearest multiple of it, with a half going up, so a piece may
+get a little more or less padding. Lengths, "plays at" times and the written sound follow.
 
 A cut never leaves its pause. If the nearest frame would clip a word, bring back some of a struck
 one or pass the recording's end, the cut goes to the frame on its other side. If no frame begins in
 the pause at all, the cut stays where it was, with the warning "This cut isn't on a frame", whose
-kind in the JSON is `off_frame`. The picture can drift by under a frame at each of those, so strike
-or keep up to a longer pause if you can.
+kind in the JSON is `off_frame`.
 
 ## Options
 | Option | Meaning |
@@ -201,6 +124,128 @@ or keep up to a longer pause if you can.
 It exits with 0 for an edit, even one with warnings, 1 for a mistake in a file, 2 for a wrong option
 or a file that can't be read, and 3 if the sound can't be written or the list was lost. A recording
 that's of another kind, is cut short or ends before its speech is a mistake in a file.
+
+## Finer points of marking
+
+### Speakers' names
+A note or a timestamp may stand before a name, or between the name and its colon, as in
+`[00:12] Aino:` or `Aino (1:02:03.5):`. A timestamp is digits with colons, bare or in round or square
+brackets, and changes nothing in the edit.
+
+To replace or shorten a name, strike it there, as in `~~Aino Virtanen~~ Tyyne:`, `~~Aino:~~ Tyyne:` or
+`Tyyne ~~Virtanen~~:`. The struck part then never labels that speech. A name that's struck whole and
+not replaced, as in `~~Aino: No~~ joo`, still names the speaker.
+
+### Tildes
+A lone `~` is refused, unless it's inside a note or directly before a digit, as in `~20`.
+
+A `~~` directly before a word closes a strikeout only if struck text from that line is directly
+before it too, as in `~~kesä~~mökki`. Otherwise it's refused as a strikeout left open.
+
+### Deleting beside a strikeout
+Where a strikeout's words fit an unbroken run of like timed words that no kept word needs, it cuts
+just that run. Otherwise it may cut what it encloses, which can be words that you deleted beside it.
+If that's three or more timed words in a row for which your copy has no like words, you're warned,
+unless they wouldn't play anyway:
+
+    "niinku tota öö" isn't in the transcript. It's cut with the strikeout around it.
+
+That warning's kind in the JSON is `cut_with_strikeout`.
+
+Where two neighbors could stand for one timed word, a kept one that's spelled just like it wins over
+a struck one that only resembles it. So it does over one that's outside the kept passages.
+
+### Correcting by retyping
+You can correct a word by striking it and typing it again, as in `~~Helsinkissä~~ Helsingissä` or
+`~~et~~ että`. Its sound stays, with the warning "Nothing is cut for".
+
+That can look just like striking a repeat, so one rule decides. If a like but differently spelled
+word is directly beside the strikeout, the two kept words on each side are looked at. If the cut
+would leave any of them with no sound, or only "taken to mean" something, the struck word is a
+correction. The edit is then as if you had deleted it, but for that warning.
+
+If the rule keeps a repeat that you meant to cut, as in `~~mä~~ minä 25`, spell the word beside it
+the same: `~~mä~~ mä 25`.
+
+A retyping at the start of a line can look like a name, as in `~~Aattelin~~ Ajattelin: nyt` or
+`Ajattelin: ~~Aattelin:~~ nyt`. If the struck word is in the word list there, and the new one is like
+it, it's a retyping. It then goes as it would with a comma for the colon, and the speaker stays.
+
+## Limits
+The program can misread your copy in the ways below, and there isn't always a warning. Listen to the
+edit where your copy has any of them.
+
+### A retyping can lose its sound
+- A retyped word can still be cut, with a warning, if:
+  - over half of its letters were changed, as in `~~toi~~ tuo`
+  - another word comes between the strikeout and the new spelling, as in `minä olen ~~mä oon~~`
+  - the two kept words on each side all find like sound, as can happen in a run of similar words.
+- An unlike retyping is cut, as in `~~emmä~~ en minä` or `~~kaksi~~ 2`, with a warning that the new
+  word has no sound. For a sign, as in `~~astetta~~ °`, there may be none, and the script shows the
+  sign.
+- A retyping can take the sound of a like struck word beside it. In `~~ni~~ niin ~~niinku~~`, "ni" is
+  cut and "niinku" plays, and only the second is warned of.
+- A retyped passage of over 50 words can lose its sound, with a warning, unless about half of its
+  words are unchanged. Just under half may not be enough, as when dialect is put into standard Finnish.
+- A retyping before a colon is cut with no warning if over half of its letters were changed, or if
+  the struck word comes after the colon with none of its own, as in `Ajattelin: ~~Aattelin~~ nyt`.
+  The new word is then a speaker.
+
+### A strikeout can cut more than you struck
+- One or two timed words in a row that a strikeout encloses, and your copy lacks, are cut with no
+  warning.
+- A strikeout can take a deleted word that's like one of its own, or that passes for part of a
+  compound, as "ku no" does for "kun". That's cut with no warning, and its own word may stay. So can
+  a struck name, as in `~~Aino: No~~`, if the name was spoken there and your copy lacks it. The
+  strikeout then encloses any deleted words in between, and cuts those too.
+- Deleting hundreds of words within about 50 of a mark can put the words between out of line. A
+  strikeout may then cut kept words, or struck ones may play, and so may speech from outside the kept
+  passages. The warnings needn't say that anything was cut. Deleting one of two long, equal takes can
+  do the same, as it did with takes of 1,000 words and not with 300. Strike such passages instead.
+- If the text can't say which of several equal words is struck, as with `25 ~~kakskyt viis~~ 25 25`
+  for "kakskyt viis" said four times, one of them is cut, and the neighbors get warnings.
+- Two strikeouts that are both left open cut all that's between them, if the second `~~` passes for
+  a closing one by the rule on [tildes](#tildes).
+
+### A struck word can play
+- A strikeout inside another still plays, with no warning, if it opens against other text, as in
+  `~~se (~~Matti~~) oli~~`, or before a space, a note or loose punctuation.
+- Narration that's typed beside a strikeout, and not in a note, can pass for a correction wherever it
+  resembles the struck words. Some of those then stay, with a warning.
+- A struck name that's like the word beside it passes for a correction, with a warning, as in
+  `~~Matti Virtanen~~ mutta 20`. With a like pseudonym, as in `~~Virtanen~~ Lahtinen`, the real name
+  plays and the script shows only the pseudonym.
+- A correction that also looks like a struck neighbor may keep that one in, with a warning. For "et
+  mä emmä", `[[että]] ~~mä~~ en minä` plays "mä".
+- A rewording beside a strikeout can take some of its sound, as in `tuo ~~naapurin ukko~~` for "toi
+  naapurin ukko". The warnings show that, but the script doesn't.
+- A masked word, such as `***` in the word list, is silence. Striking it does nothing, with no
+  warning, and the script leaves it out.
+- A faint retyping at the edge of a kept passage, as in `[[Ei ~~oo~~ ole.]]`, can lose its sound and
+  pull in speech from outside the passage, with warnings.
+
+### The script can name the wrong speaker
+- If you replace a struck name, and the word list has the new name at that very place, it's speech,
+  since `~~Aino:~~ Sanoin: ei` looks just the same. The struck name then labels the line. After struck
+  speech, as in `~~Aino: No~~ Tyyne:`, a timed word that's merely like the new name does it too.
+- A real name in `~~No~~ Aino:` or `Aino: ~~No:~~` passes for a retyping. So "no" plays, with a
+  warning, and the speaker doesn't change.
+- A corrected word with a colon is taken for a new name if it directly follows a struck one, as in
+  `~~Aino:~~ Ajattelin:` for "aattelin". Its sound stays, with a warning.
+- If a name was spoken just before its own label, and your copy lacks it, the label counts as that
+  speech. What follows goes to the speaker before, with no warning. Initials such as `MM:` do it too.
+- A label with a lowercase word isn't a name, as in `Ainon äiti:`, `Aino von Essen:` or
+  `Aino (haastateltava):`. What follows goes to the speaker before, and there's only a warning if the
+  label is in text that plays, or within eight words of it. That warning quotes the label, even if
+  it's struck.
+
+### Frames and the recording
+- `--frame` can't move a cut whose pause has no frame, which is usual where words are timed back to
+  back. The picture can drift by under a frame at each of those, so strike or keep up to a longer
+  pause if you can.
+- A recording can be refused for ending before speech that it has all of. Word times go to the
+  nearest millisecond, but its length is rounded down. So one of 5.99977 seconds is refused if its
+  last word ends at 5.9997.
 
 ## What's proved and what's tested
 The proofs start from the words, the marks and the recording's length as they were read. They end at
