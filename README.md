@@ -49,7 +49,7 @@ you trust the edit, and to any that fall under the [limits](#limits).
 The word list is a table or JSON. A table needs a first line that names the columns `start`, `end`
 and `word`, separated by commas, semicolons or tabs. JSON needs objects with those three names, in an
 array, in `words`, or in each of `segments` as Whisper writes them. Times are in seconds, and a table
-may use decimal commas. Both this file and your copy have to be in UTF-8.
+may use decimal commas. This file and your copy are refused unless they're in UTF-8.
 
 An entry whose word is empty, blank or only punctuation is silence, just as if it weren't listed.
 Signs that are read aloud, such as %, are words.
@@ -133,8 +133,9 @@ A note or a timestamp may stand before a name, or between the name and its colon
 brackets, and changes nothing in the edit.
 
 To replace or shorten a name, strike it there, as in `~~Aino Virtanen~~ Tyyne:`, `~~Aino:~~ Tyyne:` or
-`Tyyne ~~Virtanen~~:`. The struck part then never labels that speech. A name that's struck whole and
-not replaced, as in `~~Aino: No~~ joo`, still names the speaker.
+`Tyyne ~~Virtanen~~:`. The struck part then never labels that speech, within the
+[limit](#the-script-can-name-the-wrong-speaker) below. A name that's struck whole and not replaced, as
+in `~~Aino: No~~ joo`, still names the speaker.
 
 ### Tildes
 A lone `~` is refused, unless it's inside a note or directly before a digit, as in `~20`.
@@ -157,7 +158,8 @@ a struck one that only resembles it. So it does over one that's outside the kept
 
 ### Correcting by retyping
 You can correct a word by striking it and typing it again, as in `~~Helsinkissä~~ Helsingissä` or
-`~~et~~ että`. Its sound stays, with the warning "Nothing is cut for".
+`~~et~~ että`. Its sound stays, with the warning "Nothing is cut for". The
+[limits](#a-retyping-can-lose-its-sound) below say when it doesn't.
 
 That can look just like striking a repeat, so one rule decides. If a like but differently spelled
 word is directly beside the strikeout, the two kept words on each side are looked at. If the cut
@@ -195,9 +197,9 @@ edit where your copy has any of them.
 - One or two timed words in a row that a strikeout encloses, and your copy lacks, are cut with no
   warning.
 - A strikeout can take a deleted word that's like one of its own, or that passes for part of a
-  compound, as "ku no" does for "kun". That's cut with no warning, and its own word may stay. So can
-  a struck name, as in `~~Aino: No~~`, if the name was spoken there and your copy lacks it. The
-  strikeout then encloses any deleted words in between, and cuts those too.
+  compound, as "ku no" does for "kun". That's cut with no warning, and its own word may stay. A struck
+  name, as in `~~Aino: No~~`, does the same if the name was spoken there and your copy lacks it. Any
+  deleted words in between are then cut too.
 - Deleting hundreds of words within about 50 of a mark can put the words between out of line. A
   strikeout may then cut kept words, or struck ones may play, and so may speech from outside the kept
   passages. The warnings needn't say that anything was cut. Deleting one of two long, equal takes can
@@ -249,35 +251,37 @@ edit where your copy has any of them.
 
 ## What's proved and what's tested
 The proofs start from the words, the marks and the recording's length as they were read. They end at
-the list of pieces and warnings, and at the choice of samples for each piece.
+the list of pieces and warnings, and at the choice of samples for each piece. What's proved holds for
+every edit that's printed.
 
-They don't say that the alignment matches each written word with the right sound. So SPEC.md's rule
-that correcting a spelling never removes any sound is only tested, unless your marks remove nothing.
-Beside a strikeout, a wrong match can cut a word that you kept or deleted, or play one that you
-struck, and there isn't always a warning. The limits above have such cases.
+They don't say that the alignment matches each written word with the right sound. Beside a strikeout,
+a wrong match can cut a word that you kept or deleted, or play one that you struck, and there isn't
+always a warning. The [limits](#limits) have such cases.
 
-Proved, for every edit that's printed:
+Indexes and sums that aren't proved safe are checked as the program runs, and it stops if one fails.
+The files that are named below are in `src/`.
+
+### Cuts fall in the pauses
+It's proved that:
 - No cut falls inside a timed word.
 - A piece has all the sound of its own words, and its padding has none of any other word's.
 - Padding never passes the recording's end. Until `--frame` moves a cut, it's never more than
   `--padding`, and it's exactly that wherever the pause is at least twice as long.
-- `--frame` moves each cut to the nearest frame in its pause, with a half going up, and leaves it if
-  there's none. `--frame 1` moves nothing.
-- Every source in and out is on a frame or has a warning at its time, and only a cut that's off a
-  frame gets that warning.
 - Neighbors that need no cut are one piece, so none begins where the one before it ends.
-- The running length is the sum of the pieces, and each "plays at" time is the sum of those before
-  it, in whole milliseconds.
-- Wherever the edit parts two words in a pause shorter than `--min-pause`, there's a warning at that
-  time, and nothing else is called too tight.
-- Wherever a strikeout cuts three or more timed words in a row that the alignment matches with no
-  like words, there's a warning at the time of the first, unless they wouldn't play anyway. That it
-  quotes them is only tested.
-- If the marks remove nothing, every timed word is heard, however the transcript is spelled.
-- The alignment uses each timed and each written word once, in order. The only words that it skips
-  are those that it takes as corrections, and it's checked on every run that you struck them.
+- The cuts are refused only if one falls where words overlap, and always then.
 
-Proved, if the alignment is right (`src/rules.stet` has the exact terms):
+It's only tested that every such overlap is named, by comparison with a plain version, and that no
+silence plays twice, on generated edits (`main.tests`, `cuts.tests`).
+
+### The times add up
+It's proved that the running length is the sum of the pieces, and that each "plays at" time is the
+sum of those before it, in whole milliseconds. If the command exits with 0, it has printed its whole
+report, unless you asked for help.
+
+Writing the list as text or JSON is only tested, by comparison with a plain version (`main.tests`).
+
+### What you keep is heard, and what you strike isn't
+If the alignment is right, it's proved that:
 - No piece has any sound of a word that you struck, or that your keep marks leave out. This doesn't
   cover a word that's only partly removed, or is taken as a correction. At the edge of the removed
   text, it only covers words that are spelled like the timed ones.
@@ -286,50 +290,79 @@ Proved, if the alignment is right (`src/rules.stet` has the exact terms):
 - Kept words play in the order that the marks ask for. Sound that's matched with words from several
   passages goes with the first of those words that plays.
 
-It's also proved that the cuts are refused only if one falls where words overlap, and always then.
-If the command exits with 0, it has printed its whole report, unless you asked for help.
+`rules.stet` has the exact terms. These are only tested:
+- Reading the files, and working out from the marks which text plays and in what order. The marks
+  are compared with a plain version, and any three overlapping strikeouts are tried (`marks.tests`,
+  `transcript.tests`, `word_list.tests`).
+- That a strikeout cuts just the unbroken run that it fits, and that a kept word wins the sound that's
+  spelled just like it. Both are tried with every choice of a few deleted lookalikes around them
+  (`pins.tests`).
+- What happens to unlike words at the edge of a strikeout, and where deleted words play
+  (`selection.tests`).
+- That timestamps beside names, and entries that aren't words, change nothing. Both are tried on
+  generated files (`heading.tests`, `word_list.tests`).
 
-Proved of the sound, though writing it into the file is only tested:
+### Correcting a spelling removes no sound
+It's proved that:
+- If the marks remove nothing, every timed word is heard, however the transcript is spelled.
+- The alignment uses each timed and each written word once, in order. The only words that it skips
+  are those that it takes as corrections, and it's checked on every run that you struck them.
+
+Once your marks remove something, this rule is only tested. So are these, which it depends on:
+- That the alignment matches the right words. The tests try every way to correct, strike, keep and
+  move any three of 14 easily confused phrases, and every way to correct and strike any four with a
+  rewording among them (`plan.tests`). They also try retyped words, retyped passages and second takes
+  of up to 1,000 words, marks between rewordings, and a four-hour interview. The alignment can be
+  wrong past the limits on retyping, where a phrase is repeated or a passage is mostly rewritten, and
+  where your copy lacks timed words near a strikeout or a speaker's name.
+- Which struck words are corrections. The tests try every way to correct and retype any three of
+  nine phrases (`retyping.tests`, `corrections.tests`).
+
+### You're warned where to listen
+It's proved that:
+- Wherever the edit parts two words in a pause shorter than `--min-pause`, there's a warning at that
+  time, and nothing else is called too tight.
+- Wherever a strikeout cuts three or more timed words in a row that the alignment matches with no
+  like words, there's a warning at the time of the first, unless they wouldn't play anyway.
+
+These are only tested (`warnings.tests`):
+- The wording of warnings, and so that the second of those quotes the words. The same goes for the
+  warnings that aren't listed here as proved.
+- That there's a warning when the alignment is wrong. The tests try every way to correct and strike
+  any four of five phrases. Where your copy lacks timed words, there may be none.
+
+### The script says who speaks
+Nothing is proved of the script. These are tested:
+- Its words, and where its punctuation goes, which is compared with a plain version (`script.tests`).
+- Who speaks each line, and so that the struck part of a name never labels its speech. Thirteen ways
+  to rename a speaker are compared with just writing the new name, and a retyping before a colon with
+  the same before a comma (`speakers.tests`).
+
+### Cuts go to whole frames
+It's proved that:
+- `--frame` moves each cut to the nearest frame in its pause, with a half going up, and leaves it if
+  there's none. `--frame 1` moves nothing.
+- Every source in and out is on a frame or has a warning at its time, and only a cut that's off a
+  frame gets that warning.
+
+It's only tested that `--frame` leaves the script's words and the other warnings alone, on generated
+edits (`frames.tests`).
+
+### The sound is cut as the list says
+It's proved that:
 - Each piece is cut at the samples nearest its listed times. That takes in every sample of the words
   in it, and no sample of any other word.
 - No fade reaches a word's samples, and fading changes no byte between a piece's two fades.
 - There's a marker for each piece and one for the end, each after all the samples of those before.
-- The only file that's saved is `--out`, and only after the system has said that it's none of the
-  three inputs. With `--out`, no list is printed unless that save succeeded.
 
-Only tested:
-- Reading and writing WAV files, and so that the chosen samples reach the file, once and in order.
-  The same goes for the fades' lengths and levels, and the markers' labels. Whole files are compared
-  with a plain version, on generated recordings of every kind and on one of a gigabyte. They haven't
-  been tried in an audio editor.
-- That `--out` never holds part of an edit. The tests try a kill, a power cut and a failing disk at
-  every step, and two runs at once.
-- That the alignment matches the right words, and so that a correction beside a mark removes
-  nothing. The tests try every way to correct, strike, keep and move any three of 14 easily confused
-  phrases, and every way to correct and strike any four with a rewording among them. They also try
-  retyped words, retyped passages and second takes of up to 1,000 words, marks between rewordings,
-  and a four-hour interview. It can be wrong past the limit on retyping, where a phrase is repeated
-  or a passage is mostly rewritten, and where your copy lacks timed words near a strikeout or a
-  speaker's name. NOTES.md and the limits above have those cases.
-- That a strikeout cuts just the unbroken run that it fits, and that a kept word wins the sound that's
-  spelled just like it. Both are tried with every choice of a few deleted lookalikes around them.
-- Who speaks each line, and so that the struck part of a name never labels its speech. Thirteen ways
-  to rename a speaker are compared with just writing the new name, and a retyping before a colon with
-  the same before a comma.
-- Which struck words are corrections. The tests try every way to correct and retype any three of
-  nine phrases.
-- That there's a warning when the alignment is wrong. The tests try every way to correct and strike
-  any four of five phrases. Where your copy lacks timed words, there may be none.
-- What happens to unlike words at the edge of a strikeout, and where deleted words play.
-- Reading the files, and working out from the marks which text plays and in what order. The marks
-  are compared with a plain version, and any three overlapping strikeouts are tried.
-- That timestamps beside names, and entries that aren't words, change nothing. Both are tried on
-  generated files.
-- Writing the list as text or JSON, and naming every overlap that's refused. Those are compared with
-  a plain version too.
-- The script, the wording of warnings, and the warnings that aren't listed as proved.
-  Where punctuation goes is compared with a plain version.
-- That `--frame` leaves the script's words and the other warnings alone, and that no silence plays
-  twice. Both are tried on generated edits.
+Reading and writing WAV files is only tested, and so it's only tested that the chosen samples reach
+the file, once and in order. The same goes for the fades' lengths and levels, and the markers' labels.
+Whole files are compared with a plain version, on generated recordings of every kind and on one of a
+gigabyte (`audio.tests`, `wav.tests`). They haven't been tried in an audio editor.
 
-Indexes and sums that aren't proved safe are checked as the program runs, and it stops if one fails.
+### Your files are safe
+It's proved that the only file that's saved is `--out`, and only after the system has said that it's
+none of the three inputs. With `--out`, no list is printed unless that save succeeded.
+
+It's only tested that `--out` never holds part of an edit. The tests try a kill, a power cut and a
+failing disk at every step, and two runs at once (`audio.tests`).
