@@ -180,7 +180,7 @@ fn of_doubt(edit_plan: Plan, at: Size, doubt: Doubt) -> List<Warning> {
 
   found = edit_plan.reading.matches[at]
   said = quote(edit_plan.said(found))
-  written = quote_words(selection.spoken_words(edit_plan.reading.marked, found))
+  words = selection.spoken_words(edit_plan.reading.marked, found)
   match doubt {
     :no_sound => without_sound(edit_plan, found)
     :not_written => {
@@ -188,12 +188,12 @@ fn of_doubt(edit_plan: Plan, at: Size, doubt: Doubt) -> List<Warning> {
       [warning_at(edit_plan, found, :not_in_transcript, message)]
     }
     :marks_dont_fit => {
-      message = "{said} stays whole, since the marks on {written} don't fit it."
+      message = "{said} stays whole, since the marks on {quote_words(words)} don't fit it."
       [warning_at(edit_plan, found, :mark_not_followed, message)]
     }
     :reworded => {
       outcome = if edit_plan.reading.plays(at) { "stays" } else { "is cut" }
-      message = "{written} is taken to mean {said}, which {outcome}."
+      message = "{quote_words(words)} is taken to mean {said}, which {outcome}."
       [warning_at(edit_plan, found, :reworded, message)]
     }
   }
@@ -207,12 +207,13 @@ fn without_sound(edit_plan: Plan, found: Match) -> List<Warning> {
     .filter(at => selection.is_spoken(marked.words[at], found) and not old_names.has(at))
     .map(at => marked.words[at])
 
+  (time, line) = (time_of(edit_plan, found.timed.from), line_of(marked, found))
   words.chunks_by(word => marked.plays(word)).map(run => {
     if marked.plays(run[0]) {
       message = "{quote_words(run)} isn't among the timed words."
-      warning_at(edit_plan, found, :not_in_recording, message)
+      Warning { kind: :not_in_recording, time, line, message }
     } else {
-      warning_at(edit_plan, found, :mark_not_followed, nothing_is_cut(run))
+      Warning { kind: :mark_not_followed, time, line, message: nothing_is_cut(run) }
     }
   })
 }
